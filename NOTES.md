@@ -1,0 +1,16 @@
+# Notes
+
+## Open questions about the spec
+- **When does a delayed cause "arrive"?** Taken as when its delay runs out, since only then does it reach the effect. So if an immediate and a delayed cause come on together, only the immediate one is first.
+- **Does a delay run during a bypass?** Taken as yes. Otherwise a bypass would hold an effect off for longer than it says.
+- **What are "reset conditions"?** Taken as "all its unbypassed causes clear". In case more was meant, there's a fourth mark, `blocks_reset`, for a cause that has to be clear for a reset but never trips the effect.
+- **May effects cause each other in a loop?** Taken as no. A loop would hold itself on, and could block its own reset for good.
+
+## Rules that must always hold
+1. An effect is on whenever an unbypassed cause calls for it, and never without a cause or a latch.
+2. A latched effect stays on until it's reset with all its unbypassed causes clear.
+3. A bypass covers only the intersections that it names, and ends on time.
+4. A delay or a bypass that runs out between two calls takes effect at its own time. How often I call makes no difference.
+5. Causes that arrive at the same instant are all recorded as first, and no later one is.
+6. If I clear all that a held effect lists, its reset succeeds, and nothing on the list is needless.
+7. A call that fails changes nothing.

@@ -1,0 +1,3 @@
+# interlock
+
+A Stet package that evaluates a cause and effect matrix.
