@@ -1,0 +1,98 @@
+// The grid of causes and effects, checked and put in the order in which it's evaluated.
+//
+// Inputs and effects are both *signals*, and each has a number. The inputs come first, and every
+// effect comes after all of its causes.
+
+import graph
+
+// How a cause acts on an effect.
+pub type Mark =
+  | immediate          // The effect is on while the cause is.
+  | delayed(Duration)  // The same, once the cause has been on for this long without a break.
+  | latched            // The effect comes on with the cause, and stays on until it's reset.
+
+// A marked cell of the grid. Its cause is an input or another effect.
+pub data Intersection { cause: Text, effect: Text, mark: Mark }
+
+pub type MatrixError =
+  | duplicate_name(Text)
+  | unknown_cause(Text)
+  | unknown_effect(Text)
+  | marked_twice(Intersection)
+  | negative_delay(Intersection)
+  | feedback(List<Text>)  // Each of these effects is caused by the next, and the last by the first.
+
+pub MatrixError is Shown {
+  fn text(self) -> Text {
+    match self {
+      :duplicate_name(name) => "{name} is declared twice"
+      :unknown_cause(name) => "the cause {name} isn't a declared input or effect"
+      :unknown_effect(name) => "{name} isn't a declared effect"
+      :marked_twice(cell) => "{cell.cause} is marked twice against {cell.effect}"
+      :negative_delay(cell) => "the delay from {cell.cause} to {cell.effect} is negative"
+      :feedback(effects) => "these effects cause each other in a loop: {effects.join(", ")}"
+    }
+  }
+}
+
+// An intersection in an effect's column, with its cause as a number.
+pub data Link { cause: Size, mark: Mark }
+
+pub type Matrix {
+  pub readonly names: List<Text>,
+  pub readonly input_count: Size,
+  pub readonly columns: List<List<Link>>,  // Each signal has one, and an input's is empty.
+  numbers: Map<Text, Size>,
+}
+
+pub fn Matrix.new(inputs: [Text], effects: [Text], intersections: [Intersection]) -> Matrix {
+  check_names(inputs + effects)
+  check_intersections(Set.of(inputs), Set.of(effects), intersections)
+
+  names = inputs + causes_first(effects, intersections)
+  var numbers = Map<Text, Size>()
+  for number, name in names { numbers[name] = number }
+
+  var columns = List.filled(names.size, List<Link>())
+  for cell in intersections {
+    cause = numbers.get(cell.cause) else panic("every cause was checked")
+    effect = numbers.get(cell.effect) else panic("every effect was checked")
+    columns[effect].push(Link { cause, mark: cell.mark })
+  }
+
+  Matrix { names, input_count: inputs.size, columns, numbers }
+}
+
+pub fn Matrix.find(self, name: Str) -> Size? { try @numbers.get(name) }
+
+fn check_names(names: [Text]) {
+  var seen = Set<Text>()
+  for name in names {
+    if seen.has(name) { fail MatrixError.duplicate_name(name) }
+    seen.add(name)
+  }
+}
+
+fn check_intersections(inputs: Set<Text>, effects: Set<Text>, intersections: [Intersection]) {
+  var marked = Set<(Text, Text)>()
+  for cell in intersections {
+    if not inputs.has(cell.cause) and not effects.has(cell.cause) {
+      fail MatrixError.unknown_cause(cell.cause)
+    }
+
+    if not effects.has(cell.effect) { fail MatrixError.unknown_effect(cell.effect) }
+    if cell.mark is :delayed(delay) and delay < 0s { fail MatrixError.negative_delay(cell) }
+    if marked.has((cell.cause, cell.effect)) { fail MatrixError.marked_twice(cell) }
+    marked.add((cell.cause, cell.effect))
+  }
+}
+
+// A loop is refused because it would hold itself on, and could block its own reset for good.
+fn causes_first(effects: [Text], intersections: [Intersection]) -> List<Text> {
+  declared = Set.of(effects)
+  chained = intersections.filter(cell => declared.has(cell.cause))
+  match graph.dependency_order(effects, chained.map(cell => (cell.effect, cell.cause))) {
+    :sorted(order) => order
+    :cycle(members) => fail MatrixError.feedback(members)
+  }
+}
