@@ -65,6 +65,16 @@ pub fn Matrix.new(inputs: [Text], effects: [Text], intersections: [Intersection]
 
 pub fn Matrix.find(self, name: Str) -> Size? { try @numbers.get(name) }
 
+pub fn Matrix.find_input(self, name: Str) -> Size? {
+  number = try @find(name)
+  if number < @input_count { number } else { none }
+}
+
+pub fn Matrix.find_effect(self, name: Str) -> Size? {
+  number = try @find(name)
+  if number >= @input_count { number } else { none }
+}
+
 fn check_names(names: [Text]) {
   var seen = Set<Text>()
   for name in names {

@@ -1,0 +1,108 @@
+// The state of every signal at one instant, and the rules that decide it. It knows signals only by
+// their numbers.
+
+import ./matrix { Link, Matrix }
+
+pub data Signal {
+  is_on: Bool = false,
+  is_latched: Bool = false,
+  on_since: Moment,  // When it last came on. It means nothing while the signal is off.
+  last_dropped: Moment? = none,
+}
+
+// A signal that drops and comes back in one instant was never off for any time. So it doesn't
+// restart the delays that it feeds, and the order of simultaneous changes can't put off a trip.
+fn Signal.switch(edit self, is_on: Bool, now: Moment) {
+  if is_on and not @is_on and @last_dropped != now { @on_since = now }
+  if @is_on and not is_on { @last_dropped = now }
+  @is_on = is_on
+}
+
+pub type Circuit {
+  pub readonly matrix: Matrix,
+  pub readonly now: Moment,
+  pub readonly signals: List<Signal>,
+}
+
+pub fn Circuit.new(take matrix: Matrix, now: Moment) -> Circuit {
+  signals = List.filled(matrix.names.size, Signal { on_since: now })
+  Circuit { matrix, now, signals }
+}
+
+// Whether an intersection is driving its effect.
+pub fn Circuit.acts(self, link: Link) -> Bool {
+  cause = @signals[link.cause]
+  cause.is_on and match link.mark {
+    :immediate | :latched => true
+    :delayed(delay) => @now - cause.on_since >= delay
+  }
+}
+
+pub fn Circuit.effects_on(self) -> List<Size> {
+  var effects = List<Size>()
+  for effect in @matrix.input_count..@signals.size {
+    if @signals[effect].is_on { effects.push(effect) }
+  }
+
+  effects
+}
+
+// The next time at which an intersection starts to act, if nothing else changes first.
+pub fn Circuit.next_deadline(self) -> Moment? {
+  var earliest: Moment? = none
+  for column in @matrix.columns {
+    for link in column {
+      due = @deadline(link) else continue
+      earliest = min(due, earliest else due)
+    }
+  }
+
+  earliest
+}
+
+fn Circuit.deadline(self, link: Link) -> Moment? {
+  cause = @signals[link.cause]
+  if not cause.is_on { return none }
+  due = match link.mark {
+    :immediate | :latched => cause.on_since
+
+    // `+` would stop at the last Moment, and cut short a delay that ends beyond it.
+    :delayed(delay) => try Moment.checked_from_micros(cause.on_since.micros() + delay.micros())
+  }
+
+  if due > @now { due } else { none }
+}
+
+// Moves the clock to the target, or to the next deadline if that comes first.
+pub fn Circuit.step_toward(edit self, target: Moment) {
+  require target > @now
+
+  if @next_deadline() is some(due) and due <= target {
+    @now = due
+    @settle()
+  } else {
+    @now = target
+  }
+}
+
+pub fn Circuit.set(edit self, input: Size, is_on: Bool) {
+  require input < @matrix.input_count
+
+  @signals[input].switch(is_on, @now)
+  @settle()
+}
+
+// One pass is enough, since every effect comes after its causes.
+fn Circuit.settle(edit self) {
+  for effect in @matrix.input_count..@signals.size {
+    var is_driven = false, is_latched = @signals[effect].is_latched
+    for link in @matrix.columns[effect] {
+      if not @acts(link) { continue }
+      is_driven = true
+      if link.mark is :latched { is_latched = true }
+    }
+
+    @signals[effect].is_latched = is_latched
+    @signals[effect].switch(is_driven or is_latched, @now)
+  }
+}
