@@ -1,6 +1,8 @@
 // The state of every signal at one instant, and the rules that decide it. It knows signals only by
 // their numbers.
 
+import graph
+
 import ./matrix { Link, Matrix }
 
 pub data Signal {
@@ -35,6 +37,7 @@ pub fn Circuit.acts(self, link: Link) -> Bool {
   cause.is_on and match link.mark {
     :immediate | :latched => true
     :delayed(delay) => @now - cause.on_since >= delay
+    :blocks_reset => false
   }
 }
 
@@ -45,6 +48,20 @@ pub fn Circuit.effects_on(self) -> List<Size> {
   }
 
   effects
+}
+
+// The causes that have to clear before an effect can go off. A latch waits for all that are on,
+// even one whose delay is still running.
+pub fn Circuit.blockers(self, effect: Size) -> List<Size> {
+  is_latched = @signals[effect].is_latched
+  @matrix.columns[effect]
+    .filter(link => if is_latched { @signals[link.cause].is_on } else { @acts(link) })
+    .map(link => link.cause)
+}
+
+// An effect's blockers, their blockers and so on, each after any that block it.
+pub fn Circuit.all_blockers(self, effect: Size) -> List<Size> {
+  graph.reachable(@blockers(effect), signal => @blockers(signal)).keys().sorted()
 }
 
 // The next time at which an intersection starts to act, if nothing else changes first.
@@ -65,6 +82,7 @@ fn Circuit.deadline(self, link: Link) -> Moment? {
   if not cause.is_on { return none }
   due = match link.mark {
     :immediate | :latched => cause.on_since
+    :blocks_reset => return none
 
     // `+` would stop at the last Moment, and cut short a delay that ends beyond it.
     :delayed(delay) => try Moment.checked_from_micros(cause.on_since.micros() + delay.micros())
@@ -90,6 +108,14 @@ pub fn Circuit.set(edit self, input: Size, is_on: Bool) {
 
   @signals[input].switch(is_on, @now)
   @settle()
+}
+
+// Releases an effect's latch if nothing blocks it, and says whether it did.
+pub fn Circuit.reset(edit self, effect: Size) -> Bool {
+  if not @signals[effect].is_latched or not @blockers(effect).is_empty() { return false }
+  @signals[effect].is_latched = false
+  @settle()
+  true
 }
 
 // One pass is enough, since every effect comes after its causes.

@@ -10,6 +10,7 @@ pub type Mark =
   | immediate          // The effect is on while the cause is.
   | delayed(Duration)  // The same, once the cause has been on for this long without a break.
   | latched            // The effect comes on with the cause, and stays on until it's reset.
+  | blocks_reset       // The cause never trips the effect, but has to be clear for a reset.
 
 // A marked cell of the grid. Its cause is an input or another effect.
 pub data Intersection { cause: Text, effect: Text, mark: Mark }
