@@ -3,6 +3,7 @@
 
 import graph
 
+import ./bypasses { Bypasses, Cell, Grant }
 import ./matrix { Link, Matrix }
 
 pub data Signal {
@@ -24,19 +25,25 @@ pub type Circuit {
   pub readonly matrix: Matrix,
   pub readonly now: Moment,
   pub readonly signals: List<Signal>,
+  pub readonly bypasses: Bypasses,
 }
 
 pub fn Circuit.new(take matrix: Matrix, now: Moment) -> Circuit {
   signals = List.filled(matrix.names.size, Signal { on_since: now })
-  Circuit { matrix, now, signals }
+  Circuit { matrix, now, signals, bypasses: Bypasses.new() }
 }
 
-// Whether an intersection is driving its effect.
-pub fn Circuit.acts(self, link: Link) -> Bool {
-  cause = @signals[link.cause]
-  cause.is_on and match link.mark {
+// Whether an intersection's cause is on and isn't bypassed.
+fn Circuit.is_live(self, effect: Size, link: Link) -> Bool {
+  @signals[link.cause].is_on and not @bypasses.covers(Cell { cause: link.cause, effect })
+}
+
+// Whether an intersection is driving its effect. A delay runs even during a bypass, so that the
+// bypass can't hold the effect off past its own end.
+pub fn Circuit.acts(self, effect: Size, link: Link) -> Bool {
+  @is_live(effect, link) and match link.mark {
     :immediate | :latched => true
-    :delayed(delay) => @now - cause.on_since >= delay
+    :delayed(delay) => @now - @signals[link.cause].on_since >= delay
     :blocks_reset => false
   }
 }
@@ -50,12 +57,12 @@ pub fn Circuit.effects_on(self) -> List<Size> {
   effects
 }
 
-// The causes that have to clear before an effect can go off. A latch waits for all that are on,
+// The causes that have to clear before an effect can go off. A latch waits for all that are live,
 // even one whose delay is still running.
 pub fn Circuit.blockers(self, effect: Size) -> List<Size> {
   is_latched = @signals[effect].is_latched
   @matrix.columns[effect]
-    .filter(link => if is_latched { @signals[link.cause].is_on } else { @acts(link) })
+    .filter(link => if is_latched { @is_live(effect, link) } else { @acts(effect, link) })
     .map(link => link.cause)
 }
 
@@ -64,12 +71,12 @@ pub fn Circuit.all_blockers(self, effect: Size) -> List<Size> {
   graph.reachable(@blockers(effect), signal => @blockers(signal)).keys().sorted()
 }
 
-// The next time at which an intersection starts to act, if nothing else changes first.
+// The next time at which a bypass or a delay runs out.
 pub fn Circuit.next_deadline(self) -> Moment? {
-  var earliest: Moment? = none
+  var earliest = @bypasses.grants.map(grant => grant.until).min()
   for column in @matrix.columns {
     for link in column {
-      due = @deadline(link) else continue
+      due = @delay_end(link) else continue
       earliest = min(due, earliest else due)
     }
   }
@@ -77,18 +84,14 @@ pub fn Circuit.next_deadline(self) -> Moment? {
   earliest
 }
 
-fn Circuit.deadline(self, link: Link) -> Moment? {
+// When an intersection's delay runs out, if it's running.
+fn Circuit.delay_end(self, link: Link) -> Moment? {
+  :delayed(delay) = link.mark else return none
   cause = @signals[link.cause]
-  if not cause.is_on { return none }
-  due = match link.mark {
-    :immediate | :latched => cause.on_since
-    :blocks_reset => return none
+  if not cause.is_on or @now - cause.on_since >= delay { return none }
 
-    // `+` would stop at the last Moment, and cut short a delay that ends beyond it.
-    :delayed(delay) => try Moment.checked_from_micros(cause.on_since.micros() + delay.micros())
-  }
-
-  if due > @now { due } else { none }
+  // `+` would stop at the last Moment, and cut short a delay that ends beyond it.
+  Moment.checked_from_micros(cause.on_since.micros() + delay.micros())
 }
 
 // Moves the clock to the target, or to the next deadline if that comes first.
@@ -97,6 +100,7 @@ pub fn Circuit.step_toward(edit self, target: Moment) {
 
   if @next_deadline() is some(due) and due <= target {
     @now = due
+    @bypasses.expire(due)
     @settle()
   } else {
     @now = target
@@ -107,6 +111,18 @@ pub fn Circuit.set(edit self, input: Size, is_on: Bool) {
   require input < @matrix.input_count
 
   @signals[input].switch(is_on, @now)
+  @settle()
+}
+
+pub fn Circuit.bypass(edit self, take grant: Grant) {
+  require grant.until > @now
+
+  @bypasses.add(grant)
+  @settle()
+}
+
+pub fn Circuit.end_bypass(edit self, name: Str) {
+  @bypasses.cancel(name)
   @settle()
 }
 
@@ -123,7 +139,7 @@ fn Circuit.settle(edit self) {
   for effect in @matrix.input_count..@signals.size {
     var is_driven = false, is_latched = @signals[effect].is_latched
     for link in @matrix.columns[effect] {
-      if not @acts(link) { continue }
+      if not @acts(effect, link) { continue }
       is_driven = true
       if link.mark is :latched { is_latched = true }
     }

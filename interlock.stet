@@ -6,6 +6,7 @@
 
 pub module
 
+import ./bypasses { Cell, Grant }
 import ./circuit { Circuit }
 import ./matrix { Matrix }
 
@@ -17,6 +18,11 @@ pub type PanelError =
   | out_of_order(Moment)  // The panel has already reached this later time.
   | unknown_input(Text)
   | unknown_effect(Text)
+  | unmarked(Text, Text)  // The matrix has no intersection of this cause and this effect.
+  | empty_bypass(Text)
+  | bypass_already_over(Text)
+  | bypass_name_in_use(Text)
+  | unknown_bypass(Text)
 
 pub PanelError is Shown {
   fn text(self) -> Text {
@@ -24,8 +30,19 @@ pub PanelError is Shown {
       :out_of_order(now) => "time can't go back, and the panel has reached {now}"
       :unknown_input(name) => "{name} isn't a declared input"
       :unknown_effect(name) => "{name} isn't a declared effect"
+      :unmarked(cause, effect) => "{cause} isn't marked against {effect}"
+      :empty_bypass(name) => "the bypass {name} names no intersection"
+      :bypass_already_over(name) => "the bypass {name} has to end after it starts"
+      :bypass_name_in_use(name) => "a bypass called {name} is already in force"
+      :unknown_bypass(name) => "no bypass called {name} is in force"
     }
   }
+}
+
+pub data Bypass {
+  name: Text,  // Any name that no other bypass in force has, such as a permit's number.
+  intersections: List<(Text, Text)>,  // Each is a cause and an effect.
+  until: Moment,  // The first instant that it no longer covers.
 }
 
 // Why an effect is on, and what it would take to release it.
@@ -64,8 +81,28 @@ pub fn Panel.set(edit self, at: Moment, input: Str, is_on: Bool) fails PanelErro
   @circuit.set(number, is_on)
 }
 
-// Releases a latched effect, if all of its causes are clear. A request that's blocked isn't
-// remembered, so nothing restarts by surprise when the causes clear later.
+// Makes the panel ignore some intersections for a time. It releases no latch, but a bypassed cause
+// doesn't block a reset. Bypasses may overlap, so to extend one, start another before it ends.
+pub fn Panel.bypass(edit self, at: Moment, bypass: Bypass) fails PanelError {
+  // Whoever gives an empty list may mean "all of them", and would think that they were covered.
+  if bypass.intersections.is_empty() { fail :empty_bypass(bypass.name) }
+  if bypass.until <= at { fail :bypass_already_over(bypass.name) }
+  if @has_bypass(bypass.name, at) { fail :bypass_name_in_use(bypass.name) }
+  cells = bypass.intersections.map(((cause, effect)) => @find_cell(cause, effect))
+
+  @advance(at)
+  @circuit.bypass(Grant { name: bypass.name, cells, until: bypass.until })
+}
+
+// Ends a bypass early.
+pub fn Panel.end_bypass(edit self, at: Moment, name: Str) fails PanelError {
+  if not @has_bypass(name, at) { fail :unknown_bypass(name) }
+  @advance(at)
+  @circuit.end_bypass(name)
+}
+
+// Releases a latched effect, if all of its unbypassed causes are clear. A request that's blocked
+// isn't remembered, so nothing restarts by surprise when the causes clear later.
 pub fn Panel.reset(edit self, at: Moment, effect: Str) -> ResetResult fails PanelError {
   number = @find_effect(effect)
   @advance(at)
@@ -76,7 +113,7 @@ pub fn Panel.reset(edit self, at: Moment, effect: Str) -> ResetResult fails Pane
 // The time that the panel has reached.
 pub fn Panel.now(self) -> Moment { @circuit.now }
 
-// When to call `advance` next, if nothing else happens first. No effect changes before then.
+// When to call `advance` next, if nothing else happens first. No answer changes before then.
 pub fn Panel.next_deadline(self) -> Moment? { @circuit.next_deadline() }
 
 pub fn Panel.is_in_force(self, effect: Str) -> Bool fails PanelError {
@@ -97,6 +134,20 @@ pub fn Panel.holds(self) -> List<Hold> {
   @circuit.effects_on().map(effect => @describe_hold(effect))
 }
 
+// The bypasses that are in force, oldest first.
+pub fn Panel.bypasses(self) -> List<Bypass> {
+  names = @circuit.matrix.names
+  @circuit.bypasses.grants.map(grant => Bypass {
+    name: grant.name,
+    intersections: grant.cells.map(cell => (names[cell.cause], names[cell.effect])),
+    until: grant.until,
+  })
+}
+
+fn Panel.has_bypass(self, name: Str, at: Moment) -> Bool {
+  @circuit.bypasses.grants.any(grant => grant.name == name and at < grant.until)
+}
+
 fn Panel.describe_hold(self, effect: Size) -> Hold {
   upstream = @circuit.all_blockers(effect)
   Hold {
@@ -114,6 +165,15 @@ fn Panel.find_input(self, name: Str) -> Size {
 
 fn Panel.find_effect(self, name: Str) -> Size {
   @circuit.matrix.find_effect(name) else fail PanelError.unknown_effect(name)
+}
+
+fn Panel.find_cell(self, cause_name: Str, effect_name: Str) -> Cell {
+  effect = @find_effect(effect_name)
+  link = @circuit.matrix.columns[effect].first_where(link => {
+    @circuit.matrix.names[link.cause] == cause_name
+  }) else fail PanelError.unmarked(cause_name, effect_name)
+
+  Cell { cause: link.cause, effect }
 }
 
 fn Panel.names(self, signals: [Size]) -> List<Text> {

@@ -1,0 +1,35 @@
+// The bypasses that are in force, with an index of the intersections that they cover.
+
+// An intersection, by the numbers of its signals.
+pub data Cell { cause: Size, effect: Size }
+
+pub data Grant { name: Text, cells: List<Cell>, until: Moment }
+
+pub type Bypasses { pub readonly grants: List<Grant>, covered: Set<Cell> }
+
+pub fn Bypasses.new() -> Bypasses { Bypasses { grants: [], covered: Set() } }
+
+pub fn Bypasses.covers(self, cell: Cell) -> Bool { @covered.has(cell) }
+
+pub fn Bypasses.add(edit self, take grant: Grant) {
+  @covered.extend(grant.cells)
+  @grants.push(grant)
+}
+
+pub fn Bypasses.cancel(edit self, name: Str) {
+  @grants.retain(grant => grant.name != name)
+  @covered = cells_of(@grants)
+}
+
+pub fn Bypasses.expire(edit self, now: Moment) {
+  if @grants.all(grant => now < grant.until) { return }
+  @grants.retain(grant => now < grant.until)
+  @covered = cells_of(@grants)
+}
+
+// The index is rebuilt when a bypass ends, since another may cover some of the same cells.
+fn cells_of(grants: [Grant]) -> Set<Cell> {
+  var cells = Set<Cell>()
+  for grant in grants { cells.extend(grant.cells) }
+  cells
+}
