@@ -8,6 +8,7 @@ pub module
 
 import ./bypasses { Cell, Grant }
 import ./circuit { Circuit }
+import ./journal { Entry, Journal }
 import ./matrix { Matrix }
 
 pub type Mark = matrix.Mark
@@ -56,7 +57,15 @@ pub data Hold {
 
 pub type ResetResult = released | not_latched | blocked(Hold)
 
-pub type Panel { circuit: Circuit }
+// One unbroken time for which an effect was on.
+pub data Episode {
+  effect: Text,
+  started: Moment,
+  ended: Moment?,            // None while it lasts.
+  first_causes: List<Text>,  // All that reached the effect at the instant when it started.
+}
+
+pub type Panel { circuit: Circuit, journal: Journal }
 
 // Makes a panel whose inputs are all clear. `inputs` are the causes that come from outside.
 pub fn Panel.new(
@@ -65,13 +74,17 @@ pub fn Panel.new(
   intersections: [Intersection],
   start: Moment,
 ) -> Panel fails MatrixError {
-  Panel { circuit: Circuit.new(Matrix.new(inputs, effects, intersections), start) }
+  checked = Matrix.new(inputs, effects, intersections)
+  Panel { journal: Journal.new(checked.names.size), circuit: Circuit.new(checked, start) }
 }
 
 // Lets time pass.
 pub fn Panel.advance(edit self, to: Moment) fails PanelError {
   if to < @now() { fail PanelError.out_of_order(@now()) }
-  while @circuit.now < to { @circuit.step_toward(to) }
+  while @circuit.now < to {
+    @circuit.step_toward(to)
+    @journal.observe(@circuit)
+  }
 }
 
 // Turns an input on, or clears it. Repeating its present state doesn't restart a delay.
@@ -79,6 +92,7 @@ pub fn Panel.set(edit self, at: Moment, input: Str, is_on: Bool) fails PanelErro
   number = @find_input(input)
   @advance(at)
   @circuit.set(number, is_on)
+  @journal.observe(@circuit)
 }
 
 // Makes the panel ignore some intersections for a time. It releases no latch, but a bypassed cause
@@ -92,6 +106,7 @@ pub fn Panel.bypass(edit self, at: Moment, bypass: Bypass) fails PanelError {
 
   @advance(at)
   @circuit.bypass(Grant { name: bypass.name, cells, until: bypass.until })
+  @journal.observe(@circuit)
 }
 
 // Ends a bypass early.
@@ -99,6 +114,7 @@ pub fn Panel.end_bypass(edit self, at: Moment, name: Str) fails PanelError {
   if not @has_bypass(name, at) { fail :unknown_bypass(name) }
   @advance(at)
   @circuit.end_bypass(name)
+  @journal.observe(@circuit)
 }
 
 // Releases a latched effect, if all of its unbypassed causes are clear. A request that's blocked
@@ -106,7 +122,12 @@ pub fn Panel.end_bypass(edit self, at: Moment, name: Str) fails PanelError {
 pub fn Panel.reset(edit self, at: Moment, effect: Str) -> ResetResult fails PanelError {
   number = @find_effect(effect)
   @advance(at)
-  if @circuit.reset(number) { return :released }
+  if @circuit.reset(number) {
+    @journal.observe(@circuit)
+    @journal.note_reset(number)
+    return :released
+  }
+
   if @circuit.signals[number].is_latched { :blocked(@describe_hold(number)) } else { :not_latched }
 }
 
@@ -142,6 +163,40 @@ pub fn Panel.bypasses(self) -> List<Bypass> {
     intersections: grant.cells.map(cell => (names[cell.cause], names[cell.effect])),
     until: grant.until,
   })
+}
+
+// Every episode, in the order in which they started.
+pub fn Panel.episodes(self) -> List<Episode> {
+  var episodes = List<Episode>()
+  for effect, entries in @journal.entries {
+    for entry in entries { episodes.push(@describe_episode(effect, entry)) }
+  }
+
+  episodes.sort_by(episode => episode.started)
+  episodes
+}
+
+// An effect's present episode, or else the last one that the panel has kept.
+pub fn Panel.latest_episode(self, effect: Str) -> Episode? fails PanelError {
+  number = @find_effect(effect)
+  @describe_episode(number, try @journal.entries[number].last())
+}
+
+// Removes and returns the episodes that ended before the present instant. A program that runs for
+// long should call this now and then, since the panel otherwise keeps them all.
+pub fn Panel.take_ended_episodes(edit self) -> List<Episode> {
+  ended = @episodes().filter(episode => episode.ended is some(end) and end < @now())
+  @journal.drop_finished(@now())
+  ended
+}
+
+fn Panel.describe_episode(self, effect: Size, entry: Entry) -> Episode {
+  Episode {
+    effect: @circuit.matrix.names[effect],
+    started: entry.started,
+    ended: entry.ended,
+    first_causes: @names(entry.first_causes.keys().sorted()),
+  }
 }
 
 fn Panel.has_bypass(self, name: Str, at: Moment) -> Bool {
