@@ -1,0 +1,75 @@
+// A slow, plain version of the rules. It visits every second, and calls none of the package's code.
+
+import interlock { Bypass, Episode, Intersection }
+import ./helpers { at }
+
+pub data Model {
+  signals: List<Text>,  // Each is after its causes.
+  cells: List<Intersection>,
+  second: Int = 0,
+  inputs_on: Set<Text> = Set(),
+  latched: Set<Text> = Set(),
+  bypasses: List<Bypass> = [],
+  seconds_on: Map<Text, Int> = Map(),
+  episodes: List<Episode> = [],
+  open_episodes: Map<Text, Size> = Map(),
+}
+
+pub fn Model.is_on(self, name: Str) -> Bool {
+  @inputs_on.has(name) or @latched.has(name) or not @acting(name).is_empty()
+}
+
+pub fn Model.unbypassed(self, effect: Str) -> List<Intersection> {
+  @cells.filter(cell => cell.effect == effect and @is_on(cell.cause) and not @is_bypassed(cell))
+}
+
+fn Model.is_bypassed(self, cell: Intersection) -> Bool {
+  @bypasses.any(bypass => bypass.intersections.has((cell.cause, cell.effect)))
+}
+
+fn Model.acting(self, effect: Str) -> List<Intersection> {
+  @unbypassed(effect).filter(cell => match cell.mark {
+    :immediate | :latched => true
+    :delayed(delay) => (@seconds_on.get(cell.cause) else 0) >= delay.seconds()
+    :blocks_reset => false
+  })
+}
+
+pub fn Model.tick(edit self) {
+  on = @signals.filter(name => @is_on(name))
+  @seconds_on = Map.of(on, name => (name, (@seconds_on.get(name) else 0) + 1))
+  @open_episodes.retain((name, _) => on.has(name))
+  @second += 1
+  now = at(@second)
+  @bypasses.retain(bypass => bypass.until != now)
+  @update()
+}
+
+// Says whether the reset succeeded.
+pub fn Model.reset(edit self, effect: Str) -> Bool {
+  if not @latched.has(effect) or not @unbypassed(effect).is_empty() { return false }
+  _ = @latched.swap_remove(effect)
+  @update()
+  _ = @open_episodes.swap_remove(effect)
+  true
+}
+
+// Sets the latches and writes up the episodes, after any change.
+pub fn Model.update(edit self) {
+  now = at(@second)
+  for effect in copy @signals {
+    acting = @acting(effect)
+    if acting.any(cell => cell.mark == :latched) { @latched.add(effect) }
+    if not acting.is_empty() and not @open_episodes.has(effect) {
+      @open_episodes[effect] = @episodes.size
+      @episodes.push(Episode { effect, started: now, ended: none, first_causes: [] })
+    }
+
+    index = @open_episodes.get(effect) else continue
+    @episodes[index].ended = if @is_on(effect) { none } else { now }
+    if @episodes[index].started == now {
+      known = @episodes[index].first_causes + acting.map(cell => cell.cause)
+      @episodes[index].first_causes = @signals.filter(name => known.has(name))
+    }
+  }
+}
