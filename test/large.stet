@@ -1,0 +1,76 @@
+// Times a panel on a plant-sized matrix, and on the shapes that cost it most.
+import interlock { Bypass, Intersection, Mark, Panel }
+import random
+
+fn at(seconds: Int) -> Moment { Moment.epoch() + seconds * 1s }
+
+fn numbered(prefix: Str, count: Size) -> List<Text> { List.filled_by(count, n => "{prefix}{n}") }
+
+fn timed<E>(title: Str, work: fn() -> Int fails E) {
+  start = Clock.monotonic()
+  episodes = work()
+  Console.print("{title}: {episodes} episodes in {Clock.monotonic() - start}")
+}
+
+fn plant() -> Int {
+  inputs = numbered("in", 2000)
+  effects = numbered("out", 500)
+  marks: List<Mark> = [:immediate, :delayed(5s), :latched, :blocks_reset]
+  cells = List.filled_by(10_000, n => Intersection {
+    cause: inputs[n % inputs.size],
+    effect: effects[n / 20],
+    mark: marks[n % marks.size],
+  })
+
+  var panel = Panel.new(inputs, effects, cells, at(0)), rng = random.new(1)
+  for second in 0..100_000 {
+    cell = cells[rng.below(cells.size)]
+    match second % 100 {
+      0 => panel.bypass(at(second), Bypass {
+        name: "permit {second}",
+        intersections: [(cell.cause, cell.effect)],
+        until: at(second) + 1h,
+      })
+      1..=20 => _ = panel.reset(at(second), cell.effect)
+      else => panel.set(at(second), cell.cause, rng.below(10) == 0)
+    }
+  }
+
+  panel.episodes().size
+}
+
+fn chain() -> Int {
+  effects = numbered("out", 10_000)
+  cells = List.filled_by(effects.size, n => Intersection {
+    cause: if n == 0 { "in" } else { effects[n - 1] },
+    effect: effects[n],
+    mark: :delayed(1s),
+  })
+
+  var panel = Panel.new(["in"], effects, cells, at(0))
+  panel.set(at(0), "in", true)
+  panel.advance(at(effects.size))
+  if panel.holds().any(hold => hold.inputs_to_clear != ["in"]) { panic("a hold lost its input") }
+  if panel.episodes().last()?.started != at(effects.size) { panic("the delays don't add up") }
+  panel.episodes().size
+}
+
+fn tie() -> Int {
+  inputs = numbered("in", 10_000)
+  cells = inputs.map(cause => Intersection { cause, effect: "out", mark: :latched })
+  var panel = Panel.new(inputs, ["out"], cells, at(0))
+  for input in inputs { panel.set(at(1), input, true) }
+  if panel.latest_episode("out")?.first_causes != inputs { panic("a first cause is missing") }
+  intersections: List<(Text, Text)> = inputs.map(input => (input, "out"))
+  panel.bypass(at(2), Bypass { name: "all", intersections, until: at(9) })
+  if panel.reset(at(3), "out") != :released { panic("a bypassed cause blocked the reset") }
+  panel.advance(at(9))
+  if not panel.is_in_force("out") { panic("the bypass didn't end") }
+  panel.episodes().size
+}
+
+fn main() {
+  timed("100,000 calls on 10,000 intersections", plant)
+  timed("a chain of 10,000 delays, and all of its holds", chain)
+  timed("10,000 causes in one instant, and a bypass of them all", tie)
+}
