@@ -6,6 +6,9 @@ pub data Cell { cause: Size, effect: Size }
 pub data Grant { name: Text, cells: List<Cell>, until: Moment }
 
 pub type Bypasses { pub readonly grants: List<Grant>, covered: Set<Cell> }
+  claim every cell: Cell {
+    @covered.has(cell) == @grants.any(grant => grant.cells.has(cell))
+  }
 
 pub fn Bypasses.new() -> Bypasses { Bypasses { grants: [], covered: Set() } }
 
@@ -29,6 +32,10 @@ pub fn Bypasses.expire(edit self, now: Moment) {
 
 // The index is rebuilt when a bypass ends, since another may cover some of the same cells.
 fn cells_of(grants: [Grant]) -> Set<Cell> {
+  claim every cell: Cell {
+    result.has(cell) == grants.any(grant => grant.cells.has(cell))
+  }
+
   var cells = Set<Cell>()
   for grant in grants { cells.extend(grant.cells) }
   cells

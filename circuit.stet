@@ -27,8 +27,23 @@ pub type Circuit {
   pub readonly signals: List<Signal>,
   pub readonly bypasses: Bypasses,
 }
+  claim @signals.size == @matrix.names.size
+  claim every grant in @bypasses.grants { @now < grant.until }
+  claim every pub method {
+    if (old self).is_settled() { @is_settled() and @latched_with_cause(old @signals) }
+  }
+  claim every pub method {
+    every number, before in old @signals { keeps_time(before, @signals[number], @now) }
+  }
+  claim every pub method except [reset] {
+    every effect, signal in old @signals {
+      if signal.is_latched { @signals[effect].is_latched }
+    }
+  }
 
 pub fn Circuit.new(take matrix: Matrix, now: Moment) -> Circuit {
+  claim result.is_settled()
+
   signals = List.filled(matrix.names.size, Signal { on_since: now })
   Circuit { matrix, now, signals, bypasses: Bypasses.new() }
 }
@@ -41,6 +56,9 @@ fn Circuit.is_live(self, effect: Size, link: Link) -> Bool {
 // Whether an intersection is driving its effect. A delay runs even during a bypass, so that the
 // bypass can't hold the effect off past its own end.
 pub fn Circuit.acts(self, effect: Size, link: Link) -> Bool {
+  require link.cause < @signals.size
+  claim result == @calls_for(effect, link, @now)
+
   @is_live(effect, link) and match link.mark {
     :immediate | :latched => true
     :delayed(delay) => @now - @signals[link.cause].on_since >= delay
@@ -49,6 +67,10 @@ pub fn Circuit.acts(self, effect: Size, link: Link) -> Bool {
 }
 
 pub fn Circuit.effects_on(self) -> List<Size> {
+  claim every number, signal in @signals {
+    result.has(number) == (number >= @matrix.input_count and signal.is_on)
+  }
+
   var effects = List<Size>()
   for effect in @matrix.input_count..@signals.size {
     if @signals[effect].is_on { effects.push(effect) }
@@ -73,6 +95,14 @@ pub fn Circuit.all_blockers(self, effect: Size) -> List<Size> {
 
 // The next time at which a bypass or a delay runs out.
 pub fn Circuit.next_deadline(self) -> Moment? {
+  claim if result is some(due) { due > @now }
+  claim every grant in @bypasses.grants { result is some(due) and due <= grant.until }
+  claim every column in @matrix.columns {
+    every link in column {
+      if @delay_end(link) is some(end) { result is some(due) and due <= end }
+    }
+  }
+
   var earliest = @bypasses.grants.map(grant => grant.until).min()
   for column in @matrix.columns {
     for link in column {
@@ -97,11 +127,22 @@ fn Circuit.delay_end(self, link: Link) -> Moment? {
 // Moves the clock to the target, or to the next deadline if that comes first.
 pub fn Circuit.step_toward(edit self, target: Moment) {
   require target > @now
+  claim old @now < @now <= target
+
+  // No effect should have changed at any instant that was skipped.
+  claim every time: Moment {
+    if (old self).is_settled() and old @now <= time < @now {
+      every effect in @matrix.input_count..@signals.size { (old self).is_right(effect, time) }
+    }
+  }
+
+  // Every bypass lasts until its end, and no longer.
+  claim @bypasses.grants == (old @bypasses.grants).filter(grant => @now < grant.until)
 
   if @next_deadline() is some(due) and due <= target {
     @now = due
     @bypasses.expire(due)
-    @settle()
+    @settle(from: @matrix.input_count)
   } else {
     @now = target
   }
@@ -109,34 +150,61 @@ pub fn Circuit.step_toward(edit self, target: Moment) {
 
 pub fn Circuit.set(edit self, input: Size, is_on: Bool) {
   require input < @matrix.input_count
+  claim every other in 0..@matrix.input_count {
+    @signals[other].is_on == if other == input { is_on } else { (old @signals)[other].is_on }
+  }
 
   @signals[input].switch(is_on, @now)
-  @settle()
+  @settle(from: @matrix.input_count)
 }
 
 pub fn Circuit.bypass(edit self, take grant: Grant) {
   require grant.until > @now
+  claim @bypasses.grants == old @bypasses.grants + [old grant]
 
   @bypasses.add(grant)
-  @settle()
+  @settle(from: @matrix.input_count)
 }
 
 pub fn Circuit.end_bypass(edit self, name: Str) {
+  claim @bypasses.grants == (old @bypasses.grants).filter(grant => grant.name != name)
+
   @bypasses.cancel(name)
-  @settle()
+  @settle(from: @matrix.input_count)
 }
 
 // Releases an effect's latch if nothing blocks it, and says whether it did.
 pub fn Circuit.reset(edit self, effect: Size) -> Bool {
+  require @matrix.input_count <= effect < @signals.size
+  claim result == (old @signals[effect].is_latched and (old self).is_clear(effect))
+  claim if not result { identical(self, old self) }
+  claim if result { not @signals[effect].is_on and @is_clear(effect) }
+  claim every other, signal in old @signals {
+    if other != effect and signal.is_latched { @signals[other].is_latched }
+  }
+
   if not @signals[effect].is_latched or not @blockers(effect).is_empty() { return false }
   @signals[effect].is_latched = false
-  @settle()
+  @settle(from: effect)
   true
 }
 
-// One pass is enough, since every effect comes after its causes.
-fn Circuit.settle(edit self) {
-  for effect in @matrix.input_count..@signals.size {
+// Works out the effects from a given one on. One pass is enough, since each comes after its causes.
+fn Circuit.settle(edit self, from: Size) {
+  require @matrix.input_count <= from <= @signals.size
+  claim every earlier in 0..from { @signals[earlier] == (old @signals)[earlier] }
+  claim @latched_with_cause(old @signals)
+  claim every number, before in old @signals { keeps_time(before, @signals[number], @now) }
+  claim identical(self, Circuit { ..old self, signals: @signals })
+  claim every effect in from..@signals.size { @is_right(effect, @now) }
+
+  claim every effect, signal in old @signals {
+    if signal.is_latched { @signals[effect].is_latched }
+  }
+
+  for effect in from..@signals.size {
+    invariant every done in from..effect { @is_right(done, @now) }
+
     var is_driven = false, is_latched = @signals[effect].is_latched
     for link in @matrix.columns[effect] {
       if not @acts(effect, link) { continue }
@@ -146,5 +214,59 @@ fn Circuit.settle(edit self) {
 
     @signals[effect].is_latched = is_latched
     @signals[effect].switch(is_driven or is_latched, @now)
+  }
+}
+
+// The claims are written in these terms, which are never compiled and share nothing with the code.
+
+// Whether a cause is on, with no bypass that names its intersection and is still running.
+pub spec fn Circuit.is_unbypassed(self, effect: Size, link: Link, time: Moment) -> Bool {
+  link.cause < @signals.size and @signals[link.cause].is_on and every grant in @bypasses.grants {
+    time >= grant.until or not grant.cells.has(Cell { cause: link.cause, effect })
+  }
+}
+
+pub spec fn Circuit.calls_for(self, effect: Size, link: Link, time: Moment) -> Bool {
+  @is_unbypassed(effect, link, time) and match link.mark {
+    :immediate | :latched => true
+    :delayed(delay) => time.micros() >= @signals[link.cause].on_since.micros() + delay.micros()
+    :blocks_reset => false
+  }
+}
+
+// An effect is on just when it's latched or a cause calls for it, and no latch has been missed.
+pub spec fn Circuit.is_right(self, effect: Size, time: Moment) -> Bool {
+  signal = @signals[effect]
+  column = @matrix.columns[effect]
+  signal.is_on == (signal.is_latched or any link in column { @calls_for(effect, link, time) })
+    and every link in column {
+      if link.mark is :latched and @calls_for(effect, link, time) { signal.is_latched }
+    }
+}
+
+pub spec fn Circuit.is_settled(self) -> Bool {
+  every effect in @matrix.input_count..@signals.size { @is_right(effect, @now) }
+}
+
+// A signal's delays count from when it comes on, and only a break that takes time restarts them.
+pub spec fn keeps_time(before: Signal, after: Signal, now: Moment) -> Bool {
+  restarts = after.is_on and not before.is_on and before.last_dropped != now
+  drops = before.is_on and not after.is_on
+  after.on_since == (if restarts { now } else { before.on_since })
+    and after.last_dropped == (if drops { some(now) } else { before.last_dropped })
+}
+
+pub spec fn Circuit.is_clear(self, effect: Size) -> Bool {
+  every link in @matrix.columns[effect] { not @is_unbypassed(effect, link, @now) }
+}
+
+// Each latch that's new has a latched intersection that calls for it.
+pub spec fn Circuit.latched_with_cause(self, before: [Signal]) -> Bool {
+  before.size == @signals.size and every effect, signal in @signals {
+    if signal.is_latched and not before[effect].is_latched {
+      any link in @matrix.columns[effect] {
+        link.mark is :latched and @calls_for(effect, link, @now)
+      }
+    }
   }
 }

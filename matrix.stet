@@ -45,6 +45,11 @@ pub type Matrix {
   pub readonly columns: List<List<Link>>,  // Each signal has one, and an input's is empty.
   numbers: Map<Text, Size>,
 }
+  where input_count <= names.size and columns.size == names.size,
+    every effect, column in columns {
+      every link in column { link.cause < effect }
+    },
+    every name, number in numbers { number < names.size and names[number] == name }
 
 pub fn Matrix.new(inputs: [Text], effects: [Text], intersections: [Intersection]) -> Matrix {
   check_names(inputs + effects)
