@@ -66,6 +66,16 @@ pub data Episode {
 }
 
 pub type Panel { circuit: Circuit, journal: Journal }
+  claim @circuit.is_settled() and @journal.is_current(@circuit)
+  claim every pub method {
+    if fails { identical(self, old self) }
+  }
+  claim every pub method { identical(@circuit.matrix, old @circuit.matrix) }
+  claim every pub method except [reset] {
+    every effect, signal in old @circuit.signals {
+      if signal.is_latched { @circuit.signals[effect].is_latched }
+    }
+  }
 
 // Makes a panel whose inputs are all clear. `inputs` are the causes that come from outside.
 pub fn Panel.new(
@@ -80,8 +90,14 @@ pub fn Panel.new(
 
 // Lets time pass.
 pub fn Panel.advance(edit self, to: Moment) fails PanelError {
+  claim fails == (to < old @now())
+  claim if succeeds { @now() == to }
+  claim terminates
+
   if to < @now() { fail PanelError.out_of_order(@now()) }
   while @circuit.now < to {
+    decreases to.micros() - @circuit.now.micros()
+
     @circuit.step_toward(to)
     @journal.observe(@circuit)
   }
@@ -89,6 +105,13 @@ pub fn Panel.advance(edit self, to: Moment) fails PanelError {
 
 // Turns an input on, or clears it. Repeating its present state doesn't restart a delay.
 pub fn Panel.set(edit self, at: Moment, input: Str, is_on: Bool) fails PanelError {
+  claim fails == (at < old @now() or (old @circuit.matrix).find_input(input) is none)
+  claim if succeeds {
+    @now() == at
+      and @circuit.matrix.find(input) is some(number)
+      and @circuit.signals[number].is_on == is_on
+  }
+
   number = @find_input(input)
   @advance(at)
   @circuit.set(number, is_on)
@@ -98,6 +121,13 @@ pub fn Panel.set(edit self, at: Moment, input: Str, is_on: Bool) fails PanelErro
 // Makes the panel ignore some intersections for a time. It releases no latch, but a bypassed cause
 // doesn't block a reset. Bypasses may overlap, so to extend one, start another before it ends.
 pub fn Panel.bypass(edit self, at: Moment, bypass: Bypass) fails PanelError {
+  claim if succeeds {
+    @circuit.bypasses.grants.last() is some(grant)
+      and grant.until == bypass.until
+      and grant.cells.size == bypass.intersections.size
+      and every index, cell in grant.cells { @is_called(cell, bypass.intersections[index]) }
+  }
+
   // Whoever gives an empty list may mean "all of them", and would think that they were covered.
   if bypass.intersections.is_empty() { fail :empty_bypass(bypass.name) }
   if bypass.until <= at { fail :bypass_already_over(bypass.name) }
@@ -120,6 +150,22 @@ pub fn Panel.end_bypass(edit self, at: Moment, name: Str) fails PanelError {
 // Releases a latched effect, if all of its unbypassed causes are clear. A request that's blocked
 // isn't remembered, so nothing restarts by surprise when the causes clear later.
 pub fn Panel.reset(edit self, at: Moment, effect: Str) -> ResetResult fails PanelError {
+  claim fails == (at < old @now() or (old @circuit.matrix).find_effect(effect) is none)
+  claim if succeeds and @circuit.matrix.find(effect) is some(number) {
+    @now() == at and match result {
+      :released => @circuit.is_clear(number) and not @circuit.signals[number].is_on
+      :blocked(_) => @circuit.signals[number].is_latched and not @circuit.is_clear(number)
+      :not_latched => not @circuit.signals[number].is_latched
+    }
+  }
+
+  // No other latch is ever released.
+  claim every number, signal in old @circuit.signals {
+    if signal.is_latched and not @circuit.signals[number].is_latched {
+      succeeds and result is :released and @circuit.matrix.find(effect) == number
+    }
+  }
+
   number = @find_effect(effect)
   @advance(at)
   if @circuit.reset(number) {
@@ -223,6 +269,8 @@ fn Panel.find_effect(self, name: Str) -> Size {
 }
 
 fn Panel.find_cell(self, cause_name: Str, effect_name: Str) -> Cell {
+  claim if succeeds { @is_called(result, (cause_name, effect_name)) }
+
   effect = @find_effect(effect_name)
   link = @circuit.matrix.columns[effect].first_where(link => {
     @circuit.matrix.names[link.cause] == cause_name
@@ -233,4 +281,11 @@ fn Panel.find_cell(self, cause_name: Str, effect_name: Str) -> Cell {
 
 fn Panel.names(self, signals: [Size]) -> List<Text> {
   signals.map(signal => @circuit.matrix.names[signal])
+}
+
+spec fn Panel.is_called(self, cell: Cell, pair: (Text, Text)) -> Bool {
+  names = @circuit.matrix.names
+  cell.cause < names.size
+    and cell.effect < names.size
+    and (names[cell.cause], names[cell.effect]) == pair
 }

@@ -4,8 +4,9 @@ import ./circuit { Circuit }
 
 pub data Entry { started: Moment, ended: Moment?, was_reset: Bool, first_causes: Set<Size> }
 
-// Each signal has a list of entries, oldest first, and only the last can be open.
+// Each signal has a list of entries, oldest first.
 pub type Journal { pub readonly entries: List<List<Entry>> }
+  claim every entries in @entries { is_orderly(entries) }
 
 pub fn Journal.new(signal_count: Size) -> Journal {
   Journal { entries: List.filled(signal_count, List<Entry>()) }
@@ -13,6 +14,12 @@ pub fn Journal.new(signal_count: Size) -> Journal {
 
 // Has to be called after every change to the circuit, or a short episode would be missed.
 pub fn Journal.observe(edit self, circuit: Circuit) {
+  require @entries.size == circuit.signals.size
+  claim @is_current(circuit)
+  claim every effect, before in old @entries {
+    only_adds_ties(before, @entries[effect], circuit, effect)
+  }
+
   for effect in circuit.matrix.input_count..circuit.signals.size {
     if circuit.signals[effect].is_on {
       note_on(edit @entries[effect], circuit, effect)
@@ -24,12 +31,17 @@ pub fn Journal.observe(edit self, circuit: Circuit) {
 
 // Marks an effect's latest episode as ended by a reset, so that the next trip starts a new one.
 pub fn Journal.note_reset(edit self, effect: Size) {
+  require effect < @entries.size and @entries[effect].last()?.ended is not none
+
   edit entries = @entries[effect]
   entries[entries.size - 1].was_reset = true
 }
 
 // Drops the episodes that can no longer change.
 pub fn Journal.drop_finished(edit self, now: Moment) {
+  claim @entries.size == old @entries.size
+  claim every effect, before in old @entries { keeps_open(before, @entries[effect]) }
+
   for edit entries in @entries { entries.retain(entry => not entry.is_finished(now)) }
 }
 
@@ -40,6 +52,11 @@ fn Entry.is_finished(self, now: Moment) -> Bool { @ended is some(ended) and ende
 fn Entry.can_continue(self, now: Moment) -> Bool { not @was_reset and not @is_finished(now) }
 
 fn note_on(edit entries: List<Entry>, circuit: Circuit, effect: Size) {
+  require effect < circuit.signals.size
+  claim is_open(entries) and has_all_ties(entries, circuit, effect)
+  claim only_adds_ties(old entries, entries, circuit, effect)
+  claim if is_orderly(old entries) { is_orderly(entries) }
+
   now = circuit.now
   if not (entries.last() is some(last) and last.can_continue(now)) {
     entries.push(Entry { started: now, ended: none, was_reset: false, first_causes: Set() })
@@ -55,4 +72,54 @@ fn note_on(edit entries: List<Entry>, circuit: Circuit, effect: Size) {
 
 fn note_off(edit entries: List<Entry>, now: Moment) {
   if edit entries.last() is some(last) and last.ended is none { last.ended = now }
+}
+
+// The claims are written in these terms, which are never compiled.
+
+// An effect has an open episode just when it's on, and no first cause is missing from a new one.
+pub spec fn Journal.is_current(self, circuit: Circuit) -> Bool {
+  @entries.size == circuit.signals.size
+    and every effect in circuit.matrix.input_count..@entries.size {
+      is_open(@entries[effect]) == circuit.signals[effect].is_on
+        and if circuit.signals[effect].is_on { has_all_ties(@entries[effect], circuit, effect) }
+    }
+}
+
+// Only the last episode can be open, and not if it was reset.
+spec fn is_orderly(entries: [Entry]) -> Bool {
+  every index, entry in entries {
+    if entry.ended is none { index == entries.size - 1 and not entry.was_reset }
+  }
+}
+
+spec fn is_open(entries: [Entry]) -> Bool { entries.last() is some(last) and last.ended is none }
+
+spec fn keeps_open(before: [Entry], after: [Entry]) -> Bool {
+  if is_open(before) { identical(after.last(), before.last()) } else { not is_open(after) }
+}
+
+spec fn has_all_ties(entries: [Entry], circuit: Circuit, effect: Size) -> Bool {
+  if entries.last() is some(last) and last.started == circuit.now {
+    every link in circuit.matrix.columns[effect] {
+      if circuit.calls_for(effect, link, circuit.now) { last.first_causes.has(link.cause) }
+    }
+  }
+}
+
+// No episode loses its start or a first cause. One gains a first cause only at the instant when it
+// starts, and only if that cause calls for the effect.
+spec fn only_adds_ties(before: [Entry], after: [Entry], circuit: Circuit, effect: Size) -> Bool {
+  before.size <= after.size and every index, entry in after {
+    is_old = index < before.size
+    entry.started == (if is_old { before[index].started } else { circuit.now })
+      and every cause: Size {
+        if is_old and before[index].first_causes.has(cause) {
+          entry.first_causes.has(cause)
+        } else if entry.first_causes.has(cause) {
+          entry.started == circuit.now and any link in circuit.matrix.columns[effect] {
+            link.cause == cause and circuit.calls_for(effect, link, circuit.now)
+          }
+        }
+      }
+  }
 }
