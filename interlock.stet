@@ -71,6 +71,14 @@ pub type Panel { circuit: Circuit, journal: Journal }
     if fails { identical(self, old self) }
   }
   claim every pub method { identical(@circuit.matrix, old @circuit.matrix) }
+  claim every pub method except [bypass, end_bypass] {
+    @circuit.bypasses.grants == (old self).grants_at(@now())
+  }
+  claim every pub method except [set] {
+    every input in 0..@circuit.matrix.input_count {
+      @circuit.signals[input].is_on == (old @circuit.signals)[input].is_on
+    }
+  }
   claim every pub method except [reset] {
     every effect, signal in old @circuit.signals {
       if signal.is_latched { @circuit.signals[effect].is_latched }
@@ -96,9 +104,12 @@ pub fn Panel.advance(edit self, to: Moment) fails PanelError {
 
   if to < @now() { fail PanelError.out_of_order(@now()) }
   while @circuit.now < to {
+    invariant @circuit.bypasses.grants == (old self).grants_at(@circuit.now)
     decreases to.micros() - @circuit.now.micros()
 
+    spec before = @circuit.now
     @circuit.step_toward(to)
+    proof expiring_twice(old @circuit.bypasses.grants, before, @circuit.now)
     @journal.observe(@circuit)
   }
 }
@@ -123,6 +134,8 @@ pub fn Panel.set(edit self, at: Moment, input: Str, is_on: Bool) fails PanelErro
 pub fn Panel.bypass(edit self, at: Moment, bypass: Bypass) fails PanelError {
   claim if succeeds {
     @circuit.bypasses.grants.last() is some(grant)
+      and @circuit.bypasses.grants == (old self).grants_at(at) + [grant]
+      and grant.name == bypass.name
       and grant.until == bypass.until
       and grant.cells.size == bypass.intersections.size
       and every index, cell in grant.cells { @is_called(cell, bypass.intersections[index]) }
@@ -141,6 +154,10 @@ pub fn Panel.bypass(edit self, at: Moment, bypass: Bypass) fails PanelError {
 
 // Ends a bypass early.
 pub fn Panel.end_bypass(edit self, at: Moment, name: Str) fails PanelError {
+  claim if succeeds {
+    @circuit.bypasses.grants == (old self).grants_at(at).filter(grant => grant.name != name)
+  }
+
   if not @has_bypass(name, at) { fail :unknown_bypass(name) }
   @advance(at)
   @circuit.end_bypass(name)
@@ -283,9 +300,19 @@ fn Panel.names(self, signals: [Size]) -> List<Text> {
   signals.map(signal => @circuit.matrix.names[signal])
 }
 
+spec fn Panel.grants_at(self, time: Moment) -> [Grant] {
+  @circuit.bypasses.grants.filter(grant => time < grant.until)
+}
+
 spec fn Panel.is_called(self, cell: Cell, pair: (Text, Text)) -> Bool {
   names = @circuit.matrix.names
   cell.cause < names.size
     and cell.effect < names.size
     and (names[cell.cause], names[cell.effect]) == pair
+}
+
+proof fn expiring_twice(grants: [Grant], earlier: Moment, later: Moment) {
+  require earlier <= later
+  claim grants.filter(grant => earlier < grant.until).filter(grant => later < grant.until)
+    == grants.filter(grant => later < grant.until)
 }
