@@ -14,3 +14,13 @@
 5. Causes that arrive at the same instant are all recorded as first, and no later one is.
 6. If I clear all that a held effect lists, its reset succeeds, and nothing on the list is needless.
 7. A call that fails changes nothing.
+
+## Other rules
+- A bypass releases no latch. It does let a reset through, and if the cause is still on when it ends, that's a new episode.
+- A bypass or a reset sees only the changes that were given before it, even in the same instant. To extend a bypass, start another, under another name, before the first ends.
+- A bypass is refused whole if it's empty, has already ended, names an unmarked intersection or has the name of one in force. Ending one that isn't in force fails.
+- A blocked reset isn't remembered. A cause whose delay is still running blocks a reset.
+- A cause that's on for no time at all still latches. One that's off for no time at all doesn't restart its delays.
+- An effect that goes off and on in one instant stays in one episode, unless it was reset in between.
+- Episodes are kept for each effect. A first cause is the effect's own cause, so in a chain it's the effect before it.
+- A matrix is refused if a name is undeclared or declared twice, an intersection is marked twice, or a delay is negative. A delay of zero is immediate.

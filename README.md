@@ -1,3 +1,89 @@
 # interlock
 
-A Stet package that evaluates a cause and effect matrix.
+A Stet package that evaluates a cause and effect matrix, with delays, latches, timed bypasses and resets. You give it timestamped changes. It tells you which effects are in force, which causes came first, and what has to clear before a reset can succeed. It has no clock and does no input or output, so it can run live or replay a log.
+
+Add it with `stet add PATH/TO/THIS/FOLDER plant/interlock`, and then:
+
+```stet
+import plant/interlock { Bypass, Intersection, Panel }
+
+fn main() {
+  start = Clock.now()
+  var panel = Panel.new(
+    inputs: ["overheat", "low flow"],
+    effects: ["stop pump", "horn"],
+    intersections: [
+      Intersection { cause: "overheat", effect: "stop pump", mark: :latched },
+      Intersection { cause: "low flow", effect: "stop pump", mark: :delayed(5s) },
+      Intersection { cause: "stop pump", effect: "horn", mark: :immediate },
+    ],
+    start,
+  )
+
+  panel.set(start + 1s, "overheat", true)
+  Console.print(panel.in_force().join(", "))  // stop pump, horn
+
+  if panel.reset(start + 2s, "stop pump") is :blocked(hold) {
+    Console.print("clear {hold.inputs_to_clear.join(", ")}")  // clear overheat
+  }
+
+  covered: List<(Text, Text)> = [("overheat", "stop pump")]
+  panel.bypass(start + 3s, Bypass { name: "permit 17", intersections: covered, until: start + 1m })
+  Console.print("{panel.reset(start + 4s, "stop pump") is :released}")  // true
+
+  // The panel only knows the time that you give it, so advance it before you read it.
+  panel.advance(start + 2m)
+  if panel.latest_episode("stop pump") is some(episode) {
+    first = episode.first_causes.join(", ")
+    Console.print("{first} at {episode.started - start}")  // overheat at 60s
+  }
+}
+```
+demo/main.stet is a longer example.
+
+## Marks
+A cause is an input or another effect. Inputs start clear. Effects can't cause each other in a loop.
+
+| Mark | What the cause does |
+|-|-|
+| `:immediate` | Holds the effect on while it's on. |
+| `:delayed(d)` | The same, once it has been on for `d` without a break. |
+| `:latched` | Turns the effect on until it's reset with all its unbypassed causes clear, whatever their marks. |
+| `:blocks_reset` | Never trips the effect, but has to be clear for a reset. |
+
+To latch after a delay, give the cause a delayed effect of its own, and latch on that.
+
+## Calls
+| Call | What it does |
+|-|-|
+| `set(at, input, is_on)` | Turns an input on, or clears it. |
+| `bypass(at, bypass)`, `end_bypass(at, name)` | Ignores the named intersections until a set time, or stops early. Bypasses may overlap. |
+| `reset(at, effect)` | Returns `:released`, `:not_latched` or `:blocked(hold)`. |
+| `advance(to)`, `next_deadline()` | Lets time pass, and says when a delay or a bypass next runs out. |
+| `in_force()`, `is_in_force(effect)`, `bypasses()`, `now()` | The state at the time of the latest call. |
+| `holds()`, `hold(effect)` | For effects that are on: the causes that hold them, the inputs behind those, and the latches to reset first. |
+| `episodes()`, `latest_episode(effect)` | When effects came on and went off, with their first causes. |
+| `take_ended_episodes()` | Hands over the finished episodes, so that a long run doesn't keep them all. |
+
+- **Time can't go back.** An earlier timestamp fails with `:out_of_order`, so sort a log first. If your clock can jump, pass the start plus the monotonic time since then.
+- **Within one instant,** delays and bypasses run out first, and then your calls apply in order. So a cause that clears just as its delay or its bypass ends still trips.
+- **Nothing is saved.** To keep latches across a restart, log your calls and replay them.
+- **A change scans the matrix.** With 10,000 intersections that takes about 30 µs, as does each deadline that it passes (test/large.stet).
+
+## What's proved
+For every matrix and every series of calls:
+- An effect is on exactly when it's latched or an unbypassed cause calls for it, and it latches only by a latched intersection.
+- Only a reset releases a latch, and only that of the effect that it names. It succeeds exactly when the effect is latched and all its unbypassed causes are clear.
+- A bypass covers just the intersections that it names, until its end or until it's ended early.
+- As time passes, no instant is skipped at which an effect should have come on.
+- At the instant when an episode starts, every cause that calls for the effect is recorded as first. Recording a later change never adds or drops one.
+- A call that fails changes nothing.
+
+That every effect is evaluated after its causes is checked at run time, when the panel is made.
+
+## What's only tested
+Tests compare the panel with a plain model that visits every second, on generated matrices and histories. They and the examples in tests/ are what cover:
+- building the matrix from your names, and turning the panel's state back into named answers
+- where one episode ends and the next begins, and handing episodes over
+- that doing all that a hold lists releases the effect, and nothing on the list is needless
+- which matrices and bypasses are refused
