@@ -82,7 +82,7 @@ For every matrix and every series of calls:
 That every effect is evaluated after its causes is checked at run time, when the panel is made.
 
 ## What's only tested
-Tests compare the panel with a plain model that visits every second, on generated matrices and histories. They and the examples in tests/ are what cover:
+Tests compare the panel with a plain model that visits every tick, on generated matrices and histories whose ticks last from a microsecond to a year. They and the examples in tests/ are what cover:
 - building the matrix from your names, and turning the panel's state back into named answers
 - where one episode ends and the next begins, and handing episodes over
 - that doing all that a hold lists releases the effect, and nothing on the list is needless

@@ -23,6 +23,17 @@ test "a delayed effect comes on exactly when its delay runs out, and goes off wi
   expect panel.in_force() == []
 }
 
+test "a delay is kept to the microsecond, however short or long it is" {
+  delay = each(1us, 500ms, 1.5s, 3h, 100_000h + 1us)
+  var panel = panel_of([cell("a", "x", :delayed(delay))])
+  panel.set(at(1), "a", true)
+  expect panel.next_deadline() == at(1) + delay
+  panel.advance(at(1) + delay - 1us)
+  expect panel.in_force() == []
+  panel.advance(at(1) + delay)
+  expect panel.in_force() == ["x"]
+}
+
 test "a break restarts a delay, unless it takes no time" {
   var panel = panel_of([cell("a", "x", :delayed(5s))])
   panel.set(at(0), "a", true)

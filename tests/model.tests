@@ -1,16 +1,16 @@
-// A slow, plain version of the rules. It visits every second, and calls none of the package's code.
+// A slow, plain version of the rules. It visits every tick, and calls none of the package's code.
 
 import interlock { Bypass, Episode, Intersection }
-import ./helpers { at }
 
 pub data Model {
   signals: List<Text>,  // Each is after its causes.
   cells: List<Intersection>,
-  second: Int = 0,
+  now: Moment,
+  tick_length: Duration,  // Every delay and every bypass lasts a whole number of ticks.
   inputs_on: Set<Text> = Set(),
   latched: Set<Text> = Set(),
   bypasses: List<Bypass> = [],
-  seconds_on: Map<Text, Int> = Map(),
+  times_on: Map<Text, Duration> = Map(),
   episodes: List<Episode> = [],
   open_episodes: Map<Text, Size> = Map(),
 }
@@ -27,20 +27,22 @@ fn Model.is_bypassed(self, cell: Intersection) -> Bool {
   @bypasses.any(bypass => bypass.intersections.has((cell.cause, cell.effect)))
 }
 
+fn Model.time_on(self, name: Str) -> Duration { @times_on.get(name) else 0s }
+
 fn Model.acting(self, effect: Str) -> List<Intersection> {
   @unbypassed(effect).filter(cell => match cell.mark {
     :immediate | :latched => true
-    :delayed(delay) => (@seconds_on.get(cell.cause) else 0) >= delay.seconds()
+    :delayed(delay) => @time_on(cell.cause) >= delay
     :blocks_reset => false
   })
 }
 
 pub fn Model.tick(edit self) {
   on = @signals.filter(name => @is_on(name))
-  @seconds_on = Map.of(on, name => (name, (@seconds_on.get(name) else 0) + 1))
+  @times_on = Map.of(on, name => (name, @time_on(name) + @tick_length))
   @open_episodes.retain((name, _) => on.has(name))
-  @second += 1
-  now = at(@second)
+  now = @now + @tick_length
+  @now = now
   @bypasses.retain(bypass => bypass.until != now)
   @update()
 }
@@ -56,7 +58,7 @@ pub fn Model.reset(edit self, effect: Str) -> Bool {
 
 // Sets the latches and writes up the episodes, after any change.
 pub fn Model.update(edit self) {
-  now = at(@second)
+  now = @now
   for effect in copy @signals {
     acting = @acting(effect)
     if acting.any(cell => cell.mark == :latched) { @latched.add(effect) }

@@ -9,13 +9,16 @@ import ./model { Model }
 const inputs: List<Text> = ["a", "b", "c"]
 const effects: List<Text> = ["w", "x", "y", "z"]
 
+// The rules don't depend on the scale of time, so each scenario picks its own.
+const tick_lengths: List<Duration> = [1us, 250ms, 1s, 1h + 1us, 10_000h]
+
 // The effects are declared in any order, but only cause those later in the alphabet.
-fn random_cells(edit rng: random.Rng) -> List<Intersection> {
+fn random_cells(edit rng: random.Rng, tick_length: Duration) -> List<Intersection> {
   var cells = List<Intersection>()
   for effect in effects {
     for cause in inputs + effects {
       if cause >= effect or rng.below(2) == 0 { continue }
-      delayed = Mark.delayed(rng.below(5) * 1s)
+      delayed = Mark.delayed(rng.below(5) * tick_length)
       marks = [delayed, delayed, :immediate, :immediate, :latched, :latched, :blocks_reset]
       cells.push(cell(cause, effect, marks[rng.below(marks.size)]))
     }
@@ -27,7 +30,7 @@ fn random_cells(edit rng: random.Rng) -> List<Intersection> {
 
 // Makes one random call at the model's time.
 fn act(edit rng: random.Rng, edit panel: Panel, edit model: Model) {
-  now = at(model.second)
+  now = model.now
   name = "permit {rng.below(3)}"
   is_name_in_use = model.bypasses.any(bypass => bypass.name == name)
   before = copy panel
@@ -48,7 +51,8 @@ fn act(edit rng: random.Rng, edit panel: Panel, edit model: Model) {
     }
     8 => {
       chosen = model.cells.filter(_ => rng.below(3) == 0).map(cell => (cell.cause, cell.effect))
-      bypass = Bypass { name, intersections: chosen, until: now + rng.below(8) * 1s }
+      until = now + rng.below(8) * model.tick_length
+      bypass = Bypass { name, intersections: chosen, until }
       if chosen.is_empty() or bypass.until == now or is_name_in_use {
         expect panel.bypass(now, bypass) fails _
         expect panel == before
@@ -73,16 +77,18 @@ fn act(edit rng: random.Rng, edit panel: Panel, edit model: Model) {
 fn run_scenario<E>(seed: u64, check: fn(Panel, Model) fails E) {
   var rng = random.new(seed), declared = copy effects
   rng.shuffle(edit declared)
-  cells = random_cells(edit rng)
-  var panel = Panel.new(inputs, declared, cells, at(0))
-  var model = Model { signals: inputs + effects, cells }
+  tick_length = tick_lengths[rng.below(tick_lengths.size)]
+  start = at(0) + (rng.below(100) - 50) * tick_length
+  cells = random_cells(edit rng, tick_length)
+  var panel = Panel.new(inputs, declared, cells, start)
+  var model = Model { signals: inputs + effects, cells, now: start, tick_length }
   for _ in 0..40 {
     if rng.below(2) == 0 {
       for _ in 0..=rng.below(5) { model.tick() }
     }
 
     act(edit rng, edit panel, edit model)
-    panel.advance(at(model.second))
+    panel.advance(model.now)
     check(panel, model)
   }
 }
@@ -111,11 +117,11 @@ test "the panel agrees with the model" (seed: u64) {
 test "extra calls of advance change nothing, and no answer changes before the deadline" (
   seed: u64,
 ) {
-  run_scenario(seed, (panel, _) => {
+  run_scenario(seed, (panel, model) => {
     var polled = copy panel, jumped = copy panel
     for _ in 0..8 {
       before = copy polled
-      polled.advance(polled.now() + 700ms)
+      polled.advance(polled.now() + max(model.tick_length * 7 / 10, 1us))
       if before.next_deadline() is some(due) and due <= polled.now() { continue }
       expect polled.holds() == before.holds() and polled.bypasses() == before.bypasses()
     }
