@@ -65,6 +65,17 @@ test "a trip after a reset has its own first cause, even in the same instant" {
   expect panel.episodes() == [episode("x", 1, 3, ["a"]), episode("x", 3, none, ["b"])]
 }
 
+test "the latest episode is the last one, whether or not it has ended" {
+  var panel = panel_of([cell("a", "x", :immediate), cell("b", "x", :immediate)])
+  panel.set(at(1), "a", true)
+  panel.set(at(2), "a", false)
+  panel.set(at(3), "b", true)
+  expect panel.latest_episode("x") == episode("x", 3, none, ["b"])
+  panel.set(at(4), "b", false)
+  expect panel.latest_episode("x") == episode("x", 3, 4, ["b"])
+  expect panel.latest_episode("a") fails :unknown_effect("a")
+}
+
 test "an episode is handed over once, when it can no longer change" {
   var panel = panel_of([cell("a", "x", :immediate), cell("a", "y", :latched)])
   panel.set(at(1), "a", true)

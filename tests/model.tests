@@ -1,6 +1,6 @@
 // A slow, plain version of the rules. It visits every tick, and calls none of the package's code.
 
-import interlock { Bypass, Episode, Intersection }
+import interlock { Bypass, Episode, Hold, Intersection }
 
 pub data Model {
   signals: List<Text>,  // Each is after its causes.
@@ -19,7 +19,7 @@ pub fn Model.is_on(self, name: Str) -> Bool {
   @inputs_on.has(name) or @latched.has(name) or not @acting(name).is_empty()
 }
 
-pub fn Model.unbypassed(self, effect: Str) -> List<Intersection> {
+fn Model.unbypassed(self, effect: Str) -> List<Intersection> {
   @cells.filter(cell => cell.effect == effect and @is_on(cell.cause) and not @is_bypassed(cell))
 }
 
@@ -35,6 +35,39 @@ fn Model.acting(self, effect: Str) -> List<Intersection> {
     :delayed(delay) => @time_on(cell.cause) >= delay
     :blocks_reset => false
   })
+}
+
+// The latches that have to be reset first are in the order of `signals`.
+pub fn Model.hold(self, effect: Str) -> Hold? {
+  if not @is_on(effect) { return none }
+  behind = @signals.filter(name => @is_behind(name, effect))
+  Hold {
+    effect,
+    is_latched: @latched.has(effect),
+    blockers: @blockers(effect),
+    inputs_to_clear: behind.filter(name => @inputs_on.has(name)),
+    resets_first: behind.filter(name => @latched.has(name)),
+  }
+}
+
+fn Model.blockers(self, effect: Str) -> List<Text> {
+  cells = if @latched.has(effect) { @unbypassed(effect) } else { @acting(effect) }
+  cells.map(cell => cell.cause)
+}
+
+fn Model.is_behind(self, name: Str, effect: Str) -> Bool {
+  @blockers(effect).any(blocker => blocker == name or @is_behind(name, blocker))
+}
+
+pub fn Model.next_deadline(self) -> Moment? {
+  var ends = @bypasses.map(bypass => bypass.until)
+  for cell in @cells {
+    if cell.mark is :delayed(delay) and @is_on(cell.cause) and @time_on(cell.cause) < delay {
+      ends.push(@now + (delay - @time_on(cell.cause)))
+    }
+  }
+
+  ends.min()
 }
 
 pub fn Model.tick(edit self) {

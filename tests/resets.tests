@@ -68,6 +68,18 @@ test "a hold traces a chain back to the inputs to clear and the latches to reset
   }
 }
 
+test "an effect with no latch lists only its own causes as blockers" {
+  var panel = panel_of([cell("a", "x", :latched), cell("x", "y", :immediate)])
+  panel.set(at(1), "a", true)
+  expect panel.hold("y") == Hold {
+    effect: "y",
+    is_latched: false,
+    blockers: ["x"],
+    inputs_to_clear: ["a"],
+    resets_first: ["x"],
+  }
+}
+
 test "a reset that's late or misnamed is refused" {
   var panel = panel_of([cell("a", "x", :latched)])
   panel.set(at(1), "a", true)

@@ -1,6 +1,6 @@
 // Runs generated matrices and histories through both the package and the model.
 
-import interlock { Bypass, Episode, Intersection, Mark, Panel }
+import interlock { Bypass, Episode, Hold, Intersection, Mark, Panel }
 import random
 
 import ./helpers { at, cell }
@@ -93,10 +93,17 @@ fn run_scenario<E>(seed: u64, check: fn(Panel, Model) fails E) {
   }
 }
 
+fn with_sorted_causes(episode: Episode) -> Episode {
+  Episode { ..episode, first_causes: episode.first_causes.sorted() }
+}
+
 fn in_name_order(episodes: [Episode]) -> List<Episode> {
-  episodes
-    .map(episode => Episode { ..episode, first_causes: episode.first_causes.sorted() })
-    .sorted_by(episode => episode.effect[..])
+  episodes.map(with_sorted_causes).sorted_by(episode => episode.effect[..])
+}
+
+// Several orders of resets may work. Another test tries the one that's given.
+fn with_sorted_resets(hold: Hold) -> Hold {
+  Hold { ..hold, resets_first: hold.resets_first.sorted() }
 }
 
 test "the panel agrees with the model" (seed: u64) {
@@ -105,10 +112,20 @@ test "the panel agrees with the model" (seed: u64) {
     expect panel.bypasses() == model.bypasses
     expect in_name_order(panel.episodes()) == in_name_order(model.episodes)
     expect panel.episodes().map(episode => episode.started).is_sorted()
-    for hold in panel.holds() {
-      expect hold.is_latched == model.latched.has(hold.effect)
-      if hold.is_latched {
-        expect hold.blockers == model.unbypassed(hold.effect).map(cell => cell.cause)
+    expect panel.now() == model.now and panel.next_deadline() == model.next_deadline()
+    expect panel.holds() == panel.in_force().filter_map(effect => panel.hold(effect))
+    for effect in effects {
+      expect panel.is_in_force(effect) == model.is_on(effect)
+      expect panel.hold(effect).map(with_sorted_resets) == model.hold(effect)
+      latest = model.episodes.filter(episode => episode.effect == effect).last()
+      expect panel.latest_episode(effect).map(with_sorted_causes) == latest
+    }
+
+    // Each effect is listed after any that cause it.
+    listed = panel.in_force()
+    for cell in model.cells {
+      if listed.find(cell.cause) is some(cause) and listed.find(cell.effect) is some(effect) {
+        expect cause < effect
       }
     }
   })
