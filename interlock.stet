@@ -92,6 +92,14 @@ pub fn Panel.new(
   intersections: [Intersection],
   start: Moment,
 ) -> Panel fails MatrixError {
+  claim if succeeds {
+    result.circuit.matrix.is_made_of(inputs, intersections)
+      and result.now() == start
+      and result.circuit.bypasses.grants.is_empty()
+      and result.circuit.signals.all(signal => not signal.is_on and not signal.is_latched)
+      and result.journal.entries.all(entries => entries.is_empty())
+  }
+
   checked = Matrix.new(inputs, effects, intersections)
   Panel { journal: Journal.new(checked.names.size), circuit: Circuit.new(checked, start) }
 }

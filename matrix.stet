@@ -49,18 +49,36 @@ pub type Matrix {
     every effect, column in columns {
       every link in column { link.cause < effect }
     },
-    every name, number in numbers { number < names.size and names[number] == name }
+    every name, number in numbers { number < names.size and names[number] == name },
+    every number, name in names { numbers.get(name) == number }
+  claim every input in 0..@input_count { @columns[input].is_empty() }
 
 pub fn Matrix.new(inputs: [Text], effects: [Text], intersections: [Intersection]) -> Matrix {
+  claim if succeeds { result.is_made_of(inputs, intersections) }
+
   check_names(inputs + effects)
   check_intersections(Set.of(inputs), Set.of(effects), intersections)
+
+  prove every index, input in inputs { not effects.has(input) } by {
+    prove every at, effect in effects {
+      (inputs + effects)[inputs.size + at] == effect
+        and (inputs + effects)[..inputs.size + at][index] == input
+    }
+  }
+
+  prove every cell in intersections { not inputs.has(cell.effect) }
 
   names = inputs + causes_first(effects, intersections)
   var numbers = Map<Text, Size>()
   for number, name in names { numbers[name] = number }
 
+  prove names[..inputs.size] == inputs
+  prove every name, number in numbers { number < names.size and names[number] == name }
   var columns = List.filled(names.size, List<Link>())
-  for cell in intersections {
+  for done, cell in intersections {
+    invariant has_cells(names, columns, intersections[..done])
+    invariant every input in 0..inputs.size { columns[input].is_empty() }
+
     cause = numbers.get(cell.cause) else panic("every cause was checked")
     effect = numbers.get(cell.effect) else panic("every effect was checked")
     columns[effect].push(Link { cause, mark: cell.mark })
@@ -69,7 +87,12 @@ pub fn Matrix.new(inputs: [Text], effects: [Text], intersections: [Intersection]
   Matrix { names, input_count: inputs.size, columns, numbers }
 }
 
-pub fn Matrix.find(self, name: Str) -> Size? { try @numbers.get(name) }
+pub fn Matrix.find(self, name: Str) -> Size? {
+  claim if result is some(number) { number < @names.size and @names[number] == name }
+  claim every number, each in @names { (each == name) == (result == number) }
+
+  try @numbers.get(name)
+}
 
 pub fn Matrix.find_input(self, name: Str) -> Size? {
   number = try @find(name)
@@ -82,6 +105,10 @@ pub fn Matrix.find_effect(self, name: Str) -> Size? {
 }
 
 fn check_names(names: [Text]) {
+  claim if succeeds {
+    every index, name in names { not names[..index].has(name) }
+  }
+
   var seen = Set<Text>()
   for name in names {
     if seen.has(name) { fail MatrixError.duplicate_name(name) }
@@ -90,6 +117,10 @@ fn check_names(names: [Text]) {
 }
 
 fn check_intersections(inputs: Set<Text>, effects: Set<Text>, intersections: [Intersection]) {
+  claim if succeeds {
+    every cell in intersections { effects.has(cell.effect) }
+  }
+
   var marked = Set<(Text, Text)>()
   for cell in intersections {
     if not inputs.has(cell.cause) and not effects.has(cell.cause) {
@@ -111,4 +142,32 @@ fn causes_first(effects: [Text], intersections: [Intersection]) -> List<Text> {
     :sorted(order) => order
     :cycle(members) => fail MatrixError.feedback(members)
   }
+}
+
+// The claims are written in these terms, which are never compiled.
+
+// The matrix has just the inputs and the intersections that were given, with their marks unchanged.
+pub spec fn Matrix.is_made_of(self, inputs: [Text], intersections: [Intersection]) -> Bool {
+  @names[..@input_count] == inputs and has_cells(@names, @columns, intersections)
+}
+
+spec fn has_cells(names: [Text], columns: [List<Link>], cells: [Intersection]) -> Bool {
+  (every cell in cells {
+    any effect, column in columns {
+      any link in column { stands_for(names, effect, link, cell) }
+    }
+  })
+    and every effect, column in columns {
+      every link in column {
+        any cell in cells { stands_for(names, effect, link, cell) }
+      }
+    }
+}
+
+spec fn stands_for(names: [Text], effect: Size, link: Link, cell: Intersection) -> Bool {
+  link.cause < names.size
+    and effect < names.size
+    and names[link.cause] == cell.cause
+    and names[effect] == cell.effect
+    and link.mark == cell.mark
 }
