@@ -95,6 +95,7 @@ pub fn Circuit.all_blockers(self, effect: Size) -> List<Size> {
 
 // The next time at which a bypass or a delay runs out.
 pub fn Circuit.next_deadline(self) -> Moment? {
+  claim @is_next_deadline(result)
   claim if result is some(due) { due > @now }
   claim every grant in @bypasses.grants { result is some(due) and due <= grant.until }
   claim every column in @matrix.columns {
@@ -254,6 +255,24 @@ pub spec fn keeps_time(before: Signal, after: Signal, now: Moment) -> Bool {
   drops = before.is_on and not after.is_on
   after.on_since == (if restarts { now } else { before.on_since })
     and after.last_dropped == (if drops { some(now) } else { before.last_dropped })
+}
+
+// Whether a bypass ends at this time, or a delay runs out if its cause stays on.
+pub spec fn Circuit.is_deadline(self, time: Moment) -> Bool {
+  time > @now
+    and (@bypasses.grants.any(grant => grant.until == time) or any column in @matrix.columns {
+      any link in column {
+        link.mark is :delayed(delay)
+          and @signals[link.cause].is_on
+          and time.micros() == @signals[link.cause].on_since.micros() + delay.micros()
+      }
+    })
+}
+
+pub spec fn Circuit.is_next_deadline(self, answer: Moment?) -> Bool {
+  (if answer is some(due) { @is_deadline(due) }) and every time: Moment {
+    if @is_deadline(time) { answer is some(due) and due <= time }
+  }
 }
 
 pub spec fn Circuit.is_clear(self, effect: Size) -> Bool {

@@ -206,7 +206,11 @@ pub fn Panel.reset(edit self, at: Moment, effect: Str) -> ResetResult fails Pane
 pub fn Panel.now(self) -> Moment { @circuit.now }
 
 // When to call `advance` next, if nothing else happens first. No answer changes before then.
-pub fn Panel.next_deadline(self) -> Moment? { @circuit.next_deadline() }
+pub fn Panel.next_deadline(self) -> Moment? {
+  claim @circuit.is_next_deadline(result)
+
+  @circuit.next_deadline()
+}
 
 pub fn Panel.is_in_force(self, effect: Str) -> Bool fails PanelError {
   @circuit.signals[@find_effect(effect)].is_on
