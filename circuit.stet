@@ -235,6 +235,10 @@ pub spec fn Circuit.calls_for(self, effect: Size, link: Link, time: Moment) -> B
   }
 }
 
+pub spec fn Circuit.is_called_by(self, effect: Size, cause: Size) -> Bool {
+  any link in @matrix.columns[effect] { link.cause == cause and @calls_for(effect, link, @now) }
+}
+
 // An effect is on just when it's latched or a cause calls for it, and no latch has been missed.
 pub spec fn Circuit.is_right(self, effect: Size, time: Moment) -> Bool {
   signal = @signals[effect]

@@ -16,6 +16,7 @@ pub fn Journal.new(signal_count: Size) -> Journal {
 pub fn Journal.observe(edit self, circuit: Circuit) {
   require @entries.size == circuit.signals.size
   claim @is_current(circuit)
+  claim @has_observed(old self, circuit)
   claim every effect, before in old @entries {
     only_adds_ties(before, @entries[effect], circuit, effect)
   }
@@ -32,6 +33,7 @@ pub fn Journal.observe(edit self, circuit: Circuit) {
 // Marks an effect's latest episode as ended by a reset, so that the next trip starts a new one.
 pub fn Journal.note_reset(edit self, effect: Size) {
   require effect < @entries.size and @entries[effect].last()?.ended is not none
+  claim @has_noted_reset(old self, effect)
 
   edit entries = @entries[effect]
   entries[entries.size - 1].was_reset = true
@@ -41,6 +43,7 @@ pub fn Journal.note_reset(edit self, effect: Size) {
 pub fn Journal.drop_finished(edit self, now: Moment) {
   claim @entries.size == old @entries.size
   claim every effect, before in old @entries { keeps_open(before, @entries[effect]) }
+  claim @has_dropped_finished(old self, now)
 
   for edit entries in @entries { entries.retain(entry => not entry.is_finished(now)) }
 }
@@ -54,6 +57,7 @@ fn Entry.can_continue(self, now: Moment) -> Bool { not @was_reset and not @is_fi
 fn note_on(edit entries: List<Entry>, circuit: Circuit, effect: Size) {
   require effect < circuit.signals.size
   claim is_open(entries) and has_all_ties(entries, circuit, effect)
+  claim is_noted_on(old entries, entries, circuit, effect)
   claim only_adds_ties(old entries, entries, circuit, effect)
   claim if is_orderly(old entries) { is_orderly(entries) }
 
@@ -71,6 +75,8 @@ fn note_on(edit entries: List<Entry>, circuit: Circuit, effect: Size) {
 }
 
 fn note_off(edit entries: List<Entry>, now: Moment) {
+  claim is_noted_off(old entries, entries, now)
+
   if edit entries.last() is some(last) and last.ended is none { last.ended = now }
 }
 
@@ -83,6 +89,85 @@ pub spec fn Journal.is_current(self, circuit: Circuit) -> Bool {
       is_open(@entries[effect]) == circuit.signals[effect].is_on
         and if circuit.signals[effect].is_on { has_all_ties(@entries[effect], circuit, effect) }
     }
+}
+
+// All that happens to the journal after a change to the circuit.
+pub spec fn Journal.has_observed(self, earlier: Journal, circuit: Circuit) -> Bool {
+  @entries.size == earlier.entries.size and every effect, before in earlier.entries {
+    if effect < circuit.matrix.input_count {
+      identical(@entries[effect], before)
+    } else if circuit.signals[effect].is_on {
+      is_noted_on(before, @entries[effect], circuit, effect)
+    } else {
+      is_noted_off(before, @entries[effect], circuit.now)
+    }
+  }
+}
+
+pub spec fn Journal.has_noted_reset(self, earlier: Journal, effect: Size) -> Bool {
+  @entries.size == earlier.entries.size and every number, before in earlier.entries {
+    if number == effect and before.last() is some(last) {
+      identical(@entries[number], with_last(before, Entry { ..last, was_reset: true }))
+    } else {
+      identical(@entries[number], before)
+    }
+  }
+}
+
+pub spec fn Journal.has_dropped_finished(self, earlier: Journal, now: Moment) -> Bool {
+  @entries.size == earlier.entries.size and every effect, before in earlier.entries {
+    identical(
+      @entries[effect],
+      before.filter(entry => not (entry.ended is some(end) and end < now)),
+    )
+  }
+}
+
+// An effect that's on carries on its last episode if that's open, or has only just ended and not by
+// a reset. Otherwise it starts a new one.
+spec fn is_noted_on(before: [Entry], after: [Entry], circuit: Circuit, effect: Size) -> Bool {
+  entry = after.last() else return false
+  if before.last() is some(last)
+      and not last.was_reset
+      and (last.ended else circuit.now) >= circuit.now {
+    identical(after, with_last(before, Entry {
+      ..last,
+      ended: none,
+      first_causes: entry.first_causes,
+    }))
+      and if last.started == circuit.now {
+        every cause: Size {
+          entry.first_causes.has(cause)
+            == (last.first_causes.has(cause) or circuit.is_called_by(effect, cause))
+        }
+      } else {
+        identical(entry.first_causes, last.first_causes)
+      }
+  } else {
+    adds_episode(before, after, circuit.now) and every cause: Size {
+      entry.first_causes.has(cause) == circuit.is_called_by(effect, cause)
+    }
+  }
+}
+
+spec fn is_noted_off(before: [Entry], after: [Entry], now: Moment) -> Bool {
+  if before.last() is some(last) and last.ended is none {
+    identical(after, with_last(before, Entry { ..last, ended: now }))
+  } else {
+    identical(after, before)
+  }
+}
+
+spec fn adds_episode(before: [Entry], after: [Entry], started: Moment) -> Bool {
+  entry = after.last() else return false
+  identical(after, before + [entry])
+    and entry.started == started
+    and entry.ended is none
+    and not entry.was_reset
+}
+
+spec fn with_last(entries: [Entry], last: Entry) -> [Entry] {
+  entries[..max(entries.size - 1, 0)] + [last]
 }
 
 // Only the last episode can be open, and not if it was reset.
