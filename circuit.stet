@@ -5,6 +5,7 @@ import graph
 
 import ./bypasses { Bypasses, Cell, Grant }
 import ./matrix { Link, Matrix }
+import ./timeline
 
 pub data Signal {
   is_on: Bool = false,
@@ -29,6 +30,10 @@ pub type Circuit {
 }
   claim @signals.size == @matrix.names.size
   claim every grant in @bypasses.grants { @now < grant.until }
+  claim every input in 0..@matrix.input_count { not @signals[input].is_latched }
+  claim every signal in @signals {
+    signal.on_since <= @now and (signal.last_dropped else @now) <= @now
+  }
   claim every pub method {
     if (old self).is_settled() { @is_settled() and @latched_with_cause(old @signals) }
   }
@@ -129,6 +134,10 @@ fn Circuit.delay_end(self, link: Link) -> Moment? {
 pub fn Circuit.step_toward(edit self, target: Moment) {
   require target > @now
   claim old @now < @now <= target
+
+  claim if (old self).is_settled() { timeline.has_waited(old self, self) } by {
+    timeline.one_step_waits(old self, self)
+  }
 
   // No effect should have changed at any instant that was skipped.
   claim every time: Moment {
@@ -281,6 +290,16 @@ pub spec fn Circuit.is_next_deadline(self, answer: Moment?) -> Bool {
 
 pub spec fn Circuit.is_clear(self, effect: Size) -> Bool {
   every link in @matrix.columns[effect] { not @is_unbypassed(effect, link, @now) }
+}
+
+// No latch is released, none is set without a cause, and every delay keeps its count.
+pub spec fn Circuit.follows(self, earlier: Circuit) -> Bool {
+  identical(@matrix, earlier.matrix)
+    and @latched_with_cause(earlier.signals)
+    and every number, before in earlier.signals {
+      keeps_time(before, @signals[number], @now)
+        and if before.is_latched { @signals[number].is_latched }
+    }
 }
 
 // Each latch that's new has a latched intersection that calls for it.

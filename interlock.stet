@@ -10,6 +10,7 @@ import ./bypasses { Cell, Grant }
 import ./circuit { Circuit }
 import ./journal { Entry, Journal }
 import ./matrix { Matrix }
+import ./timeline
 
 pub type Mark = matrix.Mark
 pub type Intersection = matrix.Intersection
@@ -108,16 +109,17 @@ pub fn Panel.new(
 pub fn Panel.advance(edit self, to: Moment) fails PanelError {
   claim fails == (to < old @now())
   claim if succeeds { @now() == to }
+  claim timeline.has_waited(old @circuit, @circuit)
   claim terminates
 
   if to < @now() { fail PanelError.out_of_order(@now()) }
   while @circuit.now < to {
-    invariant @circuit.bypasses.grants == (old self).grants_at(@circuit.now)
+    invariant timeline.has_waited(old @circuit, @circuit)
     decreases to.micros() - @circuit.now.micros()
 
-    spec before = @circuit.now
+    spec before = @circuit
     @circuit.step_toward(to)
-    proof expiring_twice(old @circuit.bypasses.grants, before, @circuit.now)
+    proof timeline.waits_join(old @circuit, before, @circuit)
     @journal.observe(@circuit)
   }
 }
@@ -321,10 +323,4 @@ spec fn Panel.is_called(self, cell: Cell, pair: (Text, Text)) -> Bool {
   cell.cause < names.size
     and cell.effect < names.size
     and (names[cell.cause], names[cell.effect]) == pair
-}
-
-proof fn expiring_twice(grants: [Grant], earlier: Moment, later: Moment) {
-  require earlier <= later
-  claim grants.filter(grant => earlier < grant.until).filter(grant => later < grant.until)
-    == grants.filter(grant => later < grant.until)
 }

@@ -1,0 +1,121 @@
+// Lemmas about waiting.
+
+part of timeline
+
+// One stop of the clock, with nothing due before it, is a wait.
+pub proof fn one_step_waits(start: Circuit, end: Circuit) {
+  require start.is_settled() and end.is_settled() and end.follows(start)
+  require start.now < end.now
+  require end.bypasses.grants == start.bypasses.grants.filter(grant => end.now < grant.until)
+  require every input in 0..start.matrix.input_count { end.signals[input] == start.signals[input] }
+  require every time: Moment {
+    if start.now <= time < end.now {
+      every effect in start.matrix.input_count..start.signals.size { start.is_right(effect, time) }
+    }
+  }
+
+  claim has_waited(start, end)
+
+  prove every effect in 0..start.signals.size {
+    every link in start.matrix.columns[effect] {
+      if start.is_unbypassed(effect, link, start.now) and end.signals[link.cause].is_on {
+        end.is_unbypassed(effect, link, end.now)
+      }
+    }
+  }
+
+  more_causes_more_effects(start, end, start.signals.size)
+  prove every effect in start.matrix.input_count..start.signals.size {
+    has_kept_watch(start, end, effect)
+  } by {
+    prove every link in start.matrix.columns[effect] {
+      called_for(start, end, effect, link, end.now) == end.calls_for(effect, link, end.now)
+    }
+
+    prove every link in start.matrix.columns[effect] {
+      every time: Moment {
+        if start.now <= time < end.now {
+          called_for(start, end, effect, link, time) == start.calls_for(effect, link, time)
+        }
+      }
+    }
+  }
+}
+
+// If one circuit has all the inputs and latches that another has, and no more bypasses, it has all
+// its effects too.
+pub proof fn more_causes_more_effects(less: Circuit, more: Circuit, count: Size) {
+  require less.is_settled() and more.is_settled() and identical(less.matrix, more.matrix)
+  require less.now <= more.now and count <= less.signals.size
+  require every grant in more.bypasses.grants { less.bypasses.grants.has(grant) }
+  require less.latched_with_cause(more.signals)
+  require every number, signal in less.signals {
+    if signal.is_on and more.signals[number].is_on {
+      signal.on_since == more.signals[number].on_since
+    }
+  }
+
+  require every input in 0..less.matrix.input_count {
+    if less.signals[input].is_on { more.signals[input].is_on }
+  }
+
+  claim every number in 0..count {
+    (if less.signals[number].is_on { more.signals[number].is_on })
+      and if less.signals[number].is_latched { more.signals[number].is_latched }
+  }
+
+  if count > 0 {
+    effect = count - 1
+    more_causes_more_effects(less, more, effect)
+    prove every link in less.matrix.columns[effect] {
+      if less.calls_for(effect, link, less.now) { more.calls_for(effect, link, more.now) }
+    }
+  }
+}
+
+// Two waits, one after the other, are one wait.
+pub proof fn waits_join(start: Circuit, middle: Circuit, end: Circuit) {
+  require has_waited(start, middle) and has_waited(middle, end)
+  claim has_waited(start, end)
+
+  expiring_twice(start.bypasses.grants, middle.now, end.now)
+  prove every effect in start.matrix.input_count..start.signals.size {
+    has_kept_watch(start, end, effect)
+  } by {
+    same_calls(start, middle, end, effect)
+    prove has_kept_watch(start, middle, effect) and has_kept_watch(middle, end, effect)
+    prove every link in start.matrix.columns[effect] {
+      every time: Moment {
+        if middle.now <= time and called_for(start, middle, effect, link, middle.now) {
+          called_for(start, end, effect, link, time)
+        }
+      }
+    }
+  }
+}
+
+// What called for an effect at some time doesn't depend on which wait is asked.
+pub proof fn same_calls(start: Circuit, middle: Circuit, end: Circuit, effect: Size) {
+  require has_waited(start, middle) and has_waited(middle, end) and effect < start.signals.size
+  claim every link in start.matrix.columns[effect] {
+    every time: Moment {
+      if time <= middle.now {
+        called_for(start, end, effect, link, time) == called_for(start, middle, effect, link, time)
+      }
+    }
+  }
+
+  claim every link in start.matrix.columns[effect] {
+    every time: Moment {
+      if time >= middle.now {
+        called_for(start, end, effect, link, time) == called_for(middle, end, effect, link, time)
+      }
+    }
+  }
+}
+
+pub proof fn expiring_twice(grants: [Grant], earlier: Moment, later: Moment) {
+  require earlier <= later
+  claim grants.filter(grant => earlier < grant.until).filter(grant => later < grant.until)
+    == grants.filter(grant => later < grant.until)
+}

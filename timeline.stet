@@ -1,0 +1,70 @@
+// What has to happen while time passes and no call comes. It's only for claims, and is never
+// compiled.
+//
+// With the inputs fixed, delays and bypasses can only run out, so effects can only come on. The
+// signals at the end of a wait therefore tell its whole story, by when each of them came on.
+
+part proofs/timeline
+
+import ./bypasses { Cell, Grant }
+import ./circuit { Circuit }
+import ./matrix { Link }
+
+// Whether a signal was on at some time during the wait that led to `end`.
+pub spec fn was_on(end: Circuit, number: Size, time: Moment) -> Bool {
+  end.signals.get(number) is some(signal) and signal.is_on and signal.on_since <= time
+}
+
+// Whether an intersection called for its effect at some time during a wait.
+pub spec fn called_for(
+  start: Circuit,
+  end: Circuit,
+  effect: Size,
+  link: Link,
+  time: Moment,
+) -> Bool {
+  was_on(end, link.cause, time)
+    and (every grant in start.bypasses.grants {
+      time >= grant.until or not grant.cells.has(Cell { cause: link.cause, effect })
+    })
+    and match link.mark {
+      :immediate | :latched => true
+      :delayed(delay) => time.micros() >= end.signals[link.cause].on_since.micros() + delay.micros()
+      :blocks_reset => false
+    }
+}
+
+// Whether `end` is what `start` has become, with no call in between.
+pub spec fn has_waited(start: Circuit, end: Circuit) -> Bool {
+  identical(end.matrix, start.matrix)
+    and start.now <= end.now
+    and end.bypasses.grants == start.bypasses.grants.filter(grant => end.now < grant.until)
+    and (every input in 0..start.matrix.input_count { end.signals[input] == start.signals[input] })
+    and every effect in start.matrix.input_count..start.signals.size {
+      has_kept_watch(start, end, effect)
+    }
+}
+
+// At every instant of a wait, an effect is on just when it was latched or a cause calls for it.
+spec fn has_kept_watch(start: Circuit, end: Circuit, effect: Size) -> Bool {
+  before = start.signals.get(effect) else return false
+  after = end.signals.get(effect) else return false
+  column = start.matrix.columns[effect]
+
+  (every time: Moment {
+    if start.now <= time <= end.now {
+      was_on(end, effect, time)
+        == (before.is_latched or any link in column { called_for(start, end, effect, link, time) })
+    }
+  })
+    and after.is_latched
+      == (before.is_latched or any link in column {
+        link.mark is :latched and called_for(start, end, effect, link, end.now)
+      })
+    and after.last_dropped == before.last_dropped
+    and if after.is_on and not before.is_on {
+      start.now < after.on_since
+    } else {
+      after.is_on == before.is_on and after.on_since == before.on_since
+    }
+}
