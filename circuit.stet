@@ -135,7 +135,7 @@ pub fn Circuit.step_toward(edit self, target: Moment) {
   require target > @now
   claim old @now < @now <= target
 
-  claim if (old self).is_settled() { timeline.has_waited(old self, self) } by {
+  claim if (old self).is_settled() { timeline.is_one_step(old self, self) } by {
     timeline.one_step_waits(old self, self)
   }
 

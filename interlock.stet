@@ -68,6 +68,7 @@ pub data Episode {
 
 pub type Panel { circuit: Circuit, journal: Journal }
   claim @circuit.is_settled() and @journal.is_current(@circuit)
+  claim @journal.is_up_to(@circuit.now)
   claim every pub method {
     if fails { identical(self, old self) }
   }
@@ -109,18 +110,26 @@ pub fn Panel.new(
 pub fn Panel.advance(edit self, to: Moment) fails PanelError {
   claim fails == (to < old @now())
   claim if succeeds { @now() == to }
-  claim timeline.has_waited(old @circuit, @circuit)
+  claim @has_waited(old self)
   claim terminates
 
   if to < @now() { fail PanelError.out_of_order(@now()) }
   while @circuit.now < to {
-    invariant timeline.has_waited(old @circuit, @circuit)
+    invariant @has_waited(old self)
     decreases to.micros() - @circuit.now.micros()
 
-    spec before = @circuit
+    spec before = self
     @circuit.step_toward(to)
-    proof timeline.waits_join(old @circuit, before, @circuit)
     @journal.observe(@circuit)
+    proof timeline.waits_join(old @circuit, before.circuit, @circuit)
+    proof journal.observing_each_step(
+      old @journal,
+      before.journal,
+      @journal,
+      old @circuit,
+      before.circuit,
+      @circuit,
+    )
   }
 }
 
@@ -312,6 +321,12 @@ fn Panel.find_cell(self, cause_name: Str, effect_name: Str) -> Cell {
 
 fn Panel.names(self, signals: [Size]) -> List<Text> {
   signals.map(signal => @circuit.matrix.names[signal])
+}
+
+// Whether this is what an earlier panel has become, with no call in between.
+spec fn Panel.has_waited(self, earlier: Panel) -> Bool {
+  timeline.has_waited(earlier.circuit, @circuit)
+    and @journal.has_waited(earlier.journal, earlier.circuit, @circuit)
 }
 
 spec fn Panel.grants_at(self, time: Moment) -> [Grant] {

@@ -1,6 +1,9 @@
 // Each effect's episodes, and the causes that came first in them.
 
+part proofs/journal
+
 import ./circuit { Circuit }
+import ./timeline
 
 pub data Entry { started: Moment, ended: Moment?, was_reset: Bool, first_causes: Set<Size> }
 
@@ -15,6 +18,7 @@ pub fn Journal.new(signal_count: Size) -> Journal {
 // Has to be called after every change to the circuit, or a short episode would be missed.
 pub fn Journal.observe(edit self, circuit: Circuit) {
   require @entries.size == circuit.signals.size
+  claim if (old self).is_up_to(circuit.now) { @is_up_to(circuit.now) }
   claim @is_current(circuit)
   claim @has_observed(old self, circuit)
   claim every effect, before in old @entries {
@@ -101,6 +105,30 @@ pub spec fn Journal.has_observed(self, earlier: Journal, circuit: Circuit) -> Bo
     } else {
       is_noted_off(before, @entries[effect], circuit.now)
     }
+  }
+}
+
+// All that happens to the journal during a wait. Each effect that comes on gets an episode that
+// starts at that instant, and its first causes are just those that called for it then.
+pub spec fn Journal.has_waited(self, earlier: Journal, start: Circuit, end: Circuit) -> Bool {
+  @entries.size == earlier.entries.size and every effect, before in earlier.entries {
+    if end.signals.get(effect) is some(signal)
+        and signal.is_on
+        and not timeline.was_on(start, effect, start.now) {
+      adds_episode(before, @entries[effect], signal.on_since) and every cause: Size {
+        @entries[effect][before.size].first_causes.has(cause)
+          == timeline.was_called_by(start, end, effect, cause, signal.on_since)
+      }
+    } else {
+      identical(@entries[effect], before)
+    }
+  }
+}
+
+// Nothing is recorded for a later time.
+pub spec fn Journal.is_up_to(self, now: Moment) -> Bool {
+  every entries in @entries {
+    every entry in entries { entry.started <= now and (entry.ended else now) <= now }
   }
 }
 

@@ -34,6 +34,25 @@ pub spec fn called_for(
     }
 }
 
+pub spec fn was_called_by(
+  start: Circuit,
+  end: Circuit,
+  effect: Size,
+  cause: Size,
+  time: Moment,
+) -> Bool {
+  start.matrix.columns.get(effect) is some(column) and any link in column {
+    link.cause == cause and called_for(start, end, effect, link, time)
+  }
+}
+
+// Whether every effect that came on during a wait did so at its very end.
+pub spec fn is_one_step(start: Circuit, end: Circuit) -> Bool {
+  start.now < end.now and has_waited(start, end) and every number, signal in end.signals {
+    if signal.is_on and not start.signals[number].is_on { signal.on_since == end.now }
+  }
+}
+
 // Whether `end` is what `start` has become, with no call in between.
 pub spec fn has_waited(start: Circuit, end: Circuit) -> Bool {
   identical(end.matrix, start.matrix)

@@ -14,7 +14,7 @@ pub proof fn one_step_waits(start: Circuit, end: Circuit) {
     }
   }
 
-  claim has_waited(start, end)
+  claim is_one_step(start, end)
 
   prove every effect in 0..start.signals.size {
     every link in start.matrix.columns[effect] {
