@@ -292,13 +292,14 @@ pub spec fn Circuit.is_clear(self, effect: Size) -> Bool {
   every link in @matrix.columns[effect] { not @is_unbypassed(effect, link, @now) }
 }
 
-// No latch is released, none is set without a cause, and every delay keeps its count.
-pub spec fn Circuit.follows(self, earlier: Circuit) -> Bool {
+// No latch is lost but the one that's released, none is set without a cause, and every delay keeps
+// its count.
+pub spec fn Circuit.follows(self, earlier: Circuit, released: Size?) -> Bool {
   identical(@matrix, earlier.matrix)
     and @latched_with_cause(earlier.signals)
     and every number, before in earlier.signals {
       keeps_time(before, @signals[number], @now)
-        and if before.is_latched { @signals[number].is_latched }
+        and if before.is_latched and number != released { @signals[number].is_latched }
     }
 }
 

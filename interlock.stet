@@ -81,6 +81,10 @@ pub type Panel { circuit: Circuit, journal: Journal }
       @circuit.signals[input].is_on == (old @circuit.signals)[input].is_on
     }
   }
+  // A call first lets time pass, exactly as `advance` does, and only then makes its change.
+  claim every pub method except [advance, reset, take_ended_episodes] {
+    if succeeds { @follows((old self).advanced(@now()), released: none) }
+  }
   claim every pub method except [reset] {
     every effect, signal in old @circuit.signals {
       if signal.is_latched { @circuit.signals[effect].is_latched }
@@ -111,6 +115,7 @@ pub fn Panel.advance(edit self, to: Moment) fails PanelError {
   claim fails == (to < old @now())
   claim if succeeds { @now() == to }
   claim @has_waited(old self)
+  claim if to == old @now() { identical(self, old self) }
   claim terminates
 
   if to < @now() { fail PanelError.out_of_order(@now()) }
@@ -142,6 +147,12 @@ pub fn Panel.set(edit self, at: Moment, input: Str, is_on: Bool) fails PanelErro
       and @circuit.signals[number].is_on == is_on
   }
 
+  claim every other in 0..@circuit.matrix.input_count {
+    if @circuit.matrix.names[other] != input {
+      @circuit.signals[other].is_on == (old @circuit.signals)[other].is_on
+    }
+  }
+
   number = @find_input(input)
   @advance(at)
   @circuit.set(number, is_on)
@@ -151,6 +162,12 @@ pub fn Panel.set(edit self, at: Moment, input: Str, is_on: Bool) fails PanelErro
 // Makes the panel ignore some intersections for a time. It releases no latch, but a bypassed cause
 // doesn't block a reset. Bypasses may overlap, so to extend one, start another before it ends.
 pub fn Panel.bypass(edit self, at: Moment, bypass: Bypass) fails PanelError {
+  claim succeeds
+    == (old @now() <= at < bypass.until
+      and not bypass.intersections.is_empty()
+      and not (old self).grants_at(at).any(grant => grant.name == bypass.name)
+      and every pair in bypass.intersections { (old self).is_marked(pair) })
+  claim if succeeds { @now() == at }
   claim if succeeds {
     @circuit.bypasses.grants.last() is some(grant)
       and @circuit.bypasses.grants == (old self).grants_at(at) + [grant]
@@ -173,6 +190,8 @@ pub fn Panel.bypass(edit self, at: Moment, bypass: Bypass) fails PanelError {
 
 // Ends a bypass early.
 pub fn Panel.end_bypass(edit self, at: Moment, name: Str) fails PanelError {
+  claim succeeds == (at >= old @now() and (old self).grants_at(at).any(grant => grant.name == name))
+  claim if succeeds { @now() == at }
   claim if succeeds {
     @circuit.bypasses.grants == (old self).grants_at(at).filter(grant => grant.name != name)
   }
@@ -192,6 +211,18 @@ pub fn Panel.reset(edit self, at: Moment, effect: Str) -> ResetResult fails Pane
       :released => @circuit.is_clear(number) and not @circuit.signals[number].is_on
       :blocked(_) => @circuit.signals[number].is_latched and not @circuit.is_clear(number)
       :not_latched => not @circuit.signals[number].is_latched
+    }
+  }
+
+  // It's judged by the state at the time of the request, and changes that only if it's granted.
+  claim if succeeds and @circuit.matrix.find(effect) is some(number) {
+    before = (old self).advanced(at)
+    is_latched = before.circuit.signals[number].is_latched
+    match result {
+      :released =>
+        is_latched and before.circuit.is_clear(number) and @follows(before, released: number)
+      :blocked(_) => is_latched and not before.circuit.is_clear(number) and identical(self, before)
+      :not_latched => not is_latched and identical(self, before)
     }
   }
 
@@ -309,6 +340,7 @@ fn Panel.find_effect(self, name: Str) -> Size {
 }
 
 fn Panel.find_cell(self, cause_name: Str, effect_name: Str) -> Cell {
+  claim succeeds == @is_marked((cause_name, effect_name))
   claim if succeeds { @is_called(result, (cause_name, effect_name)) }
 
   effect = @find_effect(effect_name)
@@ -323,10 +355,34 @@ fn Panel.names(self, signals: [Size]) -> List<Text> {
   signals.map(signal => @circuit.matrix.names[signal])
 }
 
+// The panel at a later time, if no call comes first. Only claims use it.
+fn Panel.advanced(self, to: Moment) -> Panel {
+  require to >= @now()
+  claim result.now() == to and result.has_waited(self)
+  claim if to == @now() { identical(result, self) }
+
+  var later = copy self
+  later.advance(to) catch _ { panic("the time isn't earlier") }
+  later
+}
+
 // Whether this is what an earlier panel has become, with no call in between.
 spec fn Panel.has_waited(self, earlier: Panel) -> Bool {
   timeline.has_waited(earlier.circuit, @circuit)
     and @journal.has_waited(earlier.journal, earlier.circuit, @circuit)
+}
+
+// Whether this is an earlier panel after one change, which may be the release of one latch.
+spec fn Panel.follows(self, earlier: Panel, released: Size?) -> Bool {
+  @circuit.now == earlier.circuit.now
+    and @circuit.follows(earlier.circuit, released)
+    and @journal.has_observed(earlier.journal, @circuit, released)
+}
+
+spec fn Panel.is_marked(self, pair: (Text, Text)) -> Bool {
+  any effect, column in @circuit.matrix.columns {
+    any link in column { @is_called(Cell { cause: link.cause, effect }, pair) }
+  }
 }
 
 spec fn Panel.grants_at(self, time: Moment) -> [Grant] {

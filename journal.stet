@@ -20,7 +20,7 @@ pub fn Journal.observe(edit self, circuit: Circuit) {
   require @entries.size == circuit.signals.size
   claim if (old self).is_up_to(circuit.now) { @is_up_to(circuit.now) }
   claim @is_current(circuit)
-  claim @has_observed(old self, circuit)
+  claim @has_observed(old self, circuit, released: none)
   claim every effect, before in old @entries {
     only_adds_ties(before, @entries[effect], circuit, effect)
   }
@@ -96,10 +96,21 @@ pub spec fn Journal.is_current(self, circuit: Circuit) -> Bool {
 }
 
 // All that happens to the journal after a change to the circuit.
-pub spec fn Journal.has_observed(self, earlier: Journal, circuit: Circuit) -> Bool {
+pub spec fn Journal.has_observed(
+  self,
+  earlier: Journal,
+  circuit: Circuit,
+  released: Size?,
+) -> Bool {
   @entries.size == earlier.entries.size and every effect, before in earlier.entries {
     if effect < circuit.matrix.input_count {
       identical(@entries[effect], before)
+    } else if effect == released {
+      before.last() is some(last) and identical(@entries[effect], with_last(before, Entry {
+        ..last,
+        ended: circuit.now,
+        was_reset: true,
+      }))
     } else if circuit.signals[effect].is_on {
       is_noted_on(before, @entries[effect], circuit, effect)
     } else {

@@ -13,7 +13,8 @@ pub proof fn observing_each_step(
 ) {
   require timeline.has_waited(start, middle) and timeline.is_one_step(middle, end)
   require before.is_current(middle) and before.is_up_to(middle.now)
-  require before.has_waited(first, start, middle) and after.has_observed(before, end)
+  require before.has_waited(first, start, middle)
+    and after.has_observed(before, end, released: none)
   claim after.has_waited(first, start, end)
 
   timeline.waits_join(start, middle, end)

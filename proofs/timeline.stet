@@ -4,7 +4,7 @@ part of timeline
 
 // One stop of the clock, with nothing due before it, is a wait.
 pub proof fn one_step_waits(start: Circuit, end: Circuit) {
-  require start.is_settled() and end.is_settled() and end.follows(start)
+  require start.is_settled() and end.is_settled() and end.follows(start, released: none)
   require start.now < end.now
   require end.bypasses.grants == start.bypasses.grants.filter(grant => end.now < grant.until)
   require every input in 0..start.matrix.input_count { end.signals[input] == start.signals[input] }
