@@ -171,10 +171,7 @@ pub fn Panel.bypass(edit self, at: Moment, bypass: Bypass) fails PanelError {
   claim if succeeds {
     @circuit.bypasses.grants.last() is some(grant)
       and @circuit.bypasses.grants == (old self).grants_at(at) + [grant]
-      and grant.name == bypass.name
-      and grant.until == bypass.until
-      and grant.cells.size == bypass.intersections.size
-      and every index, cell in grant.cells { @is_called(cell, bypass.intersections[index]) }
+      and @is_granted(grant, bypass)
   }
 
   // Whoever gives an empty list may mean "all of them", and would think that they were covered.
@@ -245,7 +242,11 @@ pub fn Panel.reset(edit self, at: Moment, effect: Str) -> ResetResult fails Pane
 }
 
 // The time that the panel has reached.
-pub fn Panel.now(self) -> Moment { @circuit.now }
+pub fn Panel.now(self) -> Moment {
+  claim result == @circuit.now
+
+  @circuit.now
+}
 
 // When to call `advance` next, if nothing else happens first. No answer changes before then.
 pub fn Panel.next_deadline(self) -> Moment? {
@@ -255,11 +256,18 @@ pub fn Panel.next_deadline(self) -> Moment? {
 }
 
 pub fn Panel.is_in_force(self, effect: Str) -> Bool fails PanelError {
+  claim fails == (@circuit.matrix.find_effect(effect) is none)
+  claim if succeeds { result == @is_effect_on(effect) }
+
   @circuit.signals[@find_effect(effect)].is_on
 }
 
 // The effects that are on, each after any that cause it.
-pub fn Panel.in_force(self) -> List<Text> { @names(@circuit.effects_on()) }
+pub fn Panel.in_force(self) -> List<Text> {
+  claim every name: Text { result.has(name) == @is_effect_on(name) }
+
+  @names(@circuit.effects_on())
+}
 
 // What holds an effect on, or none if it's off.
 pub fn Panel.hold(self, effect: Str) -> Hold? fails PanelError {
@@ -274,6 +282,9 @@ pub fn Panel.holds(self) -> List<Hold> {
 
 // The bypasses that are in force, oldest first.
 pub fn Panel.bypasses(self) -> List<Bypass> {
+  claim result.size == @circuit.bypasses.grants.size
+  claim every index, grant in @circuit.bypasses.grants { @is_granted(grant, result[index]) }
+
   names = @circuit.matrix.names
   @circuit.bypasses.grants.map(grant => Bypass {
     name: grant.name,
@@ -284,6 +295,15 @@ pub fn Panel.bypasses(self) -> List<Bypass> {
 
 // Every episode, in the order in which they started.
 pub fn Panel.episodes(self) -> List<Episode> {
+  claim result.size == @journal.entries.sum(entries => entries.size)
+  claim every index in 1..result.size { result[index - 1].started <= result[index].started }
+  claim every episode in result { @is_recorded(episode) }
+  claim every effect, entries in @journal.entries {
+    every entry in entries {
+      any episode in result { @tells_of(episode, effect, entry) }
+    }
+  }
+
   var episodes = List<Episode>()
   for effect, entries in @journal.entries {
     for entry in entries { episodes.push(@describe_episode(effect, entry)) }
@@ -295,6 +315,14 @@ pub fn Panel.episodes(self) -> List<Episode> {
 
 // An effect's present episode, or else the last one that the panel has kept.
 pub fn Panel.latest_episode(self, effect: Str) -> Episode? fails PanelError {
+  claim fails == (@circuit.matrix.find_effect(effect) is none)
+  claim if succeeds and @circuit.matrix.find(effect) is some(number) {
+    match @journal.entries[number].last() {
+      some(entry) => result is some(episode) and @tells_of(episode, number, entry)
+      none => result is none
+    }
+  }
+
   number = @find_effect(effect)
   @describe_episode(number, try @journal.entries[number].last())
 }
@@ -302,12 +330,18 @@ pub fn Panel.latest_episode(self, effect: Str) -> Episode? fails PanelError {
 // Removes and returns the episodes that ended before the present instant. A program that runs for
 // long should call this now and then, since the panel otherwise keeps them all.
 pub fn Panel.take_ended_episodes(edit self) -> List<Episode> {
+  claim identical(@circuit, old @circuit) and @journal.has_dropped_finished(old @journal, @now())
+  claim result
+    == (old self).episodes().filter(episode => episode.ended is some(end) and end < @now())
+
   ended = @episodes().filter(episode => episode.ended is some(end) and end < @now())
   @journal.drop_finished(@now())
   ended
 }
 
 fn Panel.describe_episode(self, effect: Size, entry: Entry) -> Episode {
+  claim @tells_of(result, effect, entry)
+
   Episode {
     effect: @circuit.matrix.names[effect],
     started: entry.started,
@@ -352,6 +386,8 @@ fn Panel.find_cell(self, cause_name: Str, effect_name: Str) -> Cell {
 }
 
 fn Panel.names(self, signals: [Size]) -> List<Text> {
+  claim @are_named(signals, result)
+
   signals.map(signal => @circuit.matrix.names[signal])
 }
 
@@ -377,6 +413,42 @@ spec fn Panel.follows(self, earlier: Panel, released: Size?) -> Bool {
   @circuit.now == earlier.circuit.now
     and @circuit.follows(earlier.circuit, released)
     and @journal.has_observed(earlier.journal, @circuit, released)
+}
+
+spec fn Panel.is_effect_on(self, name: Str) -> Bool {
+  any effect in @circuit.matrix.input_count..@circuit.signals.size {
+    @circuit.matrix.names[effect] == name and @circuit.signals[effect].is_on
+  }
+}
+
+spec fn Panel.are_named(self, signals: [Size], names: [Text]) -> Bool {
+  names.size == signals.size
+    and every index, signal in signals { @circuit.matrix.names.get(signal) == names[index] }
+}
+
+// Whether an episode gives just what an entry of the journal does.
+spec fn Panel.tells_of(self, episode: Episode, effect: Size, entry: Entry) -> Bool {
+  names = @circuit.matrix.names
+  names.get(effect) == episode.effect
+    and episode.started == entry.started
+    and episode.ended == entry.ended
+    and episode.first_causes.size == entry.first_causes.size
+    and every cause, name in names {
+      episode.first_causes.has(name) == entry.first_causes.has(cause)
+    }
+}
+
+spec fn Panel.is_recorded(self, episode: Episode) -> Bool {
+  any effect, entries in @journal.entries {
+    any entry in entries { @tells_of(episode, effect, entry) }
+  }
+}
+
+spec fn Panel.is_granted(self, grant: Grant, bypass: Bypass) -> Bool {
+  grant.name == bypass.name
+    and grant.until == bypass.until
+    and grant.cells.size == bypass.intersections.size
+    and every index, cell in grant.cells { @is_called(cell, bypass.intersections[index]) }
 }
 
 spec fn Panel.is_marked(self, pair: (Text, Text)) -> Bool {

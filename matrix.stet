@@ -95,11 +95,15 @@ pub fn Matrix.find(self, name: Str) -> Size? {
 }
 
 pub fn Matrix.find_input(self, name: Str) -> Size? {
+  claim result == if @names[..@input_count].has(name) { @find(name) } else { none }
+
   number = try @find(name)
   if number < @input_count { number } else { none }
 }
 
 pub fn Matrix.find_effect(self, name: Str) -> Size? {
+  claim result == if @names[@input_count..].has(name) { @find(name) } else { none }
+
   number = try @find(name)
   if number >= @input_count { number } else { none }
 }
