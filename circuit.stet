@@ -4,6 +4,7 @@
 import graph
 
 import ./bypasses { Bypasses, Cell, Grant }
+import ./holding
 import ./matrix { Link, Matrix }
 import ./timeline
 
@@ -87,6 +88,9 @@ pub fn Circuit.effects_on(self) -> List<Size> {
 // The causes that have to clear before an effect can go off. A latch waits for all that are live,
 // even one whose delay is still running.
 pub fn Circuit.blockers(self, effect: Size) -> List<Size> {
+  require effect < @signals.size
+  claim every cause: Size { result.has(cause) == holding.blocks(self, cause, effect) }
+
   is_latched = @signals[effect].is_latched
   @matrix.columns[effect]
     .filter(link => if is_latched { @is_live(effect, link) } else { @acts(effect, link) })
@@ -95,7 +99,34 @@ pub fn Circuit.blockers(self, effect: Size) -> List<Size> {
 
 // An effect's blockers, their blockers and so on, each after any that block it.
 pub fn Circuit.all_blockers(self, effect: Size) -> List<Size> {
-  graph.reachable(@blockers(effect), signal => @blockers(signal)).keys().sorted()
+  claim every signal: Size {
+    result.has(signal) == holding.is_behind(self, signal, effect)
+  }
+
+  claim every later in 0..result.size {
+    every earlier in 0..later { result[earlier] < result[later] }
+  }
+
+  found = graph.reachable(@blockers(effect), signal => @blockers(signal)).keys()
+  prove every signal in found { signal < @signals.size }
+  prove every signal in found {
+    every cause in @blockers(signal) { found.has(cause) }
+  }
+
+  prove every signal in found {
+    every cause: Size {
+      if holding.blocks(self, cause, signal) { found.has(cause) }
+    }
+  } by {
+    prove @blockers(signal).has(cause)
+  }
+
+  proof holding.search_finds_all(self, found, effect)
+  prove every at, signal in found { holding.is_behind(self, signal, effect) } by {
+    holding.search_finds_no_more(self, found, effect, at)
+  }
+
+  found.sorted()
 }
 
 // The next time at which a bypass or a delay runs out.

@@ -8,6 +8,7 @@ pub module
 
 import ./bypasses { Cell, Grant }
 import ./circuit { Circuit }
+import ./holding
 import ./journal { Entry, Journal }
 import ./matrix { Matrix }
 import ./timeline
@@ -218,7 +219,10 @@ pub fn Panel.reset(edit self, at: Moment, effect: Str) -> ResetResult fails Pane
     match result {
       :released =>
         is_latched and before.circuit.is_clear(number) and @follows(before, released: number)
-      :blocked(_) => is_latched and not before.circuit.is_clear(number) and identical(self, before)
+      :blocked(hold) => is_latched
+        and not before.circuit.is_clear(number)
+        and identical(self, before)
+        and @explains(hold, number)
       :not_latched => not is_latched and identical(self, before)
     }
   }
@@ -242,11 +246,7 @@ pub fn Panel.reset(edit self, at: Moment, effect: Str) -> ResetResult fails Pane
 }
 
 // The time that the panel has reached.
-pub fn Panel.now(self) -> Moment {
-  claim result == @circuit.now
-
-  @circuit.now
-}
+pub fn Panel.now(self) -> Moment { @circuit.now }
 
 // When to call `advance` next, if nothing else happens first. No answer changes before then.
 pub fn Panel.next_deadline(self) -> Moment? {
@@ -271,12 +271,19 @@ pub fn Panel.in_force(self) -> List<Text> {
 
 // What holds an effect on, or none if it's off.
 pub fn Panel.hold(self, effect: Str) -> Hold? fails PanelError {
+  claim fails == (@circuit.matrix.find_effect(effect) is none)
+  claim if succeeds { (result is not none) == @is_effect_on(effect) }
+  claim if succeeds and result is some(hold) { @explains(hold, @circuit.matrix.number_of(effect)) }
+
   number = @find_effect(effect)
   if @circuit.signals[number].is_on { @describe_hold(number) } else { none }
 }
 
 // What holds each effect that's on, in the order of `in_force`.
 pub fn Panel.holds(self) -> List<Hold> {
+  claim result.map(hold => hold.effect) == @in_force()
+  claim every hold in result { @explains(hold, @circuit.matrix.number_of(hold.effect)) }
+
   @circuit.effects_on().map(effect => @describe_hold(effect))
 }
 
@@ -355,6 +362,8 @@ fn Panel.has_bypass(self, name: Str, at: Moment) -> Bool {
 }
 
 fn Panel.describe_hold(self, effect: Size) -> Hold {
+  claim @explains(result, effect)
+
   upstream = @circuit.all_blockers(effect)
   Hold {
     effect: @circuit.matrix.names[effect],
@@ -442,6 +451,25 @@ spec fn Panel.is_recorded(self, episode: Episode) -> Bool {
   any effect, entries in @journal.entries {
     any entry in entries { @tells_of(episode, effect, entry) }
   }
+}
+
+// Whether a hold lists all that's behind an effect and nothing else, with causes before effects.
+spec fn Panel.explains(self, hold: Hold, effect: Size) -> Bool {
+  matrix = @circuit.matrix
+  matrix.names.get(effect) == hold.effect
+    and hold.is_latched == @circuit.signals[effect].is_latched
+    and (every name: Text {
+      signal = matrix.number_of(name)
+      is_behind = holding.is_behind(@circuit, signal, effect)
+      hold.blockers.has(name) == holding.blocks(@circuit, signal, effect)
+        and hold.inputs_to_clear.has(name) == (is_behind and signal < matrix.input_count)
+        and hold.resets_first.has(name) == (is_behind and @circuit.signals[signal].is_latched)
+    })
+    and every later, name in hold.resets_first {
+      every earlier in 0..later {
+        matrix.number_of(hold.resets_first[earlier]) < matrix.number_of(name)
+      }
+    }
 }
 
 spec fn Panel.is_granted(self, grant: Grant, bypass: Bypass) -> Bool {

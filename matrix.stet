@@ -150,6 +150,8 @@ fn causes_first(effects: [Text], intersections: [Intersection]) -> List<Text> {
 
 // The claims are written in these terms, which are never compiled.
 
+pub spec fn Matrix.number_of(self, name: Str) -> Size { @numbers.get(name) else @names.size }
+
 // The matrix has just the inputs and the intersections that were given, with their marks unchanged.
 pub spec fn Matrix.is_made_of(self, inputs: [Text], intersections: [Intersection]) -> Bool {
   @names[..@input_count] == inputs and has_cells(@names, @columns, intersections)
