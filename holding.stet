@@ -4,6 +4,7 @@ part proofs/holding
 
 import ./circuit { Circuit }
 import ./matrix { Link }
+import ./timeline
 
 // Any unbypassed cause stands in the way of a latch's reset. An effect with no latch is only held
 // by those that call for it.
@@ -31,4 +32,17 @@ pub spec fn is_behind(circuit: Circuit, signal: Size, effect: Size) -> Bool {
   any cause in 0..effect {
     blocks(circuit, cause, effect) and (cause == signal or is_behind(circuit, signal, cause))
   }
+}
+
+// Whether `after` is `before` in the same instant, with some signals cleared or released.
+pub spec fn has_eased(before: Circuit, after: Circuit) -> Bool {
+  identical(after.matrix, before.matrix)
+    and after.now == before.now
+    and after.bypasses.grants == before.bypasses.grants
+    and after.signals.size == before.signals.size
+    and every number, signal in after.signals {
+      (if signal.is_on {
+        before.signals[number].is_on and signal.on_since == before.signals[number].on_since
+      }) and if signal.is_latched { before.signals[number].is_latched }
+    }
 }

@@ -6,6 +6,8 @@
 
 pub module
 
+part proofs/rules
+
 import ./bypasses { Cell, Grant }
 import ./circuit { Circuit }
 import ./holding

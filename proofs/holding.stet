@@ -63,3 +63,44 @@ pub proof fn search_finds_no_more(circuit: Circuit, found: [Size], effect: Size,
     chains_join(circuit, found[at], found[earlier], effect)
   }
 }
+
+// Clearing an input or releasing a latch never turns anything on.
+pub proof fn clearing_eases(before: Circuit, after: Circuit, released: Size?) {
+  require before.is_settled() and after.is_settled() and after.follows(before, released)
+  require after.now == before.now and after.bypasses.grants == before.bypasses.grants
+  require every input in 0..before.matrix.input_count {
+    if after.signals[input].is_on { before.signals[input].is_on }
+  }
+
+  claim has_eased(before, after)
+
+  timeline.more_causes_more_effects(after, before, after.signals.size)
+}
+
+// Once the inputs and the latches behind an effect are cleared, nothing holds it but its own latch.
+pub proof fn nothing_left_behind(before: Circuit, after: Circuit, effect: Size) {
+  require has_eased(before, after) and after.is_settled() and effect < before.signals.size
+  require every number, signal in after.signals {
+    if is_behind(before, number, effect) {
+      not signal.is_latched and if number < before.matrix.input_count { not signal.is_on }
+    }
+  }
+
+  claim if before.signals[effect].is_latched { after.is_clear(effect) }
+  claim if effect >= before.matrix.input_count and not after.signals[effect].is_latched {
+    not after.signals[effect].is_on
+  }
+
+  decreases effect
+
+  prove every cause in 0..effect {
+    if blocks(before, cause, effect) { not after.signals[cause].is_on }
+  } by {
+    prove is_behind(before, cause, effect)
+    prove every number in 0..after.signals.size {
+      if is_behind(before, number, cause) { is_behind(before, number, effect) }
+    }
+
+    nothing_left_behind(before, after, cause)
+  }
+}

@@ -1,0 +1,72 @@
+// Rules about a series of calls. Each function makes the real calls, and its claim is proved for
+// every panel. Nothing runs them.
+
+part of interlock
+
+// If I clear all that a held effect lists, every reset on the way succeeds and the effect goes off.
+fn doing_all_releases(take panel: Panel, effect: Str) -> Bool {
+  proved require panel.is_effect_on(effect)
+  claim succeeds and result
+
+  spec start = panel.circuit
+  spec matrix = start.matrix
+  spec target = matrix.number_of(effect)
+  prove matrix.find_effect(effect) == target
+  now = panel.now()
+  hold = panel.hold(effect) else return false
+
+  for done, input in hold.inputs_to_clear {
+    invariant holding.has_eased(start, panel.circuit)
+    invariant every number, signal in start.signals {
+      panel.circuit.signals[number].is_latched == signal.is_latched
+    }
+
+    invariant every name in hold.inputs_to_clear[..done] {
+      not panel.circuit.signals[matrix.number_of(name)].is_on
+    }
+
+    spec before = panel.circuit
+    prove hold.inputs_to_clear.has(input)
+    panel.set(now, input, false)
+    proof holding.clearing_eases(before, panel.circuit, none)
+  }
+
+  prove every number in 0..matrix.input_count {
+    if holding.is_behind(start, number, target) { hold.inputs_to_clear.has(matrix.names[number]) }
+  }
+
+  for done, latch in hold.resets_first {
+    invariant holding.has_eased(start, panel.circuit)
+    invariant every number in 0..matrix.input_count {
+      if holding.is_behind(start, number, target) { not panel.circuit.signals[number].is_on }
+    }
+
+    invariant every number, signal in start.signals {
+      panel.circuit.signals[number].is_latched
+        == (signal.is_latched and not hold.resets_first[..done].has(matrix.names[number]))
+    }
+
+    spec before = panel.circuit
+    spec number = matrix.number_of(latch)
+    prove hold.resets_first.has(latch)
+    prove every other, signal in before.signals {
+      if holding.is_behind(start, other, number) {
+        holding.is_behind(start, other, target) and not signal.is_latched
+      }
+    } by {
+      holding.chains_join(start, other, number, target)
+      prove if signal.is_latched { hold.resets_first.has(matrix.names[other]) }
+    }
+
+    proof holding.nothing_left_behind(start, before, number)
+    if panel.reset(now, latch) is not :released { return false }
+    proof holding.clearing_eases(before, panel.circuit, number)
+  }
+
+  proof holding.nothing_left_behind(start, panel.circuit, target)
+  if hold.is_latched and panel.reset(now, effect) is not :released { return false }
+  prove not panel.circuit.signals[target].is_on
+  prove identical(panel.circuit.matrix, matrix) and matrix.find_effect(effect) == target
+  prove not panel.is_effect_on(effect)
+  not panel.is_in_force(effect)
+}
