@@ -46,3 +46,16 @@ pub spec fn has_eased(before: Circuit, after: Circuit) -> Bool {
       }) and if signal.is_latched { before.signals[number].is_latched }
     }
 }
+
+// Whether no bypass has started, no delay has restarted, and only a clear latch has been released.
+pub spec fn loses_nothing_held(before: Circuit, after: Circuit) -> Bool {
+  identical(after.matrix, before.matrix)
+    and after.now >= before.now
+    and after.bypasses.grants.all(grant => before.bypasses.grants.has(grant))
+    and after.signals.size == before.signals.size
+    and every number, signal in before.signals {
+      (if signal.is_on and after.signals[number].is_on {
+        signal.on_since == after.signals[number].on_since
+      }) and if signal.is_latched { after.signals[number].is_latched or before.is_clear(number) }
+    }
+}

@@ -104,3 +104,28 @@ pub proof fn nothing_left_behind(before: Circuit, after: Circuit, effect: Size) 
     nothing_left_behind(before, after, cause)
   }
 }
+
+// While a signal stays on and no bypass starts, so does every effect that it's behind.
+pub proof fn stays_behind(before: Circuit, after: Circuit, signal: Size, effect: Size) {
+  require is_behind(before, signal, effect)
+    and after.is_settled()
+    and loses_nothing_held(before, after)
+  require after.signals[signal].is_on
+  claim is_behind(after, signal, effect) and after.signals[effect].is_on
+  decreases effect
+
+  prove every cause in 0..effect {
+    if blocks(before, cause, effect) and (cause == signal or is_behind(before, signal, cause)) {
+      is_behind(after, signal, effect) and after.signals[effect].is_on
+    }
+  } by {
+    if cause != signal { stays_behind(before, after, signal, cause) }
+    prove every link in before.matrix.columns[effect] {
+      if link.cause == cause and holds_on(before, effect, link) {
+        holds_on(after, effect, link) and after.signals[effect].is_on
+      }
+    }
+
+    prove blocks(after, cause, effect)
+  }
+}

@@ -70,3 +70,52 @@ fn doing_all_releases(take panel: Panel, effect: Str) -> Bool {
   prove not panel.is_effect_on(effect)
   not panel.is_in_force(effect)
 }
+
+// Anything that I could do, short of starting a bypass.
+type Attempt = wait_until(Moment) | set(Text, Bool) | reset(Text) | end_bypass(Text)
+
+// Nothing on the list is needless. If I leave any one thing alone, the effect stays on, whatever
+// else I try.
+fn sparing_one_holds(take panel: Panel, effect: Str, spared: Str, attempts: [Attempt]) -> Bool {
+  proved require panel.is_effect_on(effect)
+  claim succeeds and result
+
+  spec matrix = panel.circuit.matrix
+  spec target = matrix.number_of(effect)
+  spec source = matrix.number_of(spared)
+  prove matrix.find_effect(effect) == target
+  hold = panel.hold(effect) else return false
+  if not hold.inputs_to_clear.has(spared) and not hold.resets_first.has(spared) { return true }
+
+  for attempt in attempts {
+    invariant identical(panel.circuit.matrix, matrix)
+    invariant holding.is_behind(panel.circuit, source, target)
+      and panel.circuit.signals[target].is_on
+    invariant source < matrix.input_count or panel.circuit.signals[source].is_latched
+
+    spec before = panel.circuit
+    make_attempt(edit panel, attempt, spared) catch _ {}
+    proof holding.stays_behind(before, panel.circuit, source, target)
+  }
+
+  panel.is_in_force(effect)
+}
+
+fn make_attempt(edit panel: Panel, attempt: Attempt, spared: Str) {
+  claim holding.loses_nothing_held(old panel.circuit, panel.circuit)
+  claim every number, before in old panel.circuit.signals {
+    if panel.circuit.matrix.names[number] == spared {
+      (if before.is_latched { panel.circuit.signals[number].is_latched })
+        and if number < panel.circuit.matrix.input_count {
+          panel.circuit.signals[number].is_on == before.is_on
+        }
+    }
+  }
+
+  match attempt {
+    :wait_until(time) => panel.advance(time)
+    :set(input, is_on) => if input != spared { panel.set(panel.now(), input, is_on) }
+    :reset(effect) => if effect != spared { _ = panel.reset(panel.now(), effect) }
+    :end_bypass(name) => panel.end_bypass(panel.now(), name)
+  }
+}
