@@ -129,15 +129,8 @@ pub fn Panel.advance(edit self, to: Moment) fails PanelError {
     spec before = self
     @circuit.step_toward(to)
     @journal.observe(@circuit)
-    proof timeline.waits_join(old @circuit, before.circuit, @circuit)
-    proof journal.observing_each_step(
-      old @journal,
-      before.journal,
-      @journal,
-      old @circuit,
-      before.circuit,
-      @circuit,
-    )
+    proof journal.observing_one_step(before.journal, @journal, before.circuit, @circuit)
+    proof waits_join(old self, before, self)
   }
 }
 

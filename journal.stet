@@ -119,20 +119,30 @@ pub spec fn Journal.has_observed(
   }
 }
 
-// All that happens to the journal during a wait. Each effect that comes on gets an episode that
-// starts at that instant, and its first causes are just those that called for it then.
+// All that happens to the journal during a wait.
 pub spec fn Journal.has_waited(self, earlier: Journal, start: Circuit, end: Circuit) -> Bool {
   @entries.size == earlier.entries.size and every effect, before in earlier.entries {
-    if end.signals.get(effect) is some(signal)
-        and signal.is_on
-        and not timeline.was_on(start, effect, start.now) {
-      adds_episode(before, @entries[effect], signal.on_since) and every cause: Size {
-        @entries[effect][before.size].first_causes.has(cause)
-          == timeline.was_called_by(start, end, effect, cause, signal.on_since)
-      }
-    } else {
-      identical(@entries[effect], before)
-    }
+    is_written_up(before, @entries[effect], start, end, effect)
+  }
+}
+
+// An effect that comes on during a wait gets an episode that starts at that instant, and its first
+// causes are just those that called for it then.
+spec fn is_written_up(
+  before: [Entry],
+  after: [Entry],
+  start: Circuit,
+  end: Circuit,
+  effect: Size,
+) -> Bool {
+  signal = end.signals.get(effect) else return false
+  if not signal.is_on or timeline.was_on(start, effect, start.now) {
+    return identical(after, before)
+  }
+
+  adds_episode(before, after, signal.on_since) and every cause: Size {
+    after[before.size].first_causes.has(cause)
+      == timeline.was_called_by(start, end, effect, cause, signal.on_since)
   }
 }
 

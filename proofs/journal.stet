@@ -2,42 +2,40 @@
 
 part of journal
 
-// Observing after each step of a wait writes up the whole of it.
-pub proof fn observing_each_step(
+// Observing the end of one step writes up the whole of it.
+pub proof fn observing_one_step(before: Journal, after: Journal, start: Circuit, end: Circuit) {
+  require timeline.is_one_step(start, end)
+  require before.is_current(start) and before.is_up_to(start.now)
+  require after.has_observed(before, end, released: none)
+  claim after.has_waited(before, start, end)
+
+  prove every effect, column in end.matrix.columns {
+    every link in column {
+      timeline.called_for(start, end, effect, link, end.now) == end.calls_for(effect, link, end.now)
+    }
+  }
+}
+
+// What's written up for two waits, one after the other, is what would be for both as one.
+pub proof fn waits_join(
   first: Journal,
-  before: Journal,
-  after: Journal,
+  second: Journal,
+  third: Journal,
   start: Circuit,
   middle: Circuit,
   end: Circuit,
 ) {
-  require timeline.has_waited(start, middle) and timeline.is_one_step(middle, end)
-  require before.is_current(middle) and before.is_up_to(middle.now)
-  require before.has_waited(first, start, middle)
-    and after.has_observed(before, end, released: none)
-  claim after.has_waited(first, start, end)
+  require timeline.has_waited(start, middle) and timeline.has_waited(middle, end)
+  require first.entries.size == start.signals.size
+  require second.has_waited(first, start, middle) and third.has_waited(second, middle, end)
+  claim timeline.has_waited(start, end) and third.has_waited(first, start, end)
 
   timeline.waits_join(start, middle, end)
   prove every effect, entries in first.entries {
-    if end.signals[effect].is_on and not start.signals[effect].is_on {
-      adds_episode(entries, after.entries[effect], end.signals[effect].on_since)
-        and every cause: Size {
-          after.entries[effect][entries.size].first_causes.has(cause)
-            == timeline.was_called_by(start, end, effect, cause, end.signals[effect].on_since)
-        }
-    } else {
-      identical(after.entries[effect], entries)
-    }
+    is_written_up(entries, third.entries[effect], start, end, effect)
   } by {
     timeline.same_calls(start, middle, end, effect)
-    prove every link in end.matrix.columns[effect] {
-      timeline.called_for(start, end, effect, link, end.now) == end.calls_for(effect, link, end.now)
-    }
-
-    if middle.signals[effect].is_on or not end.signals[effect].is_on {
-      prove identical(after.entries[effect], before.entries[effect])
-    } else {
-      prove adds_episode(before.entries[effect], after.entries[effect], end.now)
-    }
+    prove is_written_up(entries, second.entries[effect], start, middle, effect)
+    prove is_written_up(second.entries[effect], third.entries[effect], middle, end, effect)
   }
 }

@@ -119,3 +119,57 @@ fn make_attempt(edit panel: Panel, attempt: Attempt, spared: Str) {
     :end_bypass(name) => panel.end_bypass(panel.now(), name)
   }
 }
+
+// How often I call makes no difference.
+fn polling_changes_nothing(take panel: Panel, polls: [Moment], end: Moment) -> Bool {
+  proved require end >= panel.now()
+  claim succeeds and result
+
+  var polled = copy panel
+  for time in polls {
+    invariant polled.has_waited(panel) and polled.now() <= end
+
+    spec before = polled
+    if polled.now() <= time <= end {
+      polled.advance(time)
+      proof waits_join(panel, before, polled)
+    }
+  }
+
+  spec start = panel
+  spec last = polled
+  polled.advance(end)
+  panel.advance(end)
+  proof waits_join(start, last, polled)
+  proof timeline.waits_agree(
+    start.circuit, polled.circuit, panel.circuit, start.circuit.signals.size,
+  )
+  prove polled.circuit.signals == panel.circuit.signals
+  prove polled.circuit.bypasses == panel.circuit.bypasses
+  prove every effect, entries in polled.journal.entries { entries == panel.journal.entries[effect] }
+  polled == panel
+}
+
+// No answer changes before the next deadline.
+fn nothing_changes_early(take panel: Panel, time: Moment) -> Bool {
+  proved require time >= panel.now()
+  claim succeeds and result
+
+  if panel.next_deadline() is some(due) and due <= time { return true }
+  before = copy panel
+  panel.advance(time)
+  proof timeline.quiet_before_deadline(before.circuit, panel.circuit, before.circuit.signals.size)
+  prove every grant in before.circuit.bypasses.grants { before.circuit.is_deadline(grant.until) }
+  panel.circuit.signals == before.circuit.signals
+    and panel.circuit.bypasses.grants == before.circuit.bypasses.grants
+    and panel.journal == before.journal
+}
+
+proof fn waits_join(start: Panel, middle: Panel, end: Panel) {
+  require middle.has_waited(start) and end.has_waited(middle)
+  claim end.has_waited(start)
+
+  journal.waits_join(
+    start.journal, middle.journal, end.journal, start.circuit, middle.circuit, end.circuit,
+  )
+}

@@ -119,3 +119,60 @@ pub proof fn expiring_twice(grants: [Grant], earlier: Moment, later: Moment) {
   claim grants.filter(grant => earlier < grant.until).filter(grant => later < grant.until)
     == grants.filter(grant => later < grant.until)
 }
+
+// A wait can only end in one way.
+pub proof fn waits_agree(start: Circuit, one: Circuit, other: Circuit, count: Size) {
+  require has_waited(start, one) and has_waited(start, other) and one.now == other.now
+  require count <= start.signals.size
+  claim every number in 0..count { one.signals[number] == other.signals[number] }
+
+  if count > 0 { waits_agree(start, one, other, count - 1) }
+  if count > start.matrix.input_count {
+    effect = count - 1
+    prove has_kept_watch(start, one, effect) and has_kept_watch(start, other, effect)
+    prove every link in start.matrix.columns[effect] {
+      every time: Moment {
+        called_for(start, one, effect, link, time) == called_for(start, other, effect, link, time)
+      }
+    }
+
+    prove every time: Moment {
+      if start.now <= time <= one.now { was_on(one, effect, time) == was_on(other, effect, time) }
+    }
+
+    prove was_on(one, effect, one.now) == was_on(other, effect, one.now)
+    prove if one.signals[effect].is_on and not start.signals[effect].is_on {
+      was_on(other, effect, one.signals[effect].on_since)
+        and was_on(one, effect, other.signals[effect].on_since)
+    }
+  }
+}
+
+// A wait that reaches no deadline changes no signal.
+pub proof fn quiet_before_deadline(start: Circuit, end: Circuit, count: Size) {
+  require start.is_settled() and has_waited(start, end) and count <= start.signals.size
+  require every time: Moment {
+    if start.is_deadline(time) { end.now < time }
+  }
+
+  claim every number in 0..count { end.signals[number] == start.signals[number] }
+
+  if count > 0 { quiet_before_deadline(start, end, count - 1) }
+  if count > start.matrix.input_count {
+    effect = count - 1
+    prove every grant in start.bypasses.grants { start.is_deadline(grant.until) }
+    prove every link in start.matrix.columns[effect] {
+      called_for(start, end, effect, link, end.now) == start.calls_for(effect, link, start.now)
+    } by {
+      if link.mark is :delayed(delay) and start.signals[link.cause].is_on {
+        due = start.signals[link.cause].on_since.micros() + delay.micros()
+        if start.now.micros() < due <= end.now.micros() {
+          prove Moment.checked_from_micros(due) is some(time) and start.is_deadline(time)
+        }
+      }
+    }
+
+    prove has_kept_watch(start, end, effect)
+    prove was_on(end, effect, end.now) == start.signals[effect].is_on
+  }
+}
