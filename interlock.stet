@@ -71,7 +71,7 @@ pub data Episode {
 
 pub type Panel { circuit: Circuit, journal: Journal }
   claim @circuit.is_settled() and @journal.is_current(@circuit)
-  claim @journal.is_up_to(@circuit.now)
+  claim @journal.is_up_to(@circuit.now) and @journal.makes_sense()
   claim every pub method {
     if fails { identical(self, old self) }
   }

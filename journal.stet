@@ -19,6 +19,12 @@ pub fn Journal.new(signal_count: Size) -> Journal {
 pub fn Journal.observe(edit self, circuit: Circuit) {
   require @entries.size == circuit.signals.size
   claim if (old self).is_up_to(circuit.now) { @is_up_to(circuit.now) }
+  claim if (old self).is_up_to(circuit.now)
+      and (old self).makes_sense()
+      and (old self).can_explain(circuit) {
+    @makes_sense()
+  }
+
   claim @is_current(circuit)
   claim @has_observed(old self, circuit, released: none)
   claim every effect, before in old @entries {
@@ -38,6 +44,7 @@ pub fn Journal.observe(edit self, circuit: Circuit) {
 pub fn Journal.note_reset(edit self, effect: Size) {
   require effect < @entries.size and @entries[effect].last()?.ended is not none
   claim @has_noted_reset(old self, effect)
+  claim if (old self).makes_sense() { @makes_sense() }
 
   edit entries = @entries[effect]
   entries[entries.size - 1].was_reset = true
@@ -48,6 +55,7 @@ pub fn Journal.drop_finished(edit self, now: Moment) {
   claim @entries.size == old @entries.size
   claim every effect, before in old @entries { keeps_open(before, @entries[effect]) }
   claim @has_dropped_finished(old self, now)
+  claim if (old self).makes_sense() { @makes_sense() }
 
   for edit entries in @entries { entries.retain(entry => not entry.is_finished(now)) }
 }
@@ -62,6 +70,12 @@ fn note_on(edit entries: List<Entry>, circuit: Circuit, effect: Size) {
   require effect < circuit.signals.size
   claim is_open(entries) and has_all_ties(entries, circuit, effect)
   claim is_noted_on(old entries, entries, circuit, effect)
+  claim if entries.size > old entries.size and any link in circuit.matrix.columns[effect] {
+    circuit.calls_for(effect, link, circuit.now)
+  } {
+    not entries[entries.size - 1].first_causes.is_empty()
+  }
+
   claim only_adds_ties(old entries, entries, circuit, effect)
   claim if is_orderly(old entries) { is_orderly(entries) }
 
@@ -144,6 +158,30 @@ spec fn is_written_up(
     after[before.size].first_causes.has(cause)
       == timeline.was_called_by(start, end, effect, cause, signal.on_since)
   }
+}
+
+// An operator is never shown an episode with no first cause, one that ends before it starts, or two
+// of one effect that overlap.
+pub spec fn Journal.makes_sense(self) -> Bool {
+  every entries in @entries {
+    every index, entry in entries {
+      not entry.first_causes.is_empty()
+        and entry.started <= (entry.ended else entry.started)
+        and every earlier in 0..index {
+          entries[earlier].ended is some(end) and end <= entry.started
+        }
+    }
+  }
+}
+
+// Each effect that has come on since the journal was written has a cause that calls for it.
+spec fn Journal.can_explain(self, circuit: Circuit) -> Bool {
+  @entries.size == circuit.signals.size
+    and every effect in circuit.matrix.input_count..@entries.size {
+      if circuit.signals[effect].is_on and not is_open(@entries[effect]) {
+        any link in circuit.matrix.columns[effect] { circuit.calls_for(effect, link, circuit.now) }
+      }
+    }
 }
 
 // Nothing is recorded for a later time.

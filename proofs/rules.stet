@@ -9,11 +9,32 @@ fn doing_all_releases(take panel: Panel, effect: Str) -> Bool {
   claim succeeds and result
 
   spec start = panel.circuit
-  spec matrix = start.matrix
-  spec target = matrix.number_of(effect)
-  prove matrix.find_effect(effect) == target
-  now = panel.now()
+  spec target = start.matrix.number_of(effect)
+  prove start.matrix.find_effect(effect) == target
   hold = panel.hold(effect) else return false
+  if not clear_listed(edit panel, hold) { return false }
+
+  proof holding.nothing_left_behind(start, panel.circuit, target)
+  if hold.is_latched and not release(edit panel, effect) { return false }
+  prove not panel.circuit.signals[target].is_on
+  prove not panel.is_effect_on(effect)
+  not panel.is_in_force(effect)
+}
+
+fn clear_listed(edit panel: Panel, hold: Hold) -> Bool {
+  spec start = old panel.circuit
+  spec matrix = start.matrix
+  spec target = matrix.number_of(hold.effect)
+
+  proved require panel.explains(hold, panel.circuit.matrix.number_of(hold.effect))
+  claim succeeds and result and holding.has_eased(start, panel.circuit)
+  claim every number, signal in panel.circuit.signals {
+    if holding.is_behind(start, number, target) {
+      not signal.is_latched and if number < matrix.input_count { not signal.is_on }
+    } else {
+      signal.is_latched == start.signals[number].is_latched
+    }
+  }
 
   for done, input in hold.inputs_to_clear {
     invariant holding.has_eased(start, panel.circuit)
@@ -27,12 +48,17 @@ fn doing_all_releases(take panel: Panel, effect: Str) -> Bool {
 
     spec before = panel.circuit
     prove hold.inputs_to_clear.has(input)
-    panel.set(now, input, false)
+    panel.set(panel.now(), input, false)
     proof holding.clearing_eases(before, panel.circuit, none)
   }
 
   prove every number in 0..matrix.input_count {
     if holding.is_behind(start, number, target) { hold.inputs_to_clear.has(matrix.names[number]) }
+  }
+
+  prove every number, signal in start.signals {
+    hold.resets_first.has(matrix.names[number])
+      == (signal.is_latched and holding.is_behind(start, number, target))
   }
 
   for done, latch in hold.resets_first {
@@ -46,29 +72,39 @@ fn doing_all_releases(take panel: Panel, effect: Str) -> Bool {
         == (signal.is_latched and not hold.resets_first[..done].has(matrix.names[number]))
     }
 
-    spec before = panel.circuit
+    // Any latch that's behind this one is earlier in the list, so it has been released.
     spec number = matrix.number_of(latch)
     prove hold.resets_first.has(latch)
-    prove every other, signal in before.signals {
+    prove every other, signal in panel.circuit.signals {
       if holding.is_behind(start, other, number) {
         holding.is_behind(start, other, target) and not signal.is_latched
       }
     } by {
       holding.chains_join(start, other, number, target)
-      prove if signal.is_latched { hold.resets_first.has(matrix.names[other]) }
     }
 
-    proof holding.nothing_left_behind(start, before, number)
-    if panel.reset(now, latch) is not :released { return false }
-    proof holding.clearing_eases(before, panel.circuit, number)
+    proof holding.nothing_left_behind(start, panel.circuit, number)
+    if not release(edit panel, latch) { return false }
   }
 
-  proof holding.nothing_left_behind(start, panel.circuit, target)
-  if hold.is_latched and panel.reset(now, effect) is not :released { return false }
-  prove not panel.circuit.signals[target].is_on
-  prove identical(panel.circuit.matrix, matrix) and matrix.find_effect(effect) == target
-  prove not panel.is_effect_on(effect)
-  not panel.is_in_force(effect)
+  true
+}
+
+fn release(edit panel: Panel, effect: Str) -> Bool {
+  spec target = (old panel.circuit.matrix).number_of(effect)
+
+  proved require panel.circuit.signals.get(panel.circuit.matrix.number_of(effect))?.is_latched
+    == true
+  proved require panel.circuit.is_clear(panel.circuit.matrix.number_of(effect))
+  claim succeeds and result and not panel.circuit.signals[target].is_on
+  claim holding.has_eased(old panel.circuit, panel.circuit)
+  claim every number, signal in old panel.circuit.signals {
+    panel.circuit.signals[number].is_latched == (signal.is_latched and number != target)
+  }
+
+  answer = panel.reset(panel.now(), effect)
+  proof holding.clearing_eases(old panel.circuit, panel.circuit, target)
+  answer is :released
 }
 
 // Anything that I could do, short of starting a bypass.
