@@ -56,6 +56,8 @@ pub fn Circuit.new(take matrix: Matrix, now: Moment) -> Circuit {
 
 // Whether an intersection's cause is on and isn't bypassed.
 fn Circuit.is_live(self, effect: Size, link: Link) -> Bool {
+  require link.cause < @signals.size
+
   @signals[link.cause].is_on and not @bypasses.covers(Cell { cause: link.cause, effect })
 }
 
@@ -73,6 +75,7 @@ pub fn Circuit.acts(self, effect: Size, link: Link) -> Bool {
 }
 
 pub fn Circuit.effects_on(self) -> List<Size> {
+  claim every effect in result { effect < @signals.size }
   claim every number, signal in @signals {
     result.has(number) == (number >= @matrix.input_count and signal.is_on)
   }
@@ -99,6 +102,7 @@ pub fn Circuit.blockers(self, effect: Size) -> List<Size> {
 
 // An effect's blockers, their blockers and so on, each after any that block it.
 pub fn Circuit.all_blockers(self, effect: Size) -> List<Size> {
+  require effect < @signals.size
   claim every signal: Size {
     result.has(signal) == holding.is_behind(self, signal, effect)
   }
@@ -153,6 +157,8 @@ pub fn Circuit.next_deadline(self) -> Moment? {
 
 // When an intersection's delay runs out, if it's running.
 fn Circuit.delay_end(self, link: Link) -> Moment? {
+  require link.cause < @signals.size
+
   :delayed(delay) = link.mark else return none
   cause = @signals[link.cause]
   if not cause.is_on or @now - cause.on_since >= delay { return none }

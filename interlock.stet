@@ -6,6 +6,9 @@
 
 pub module
 
+// The claims are about calls that return, and a panic would leave a plant with no answer.
+must only panic explicitly
+
 part proofs/rules
 
 import ./bypasses { Cell, Grant }
@@ -72,6 +75,9 @@ pub data Episode {
 pub type Panel { circuit: Circuit, journal: Journal }
   claim @circuit.is_settled() and @journal.is_current(@circuit)
   claim @journal.is_up_to(@circuit.now) and @journal.makes_sense()
+  claim every grant in @circuit.bypasses.grants {
+    every cell in grant.cells { cell.cause < cell.effect < @circuit.signals.size }
+  }
   claim every pub method {
     if fails { identical(self, old self) }
   }
@@ -102,7 +108,7 @@ pub fn Panel.new(
   start: Moment,
 ) -> Panel fails MatrixError {
   claim if succeeds {
-    result.circuit.matrix.is_made_of(inputs, intersections)
+    result.circuit.matrix.is_made_of(inputs, effects, intersections)
       and result.now() == start
       and result.circuit.bypasses.grants.is_empty()
       and result.circuit.signals.all(signal => not signal.is_on and not signal.is_latched)
@@ -342,6 +348,8 @@ pub fn Panel.take_ended_episodes(edit self) -> List<Episode> {
 }
 
 fn Panel.describe_episode(self, effect: Size, entry: Entry) -> Episode {
+  require effect < @circuit.signals.size
+  proved require every cause in entry.first_causes { cause < effect }
   claim @tells_of(result, effect, entry)
 
   Episode {
@@ -357,6 +365,7 @@ fn Panel.has_bypass(self, name: Str, at: Moment) -> Bool {
 }
 
 fn Panel.describe_hold(self, effect: Size) -> Hold {
+  require effect < @circuit.signals.size
   claim @explains(result, effect)
 
   upstream = @circuit.all_blockers(effect)
@@ -390,6 +399,7 @@ fn Panel.find_cell(self, cause_name: Str, effect_name: Str) -> Cell {
 }
 
 fn Panel.names(self, signals: [Size]) -> List<Text> {
+  proved require every signal in signals { signal < @circuit.signals.size }
   claim @are_named(signals, result)
 
   signals.map(signal => @circuit.matrix.names[signal])

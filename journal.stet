@@ -10,6 +10,11 @@ pub data Entry { started: Moment, ended: Moment?, was_reset: Bool, first_causes:
 // Each signal has a list of entries, oldest first.
 pub type Journal { pub readonly entries: List<List<Entry>> }
   claim every entries in @entries { is_orderly(entries) }
+  claim every effect, entries in @entries {
+    every entry in entries {
+      every cause in entry.first_causes { cause < effect }
+    }
+  }
 
 pub fn Journal.new(signal_count: Size) -> Journal {
   Journal { entries: List.filled(signal_count, List<Entry>()) }
@@ -70,10 +75,10 @@ fn note_on(edit entries: List<Entry>, circuit: Circuit, effect: Size) {
   require effect < circuit.signals.size
   claim is_open(entries) and has_all_ties(entries, circuit, effect)
   claim is_noted_on(old entries, entries, circuit, effect)
-  claim if entries.size > old entries.size and any link in circuit.matrix.columns[effect] {
-    circuit.calls_for(effect, link, circuit.now)
-  } {
-    not entries[entries.size - 1].first_causes.is_empty()
+  claim every link in circuit.matrix.columns[effect] {
+    if entries.size > old entries.size and circuit.calls_for(effect, link, circuit.now) {
+      not entries[entries.size - 1].first_causes.is_empty()
+    }
   }
 
   claim only_adds_ties(old entries, entries, circuit, effect)

@@ -44,17 +44,16 @@ pub type Matrix {
   pub readonly input_count: Size,
   pub readonly columns: List<List<Link>>,  // Each signal has one, and an input's is empty.
   numbers: Map<Text, Size>,
-}
-  where input_count <= names.size and columns.size == names.size,
-    every effect, column in columns {
-      every link in column { link.cause < effect }
-    },
-    every name, number in numbers { number < names.size and names[number] == name },
-    every number, name in names { numbers.get(name) == number }
+} where input_count <= names.size and columns.size == names.size
+  claim every effect, column in @columns {
+    every link in column { link.cause < effect }
+  }
+  claim every name, number in @numbers { number < @names.size and @names[number] == name }
+  claim every number, name in @names { @numbers.get(name) == number }
   claim every input in 0..@input_count { @columns[input].is_empty() }
 
 pub fn Matrix.new(inputs: [Text], effects: [Text], intersections: [Intersection]) -> Matrix {
-  claim if succeeds { result.is_made_of(inputs, intersections) }
+  claim if succeeds { result.is_made_of(inputs, effects, intersections) }
 
   check_names(inputs + effects)
   check_intersections(Set.of(inputs), Set.of(effects), intersections)
@@ -68,7 +67,8 @@ pub fn Matrix.new(inputs: [Text], effects: [Text], intersections: [Intersection]
 
   prove every cell in intersections { not inputs.has(cell.effect) }
 
-  names = inputs + causes_first(effects, intersections)
+  order = causes_first(effects, intersections)
+  names = inputs + order
   var numbers = Map<Text, Size>()
   for number, name in names { numbers[name] = number }
 
@@ -84,6 +84,14 @@ pub fn Matrix.new(inputs: [Text], effects: [Text], intersections: [Intersection]
     columns[effect].push(Link { cause, mark: cell.mark })
   }
 
+  // The sort comes with no proof, so its answer is checked.
+  is_numbered = every number, name in names { numbers.get(name) == number }
+  is_sorted = every effect, column in columns { column.all(link => link.cause < effect) }
+  if not is_numbered or not is_sorted or Set.of(order) != Set.of(effects) {
+    panic("the sort gives each effect once, after its causes")
+  }
+
+  prove names[inputs.size..] == order
   Matrix { names, input_count: inputs.size, columns, numbers }
 }
 
@@ -152,9 +160,16 @@ fn causes_first(effects: [Text], intersections: [Intersection]) -> List<Text> {
 
 pub spec fn Matrix.number_of(self, name: Str) -> Size { @numbers.get(name) else @names.size }
 
-// The matrix has just the inputs and the intersections that were given, with their marks unchanged.
-pub spec fn Matrix.is_made_of(self, inputs: [Text], intersections: [Intersection]) -> Bool {
-  @names[..@input_count] == inputs and has_cells(@names, @columns, intersections)
+// The matrix has just the names and the intersections that were given, with their marks unchanged.
+pub spec fn Matrix.is_made_of(
+  self,
+  inputs: [Text],
+  effects: [Text],
+  intersections: [Intersection],
+) -> Bool {
+  @names[..@input_count] == inputs
+    and (every name: Text { @names[@input_count..].has(name) == effects.has(name) })
+    and has_cells(@names, @columns, intersections)
 }
 
 spec fn has_cells(names: [Text], columns: [List<Link>], cells: [Intersection]) -> Bool {
