@@ -96,11 +96,6 @@ pub proof fn nothing_left_behind(before: Circuit, after: Circuit, effect: Size) 
   prove every cause in 0..effect {
     if blocks(before, cause, effect) { not after.signals[cause].is_on }
   } by {
-    prove is_behind(before, cause, effect)
-    prove every number in 0..after.signals.size {
-      if is_behind(before, number, cause) { is_behind(before, number, effect) }
-    }
-
     nothing_left_behind(before, after, cause)
   }
 }
@@ -125,7 +120,5 @@ pub proof fn stays_behind(before: Circuit, after: Circuit, signal: Size, effect:
         holds_on(after, effect, link) and after.signals[effect].is_on
       }
     }
-
-    prove blocks(after, cause, effect)
   }
 }

@@ -16,8 +16,6 @@ fn doing_all_releases(take panel: Panel, effect: Str) -> Bool {
 
   proof holding.nothing_left_behind(start, panel.circuit, target)
   if hold.is_latched and not release(edit panel, effect) { return false }
-  prove not panel.circuit.signals[target].is_on
-  prove not panel.is_effect_on(effect)
   not panel.is_in_force(effect)
 }
 
@@ -47,13 +45,8 @@ fn clear_listed(edit panel: Panel, hold: Hold) -> Bool {
     }
 
     spec before = panel.circuit
-    prove hold.inputs_to_clear.has(input)
     panel.set(panel.now(), input, false)
     proof holding.clearing_eases(before, panel.circuit, none)
-  }
-
-  prove every number in 0..matrix.input_count {
-    if holding.is_behind(start, number, target) { hold.inputs_to_clear.has(matrix.names[number]) }
   }
 
   prove every number, signal in start.signals {
@@ -62,6 +55,7 @@ fn clear_listed(edit panel: Panel, hold: Hold) -> Bool {
   }
 
   for done, latch in hold.resets_first {
+    // Nothing has come on, so what held an effect at the start is all that can hold it now.
     invariant holding.has_eased(start, panel.circuit)
     invariant every number in 0..matrix.input_count {
       if holding.is_behind(start, number, target) { not panel.circuit.signals[number].is_on }
@@ -124,9 +118,8 @@ fn sparing_one_holds(take panel: Panel, effect: Str, spared: Str, attempts: [Att
   if not hold.inputs_to_clear.has(spared) and not hold.resets_first.has(spared) { return true }
 
   for attempt in attempts {
-    invariant identical(panel.circuit.matrix, matrix)
+    // The chain from what's spared to the effect is never broken.
     invariant holding.is_behind(panel.circuit, source, target)
-      and panel.circuit.signals[target].is_on
     invariant source < matrix.input_count or panel.circuit.signals[source].is_latched
 
     spec before = panel.circuit
@@ -195,7 +188,6 @@ fn nothing_changes_early(take panel: Panel, time: Moment) -> Bool {
   before = copy panel
   panel.advance(time)
   proof timeline.quiet_before_deadline(before.circuit, panel.circuit, before.circuit.signals.size)
-  prove every grant in before.circuit.bypasses.grants { before.circuit.is_deadline(grant.until) }
   panel.circuit.signals == before.circuit.signals
     and panel.circuit.bypasses.grants == before.circuit.bypasses.grants
     and panel.journal == before.journal

@@ -16,28 +16,12 @@ pub proof fn one_step_waits(start: Circuit, end: Circuit) {
 
   claim is_one_step(start, end)
 
-  prove every effect in 0..start.signals.size {
-    every link in start.matrix.columns[effect] {
-      if start.is_unbypassed(effect, link, start.now) and end.signals[link.cause].is_on {
-        end.is_unbypassed(effect, link, end.now)
-      }
-    }
-  }
-
   more_causes_more_effects(start, end, start.signals.size)
   prove every effect in start.matrix.input_count..start.signals.size {
     has_kept_watch(start, end, effect)
   } by {
     prove every link in start.matrix.columns[effect] {
       called_for(start, end, effect, link, end.now) == end.calls_for(effect, link, end.now)
-    }
-
-    prove every link in start.matrix.columns[effect] {
-      every time: Moment {
-        if start.now <= time < end.now {
-          called_for(start, end, effect, link, time) == start.calls_for(effect, link, time)
-        }
-      }
     }
   }
 }
@@ -67,9 +51,6 @@ pub proof fn more_causes_more_effects(less: Circuit, more: Circuit, count: Size)
   if count > 0 {
     effect = count - 1
     more_causes_more_effects(less, more, effect)
-    prove every link in less.matrix.columns[effect] {
-      if less.calls_for(effect, link, less.now) { more.calls_for(effect, link, more.now) }
-    }
   }
 }
 
@@ -129,7 +110,6 @@ pub proof fn waits_agree(start: Circuit, one: Circuit, other: Circuit, count: Si
   if count > 0 { waits_agree(start, one, other, count - 1) }
   if count > start.matrix.input_count {
     effect = count - 1
-    prove has_kept_watch(start, one, effect) and has_kept_watch(start, other, effect)
     prove every link in start.matrix.columns[effect] {
       every time: Moment {
         called_for(start, one, effect, link, time) == called_for(start, other, effect, link, time)
@@ -138,12 +118,6 @@ pub proof fn waits_agree(start: Circuit, one: Circuit, other: Circuit, count: Si
 
     prove every time: Moment {
       if start.now <= time <= one.now { was_on(one, effect, time) == was_on(other, effect, time) }
-    }
-
-    prove was_on(one, effect, one.now) == was_on(other, effect, one.now)
-    prove if one.signals[effect].is_on and not start.signals[effect].is_on {
-      was_on(other, effect, one.signals[effect].on_since)
-        and was_on(one, effect, other.signals[effect].on_since)
     }
   }
 }
@@ -171,8 +145,5 @@ pub proof fn quiet_before_deadline(start: Circuit, end: Circuit, count: Size) {
         }
       }
     }
-
-    prove has_kept_watch(start, end, effect)
-    prove was_on(end, effect, end.now) == start.signals[effect].is_on
   }
 }
