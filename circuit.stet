@@ -259,8 +259,22 @@ fn Circuit.settle(edit self, from: Size) {
       if link.mark is :latched { is_latched = true }
     }
 
+    spec before = self
     @signals[effect].is_latched = is_latched
     @signals[effect].switch(is_driven or is_latched, @now)
+
+    // No effect so far has this one as a cause.
+    prove every done in from..=effect {
+      every link in @matrix.columns[done] {
+        @calls_for(done, link, @now) == before.calls_for(done, link, @now)
+      }
+    }
+
+    prove every done in from..effect { @is_right(done, @now) } by {
+      prove before.is_right(done, @now) and @signals[done] == before.signals[done]
+    }
+
+    prove @is_right(effect, @now)
   }
 }
 

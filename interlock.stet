@@ -412,7 +412,7 @@ fn Panel.advanced(self, to: Moment) -> Panel {
   claim if to == @now() { identical(result, self) }
 
   var later = copy self
-  later.advance(to) catch _ { panic("the time isn't earlier") }
+  later.advance(to) catch _ { never }
   later
 }
 

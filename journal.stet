@@ -92,8 +92,17 @@ fn note_on(edit entries: List<Entry>, circuit: Circuit, effect: Size) {
   edit entry = entries[entries.size - 1]
   entry.ended = none
   if entry.started != now { return }
+  add_callers(edit entry.first_causes, circuit, effect)
+}
+
+fn add_callers(edit causes: Set<Size>, circuit: Circuit, effect: Size) {
+  require effect < circuit.signals.size
+  claim every cause: Size {
+    causes.has(cause) == ((old causes).has(cause) or circuit.is_called_by(effect, cause))
+  }
+
   for link in circuit.matrix.columns[effect] {
-    if circuit.acts(effect, link) { entry.first_causes.add(link.cause) }
+    if circuit.acts(effect, link) { causes.add(link.cause) }
   }
 }
 
