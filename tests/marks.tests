@@ -89,7 +89,7 @@ test "a change that's late or misnamed is refused, and doesn't move the clock" {
   var panel = panel_of([cell("a", "x", :immediate)])
   panel.advance(at(5))
   expect panel.set(at(4), "a", true) fails :out_of_order(_)
-  expect panel.advance(at(4)) fails :out_of_order(_)
+  expect panel.advance(at(4)) fails :out_of_order(reached) and reached == at(5)
   expect panel.set(at(6), "d", true) fails :unknown_input("d")
   expect panel.set(at(6), "x", true) fails :unknown_input("x")
   expect panel.is_in_force("a") fails :unknown_effect("a")

@@ -80,6 +80,15 @@ test "an effect with no latch lists only its own causes as blockers" {
   }
 }
 
+test "a hold's list is for the present, and grows if a delay runs out meanwhile" {
+  var panel =
+    panel_of([cell("a", "x", :immediate), cell("b", "x", :delayed(5s)), cell("x", "y", :latched)])
+  for input in ["a", "b"] { panel.set(at(1), input, true) }
+  expect panel.hold("y") is some(Hold { inputs_to_clear: ["a"], .. })
+  panel.set(at(2), "a", false)
+  expect panel.reset(at(6), "y") is :blocked(Hold { inputs_to_clear: ["b"], .. })
+}
+
 test "a reset that's late or misnamed is refused" {
   var panel = panel_of([cell("a", "x", :latched)])
   panel.set(at(1), "a", true)
