@@ -4,6 +4,7 @@
 - **When does a delayed cause "arrive"?** Taken as when its delay runs out, since only then does it reach the effect. So if an immediate and a delayed cause come on together, only the immediate one is first.
 - **Does a delay run during a bypass?** Taken as yes. Otherwise a bypass would hold an effect off for longer than it says.
 - **What are "reset conditions"?** Taken as "all its unbypassed causes clear". In case more was meant, there's a fourth mark, `blocks_reset`, for a cause that has to be clear for a reset but never trips the effect.
+- **Does a hold list a cause that will only get in the way later?** Taken as no, so rule 6 is about the instant of the list. If a delay or a bypass runs out while I'm clearing it, the list may grow, and the blocked reset returns the new one.
 - **May effects cause each other in a loop?** Taken as no. A loop would hold itself on, and could block its own reset for good.
 
 ## Rules that must always hold

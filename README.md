@@ -71,19 +71,27 @@ To latch after a delay, give the cause a delayed effect of its own, and latch on
 - **A change scans the matrix.** With 10,000 intersections that takes about 30 µs, as does each deadline that it passes (test/large.stet).
 
 ## What's proved
-For every matrix and every series of calls:
-- An effect is on exactly when it's latched or an unbypassed cause calls for it, and it latches only by a latched intersection.
-- Only a reset releases a latch, and only that of the effect that it names. It succeeds exactly when the effect is latched and all its unbypassed causes are clear.
-- A bypass covers just the intersections that it names, until its end or until it's ended early.
-- As time passes, no instant is skipped at which an effect should have come on.
-- At the instant when an episode starts, every cause that calls for the effect is recorded as first. Recording a later change never adds or drops one.
-- A call that fails changes nothing.
+These are claims about the `Panel` calls that you make, for every matrix and every series of calls.
+- **The matrix.** A new panel has just the names and the marks that you gave, with every delay unchanged.
+- **Effects.** After each call, and at every instant between two calls, an effect is on exactly when it's latched or an unbypassed cause calls for it. It latches only by a latched intersection.
+- **Resets.** Only a reset releases a latch, and only that of the effect that it names. It answers `:released` exactly when, at its time, the effect is latched and all its unbypassed causes are clear.
+- **Bypasses.** A bypass covers just the intersections that it names, until its end or until it's ended early.
+- **Time.** Extra calls of `advance` make no difference. `next_deadline` is the first time at which a delay or a bypass runs out, and nothing but the clock changes before then.
+- **First causes.** An episode starts at the instant when its effect comes on, even between calls, and ends when it goes off. Its first causes are just those that called for the effect in that first instant, and there's at least one. An effect's episodes never overlap.
+- **What must clear.** If you clear a hold's inputs, and make its resets in order and then the effect's own, each reset succeeds and the effect goes off. That's proved for calls in the hold's own instant, since the list can grow when a delay or a bypass runs out. If you leave any one of those inputs or latches alone, the effect stays on, whatever else you do short of starting a bypass. `blockers` names just the effect's own causes that hold it.
+- **Answers.** `in_force`, `is_in_force`, `bypasses`, `episodes` and `latest_episode` give just what the panel holds, under the right names. `take_ended_episodes` returns and removes just the episodes that ended before the present instant.
+- **Failures.** A call that fails changes nothing. Once a panel is made, a call fails only if it's late, names something unknown, or gives a bypass that's empty, already over or under a name in use.
+- **Panics.** No index or `require` in this package can fail. Only the checks below, in `Panel.new`, can panic.
 
-That every effect is evaluated after its causes is checked at run time, when the panel is made.
+The claims are on the calls in interlock.stet, and those about a series of calls are in proofs/rules.stet. They're about calls that return. They don't cover running out of memory, and they take the claims of Stet's `graph.reachable` as given. That search isn't proved to end.
+
+## What's checked at run time
+Stet's sort of the effects has no proof. So `Panel.new` checks that it gave each effect once, after its causes, and panics if not.
 
 ## What's only tested
-Tests compare the panel with a plain model that visits every tick, on generated matrices and histories whose ticks last from a microsecond to a year. They and the examples in tests/ are what cover:
-- building the matrix from your names, and turning the panel's state back into named answers
-- where one episode ends and the next begins, and handing episodes over
-- that doing all that a hold lists releases the effect, and nothing on the list is needless
-- which matrices and bypasses are refused
+- Which matrices are refused, and that a sound one is accepted (tests/matrices.tests).
+- Which error a refused call gives.
+- The order of the names in an answer, and that none is repeated. For `resets_first` both are proved.
+- Speed, which test/large.stet prints but doesn't judge.
+
+Tests also compare every answer with a plain model that visits every tick, on generated matrices and histories whose ticks last from a microsecond to a year.
