@@ -250,6 +250,7 @@ fn Circuit.settle(edit self, from: Size) {
   }
 
   for effect in from..@signals.size {
+    // An effect that has been worked out stays right.
     invariant every done in from..effect { @is_right(done, @now) }
 
     var is_driven = false, is_latched = @signals[effect].is_latched

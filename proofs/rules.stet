@@ -35,7 +35,6 @@ fn clear_listed(edit panel: Panel, hold: Hold) -> Bool {
   }
 
   for done, input in hold.inputs_to_clear {
-    invariant holding.has_eased(start, panel.circuit)
     invariant every number, signal in start.signals {
       panel.circuit.signals[number].is_latched == signal.is_latched
     }

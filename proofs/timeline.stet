@@ -110,12 +110,6 @@ pub proof fn waits_agree(start: Circuit, one: Circuit, other: Circuit, count: Si
   if count > 0 { waits_agree(start, one, other, count - 1) }
   if count > start.matrix.input_count {
     effect = count - 1
-    prove every link in start.matrix.columns[effect] {
-      every time: Moment {
-        called_for(start, one, effect, link, time) == called_for(start, other, effect, link, time)
-      }
-    }
-
     prove every time: Moment {
       if start.now <= time <= one.now { was_on(one, effect, time) == was_on(other, effect, time) }
     }
