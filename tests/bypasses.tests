@@ -85,3 +85,17 @@ test "a bypass with any fault is refused whole" {
   expect panel.bypass(at(0), permit("p", "a", "x", at(9))) fails :out_of_order(_)
   expect panel.now() == at(1) and panel.in_force() == ["x"] and panel.bypasses() == []
 }
+
+test "ending a bypass late is refused as late, even if it has since run out" {
+  var panel = panel_of([cell("a", "x", :latched)])
+  panel.bypass(at(0), permit("p", "a", "x", at(10)))
+  panel.advance(at(11))
+  expect panel.end_bypass(at(5), "p") fails :out_of_order(reached) and reached == at(11)
+}
+
+test "starting a bypass late is refused as late, even if its name has since been taken" {
+  var panel = panel_of([cell("a", "x", :latched)])
+  panel.bypass(at(11), permit("p", "a", "x", at(20)))
+  expect panel.bypass(at(2), permit("p", "a", "x", at(4))) fails :out_of_order(reached)
+    and reached == at(11)
+}
