@@ -122,6 +122,7 @@ pub fn Panel.new(
 // Lets time pass.
 pub fn Panel.advance(edit self, to: Moment) fails PanelError {
   claim fails == (to < old @now())
+  claim (fails :out_of_order(_)) == (to < old @now())
   claim if succeeds { @now() == to }
   claim @has_waited(old self)
   claim if to == old @now() { identical(self, old self) }
@@ -143,6 +144,7 @@ pub fn Panel.advance(edit self, to: Moment) fails PanelError {
 // Turns an input on, or clears it. Repeating its present state doesn't restart a delay.
 pub fn Panel.set(edit self, at: Moment, input: Str, is_on: Bool) fails PanelError {
   claim fails == (at < old @now() or (old @circuit.matrix).find_input(input) is none)
+  claim (fails :out_of_order(_)) == (at < old @now())
   claim if succeeds {
     @now() == at
       and @circuit.matrix.find(input) is some(number)
@@ -169,6 +171,7 @@ pub fn Panel.bypass(edit self, at: Moment, bypass: Bypass) fails PanelError {
       and not bypass.intersections.is_empty()
       and not (old self).grants_at(at).any(grant => grant.name == bypass.name)
       and every pair in bypass.intersections { (old self).is_marked(pair) })
+  claim (fails :out_of_order(_)) == (at < old @now())
   claim if succeeds { @now() == at }
   claim if succeeds {
     @circuit.bypasses.grants.last() is some(grant)
@@ -190,6 +193,7 @@ pub fn Panel.bypass(edit self, at: Moment, bypass: Bypass) fails PanelError {
 // Ends a bypass early.
 pub fn Panel.end_bypass(edit self, at: Moment, name: Str) fails PanelError {
   claim succeeds == (at >= old @now() and (old self).grants_at(at).any(grant => grant.name == name))
+  claim (fails :out_of_order(_)) == (at < old @now())
   claim if succeeds { @now() == at }
   claim if succeeds {
     @circuit.bypasses.grants == (old self).grants_at(at).filter(grant => grant.name != name)
@@ -205,6 +209,7 @@ pub fn Panel.end_bypass(edit self, at: Moment, name: Str) fails PanelError {
 // isn't remembered, so nothing restarts by surprise when the causes clear later.
 pub fn Panel.reset(edit self, at: Moment, effect: Str) -> ResetResult fails PanelError {
   claim fails == (at < old @now() or (old @circuit.matrix).find_effect(effect) is none)
+  claim (fails :out_of_order(_)) == (at < old @now())
   claim if succeeds and @circuit.matrix.find(effect) is some(number) {
     @now() == at and match result {
       :released => @circuit.is_clear(number) and not @circuit.signals[number].is_on
