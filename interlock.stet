@@ -128,7 +128,7 @@ pub fn Panel.advance(edit self, to: Moment) fails PanelError {
   claim if to == old @now() { identical(self, old self) }
   claim terminates
 
-  if to < @now() { fail PanelError.out_of_order(@now()) }
+  @check_time(to)
   while @circuit.now < to {
     invariant @has_waited(old self)
     decreases to.micros() - @circuit.now.micros()
@@ -157,6 +157,7 @@ pub fn Panel.set(edit self, at: Moment, input: Str, is_on: Bool) fails PanelErro
     }
   }
 
+  @check_time(at)
   number = @find_input(input)
   @advance(at)
   @circuit.set(number, is_on)
@@ -179,6 +180,8 @@ pub fn Panel.bypass(edit self, at: Moment, bypass: Bypass) fails PanelError {
       and @is_granted(grant, bypass)
   }
 
+  @check_time(at)
+
   // Whoever gives an empty list may mean "all of them", and would think that they were covered.
   if bypass.intersections.is_empty() { fail :empty_bypass(bypass.name) }
   if bypass.until <= at { fail :bypass_already_over(bypass.name) }
@@ -199,6 +202,7 @@ pub fn Panel.end_bypass(edit self, at: Moment, name: Str) fails PanelError {
     @circuit.bypasses.grants == (old self).grants_at(at).filter(grant => grant.name != name)
   }
 
+  @check_time(at)
   if not @has_bypass(name, at) { fail :unknown_bypass(name) }
   @advance(at)
   @circuit.end_bypass(name)
@@ -240,6 +244,7 @@ pub fn Panel.reset(edit self, at: Moment, effect: Str) -> ResetResult fails Pane
     }
   }
 
+  @check_time(at)
   number = @find_effect(effect)
   @advance(at)
   if @circuit.reset(number) {
@@ -363,6 +368,11 @@ fn Panel.describe_episode(self, effect: Size, entry: Entry) -> Episode {
     ended: entry.ended,
     first_causes: @names(entry.first_causes.keys().sorted()),
   }
+}
+
+// This comes before any other check, since the panel no longer knows how things stood back then.
+fn Panel.check_time(self, at: Moment) {
+  if at < @now() { fail PanelError.out_of_order(@now()) }
 }
 
 fn Panel.has_bypass(self, name: Str, at: Moment) -> Bool {
