@@ -51,7 +51,7 @@ A cause is an input or another effect. Inputs start clear. Effects can't cause e
 | `:latched` | Turns the effect on until it's reset with all its unbypassed causes clear, whatever their marks. |
 | `:blocks_reset` | Never trips the effect, but has to be clear for a reset. |
 
-To latch after a delay, give the cause a delayed effect of its own, and latch on that.
+To latch after a delay, give the cause a delayed effect of its own, and latch on that. Also mark the cause `:blocks_reset` against the latched effect, or a reset would go through while the cause is on and its delay is still running. To bypass that cause, name both of its intersections.
 
 ## Calls
 | Call | What it does |

@@ -1,11 +1,11 @@
 // Tries README.md's way to latch after a delay.
 
-import interlock { Panel }
+import interlock { Bypass, Panel }
 import ./helpers { at, cell, panel_of }
 
 // The cause a latches y after 5 seconds, by way of x.
 fn delayed_latch() -> Panel {
-  panel_of([cell("a", "x", :delayed(5s)), cell("x", "y", :latched)])
+  panel_of([cell("a", "x", :delayed(5s)), cell("x", "y", :latched), cell("a", "y", :blocks_reset)])
 }
 
 test "a delayed latch can't be reset while its cause is back on" {
@@ -14,6 +14,15 @@ test "a delayed latch can't be reset while its cause is back on" {
   panel.set(at(10), "a", false)
   panel.set(at(11), "a", true)
   expect panel.reset(at(12), "y") is :blocked(hold) and hold.inputs_to_clear == ["a"]
+}
+
+test "a bypass lets a delayed latch be reset if it names both of the cause's intersections" {
+  var panel = delayed_latch()
+  panel.set(at(0), "a", true)
+  intersections: List<(Text, Text)> = [("a", "x"), ("a", "y")]
+  count = each(1, 2)
+  panel.bypass(at(10), Bypass { name: "p", intersections: intersections[..count], until: at(20) })
+  expect (panel.reset(at(11), "y") is :released) == (count == 2)
 }
 
 type Step = turn_on | clear | reset
