@@ -115,6 +115,11 @@ pub fn Panel.new(
       and result.journal.entries.all(entries => entries.is_empty())
   }
 
+  // No signal has a past, so even a cause that comes on at the start waits out its whole delay.
+  claim if succeeds {
+    result.circuit.signals.all(signal => signal.last_dropped is none)
+  }
+
   checked = Matrix.new(inputs, effects, intersections)
   Panel { journal: Journal.new(checked.names.size), circuit: Circuit.new(checked, start) }
 }
