@@ -65,6 +65,16 @@ test "ending one of two bypasses leaves the other's cover" {
   expect panel.in_force() == ["x"]
 }
 
+test "a bypass that starts just as another ends comes too late to stop a trip" {
+  var panel = panel_of([cell("a", "x", :latched)])
+  panel.bypass(at(0), permit("first", "a", "x", at(10)))
+  panel.set(at(1), "a", true)
+  renewed = each(at(10) - 1us, at(10))
+  panel.bypass(renewed, permit("second", "a", "x", at(20)))
+  panel.advance(at(11))
+  expect panel.is_in_force("x") == (renewed == at(10))
+}
+
 test "a bypass's name is taken until it ends" {
   var panel = panel_of([cell("a", "x", :immediate)])
   panel.bypass(at(0), permit("p", "a", "x", at(5)))

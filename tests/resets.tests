@@ -89,6 +89,16 @@ test "a hold's list is for the present, and grows if a delay runs out meanwhile"
   expect panel.reset(at(6), "y") is :blocked(Hold { inputs_to_clear: ["b"], .. })
 }
 
+test "a delay that's running upstream doesn't block a reset, and trips the effect again" {
+  var panel =
+    panel_of([cell("a", "x", :immediate), cell("b", "x", :delayed(5s)), cell("x", "y", :latched)])
+  for input in ["a", "b"] { panel.set(at(1), input, true) }
+  panel.set(at(2), "a", false)
+  expect panel.reset(at(3), "y") == :released
+  panel.advance(at(9))
+  expect panel.is_in_force("y") and panel.latest_episode("y")?.started == at(6)
+}
+
 test "a reset that's late or misnamed is refused" {
   var panel = panel_of([cell("a", "x", :latched)])
   panel.set(at(1), "a", true)
