@@ -68,7 +68,7 @@ To latch after a delay, give the cause a delayed effect of its own, and latch on
 - **Time can't go back.** An earlier timestamp fails with `:out_of_order`, whatever else is wrong with the call, so sort a log first. If your clock can jump, pass the start plus the monotonic time since then.
 - **Within one instant,** delays and bypasses run out first, and then your calls apply in order. So a cause that clears just as its delay or its bypass ends still trips.
 - **Nothing is saved.** To keep latches across a restart, log your calls and replay them.
-- **A change scans the matrix.** With 10,000 intersections that takes about 30 µs, as does each deadline that it passes (test/large.stet).
+- **A change scans the matrix.** With 10,000 intersections that takes about 30 µs, as does each deadline that it passes (test/large.stet). `holds()` traces each effect separately, so a chain of 10,000 effects that are all on takes it about a second.
 
 ## What's proved
 These are claims about the `Panel` calls that you make, for every matrix and every series of calls.
@@ -77,16 +77,16 @@ These are claims about the `Panel` calls that you make, for every matrix and eve
 - **Resets.** Only a reset releases a latch, and only that of the effect that it names. It answers `:released` exactly when, at its time, the effect is latched and all its unbypassed causes are clear.
 - **Bypasses.** A bypass covers just the intersections that it names, until its end or until it's ended early.
 - **Time.** Extra calls of `advance` make no difference. `next_deadline` is the first time at which a delay or a bypass runs out, and nothing but the clock changes before then.
-- **First causes.** An episode starts at the instant when its effect comes on, even between calls, and ends when it goes off. Its first causes are just those that called for the effect in that first instant, and there's at least one. An effect's episodes never overlap.
+- **First causes.** An episode starts at the instant when its effect comes on, even between calls, and ends when it goes off. If the effect comes back in the same instant, the episode carries on, unless it was reset in between. Its first causes are just those that called for the effect in its first instant, and there's at least one. An effect's episodes never overlap.
 - **What must clear.** If you clear a hold's inputs, and make its resets in order and then the effect's own, each reset succeeds and the effect goes off. That's proved for calls in the hold's own instant, since the list can grow when a delay or a bypass runs out. If you leave any one of those inputs or latches alone, the effect stays on, whatever else you do short of starting a bypass. `blockers` names just the effect's own causes that hold it.
 - **Answers.** `in_force`, `is_in_force`, `bypasses`, `episodes` and `latest_episode` give just what the panel holds, under the right names. `take_ended_episodes` returns and removes just the episodes that ended before the present instant.
 - **Failures.** A call that fails changes nothing. Once a panel is made, a call fails only if it's late, names something unknown, or gives a bypass that's empty, already over or under a name in use. It fails with `:out_of_order` exactly when it's late.
-- **Panics.** No index or `require` in this package can fail. Only the checks below, in `Panel.new`, can panic.
+- **Panics.** No index or `require` in this package can fail. Only `Panel.new` can panic, in Stet's sort or in the checks below.
 
 The claims are on the calls in interlock.stet, and those about a series of calls are in proofs/rules.stet. They're about calls that return. They don't cover running out of memory, and they take the claims of Stet's `graph.reachable` as given. That search isn't proved to end.
 
 ## What's checked at run time
-Stet's sort of the effects has no proof. So `Panel.new` checks that it gave each effect once, after its causes, and panics if not.
+Stet's sort of the effects isn't proved to be right, or never to panic. So `Panel.new` checks that it gave each effect once, after its causes, and panics if not.
 
 ## What's only tested
 - Which matrices are refused, and that a sound one is accepted (tests/matrices.tests).
