@@ -49,9 +49,8 @@ A cause is an input or another effect. Inputs start clear. Effects can't cause e
 | `:immediate` | Holds the effect on while it's on. |
 | `:delayed(d)` | The same, once it has been on for `d` without a break. |
 | `:latched` | Turns the effect on until it's reset with all its unbypassed causes clear, whatever their marks. |
+| `:latched_after(d)` | The same, once it has been on for `d` without a break. It blocks a reset even while that delay is running. |
 | `:blocks_reset` | Never trips the effect, but has to be clear for a reset. |
-
-To latch after a delay, give the cause a delayed effect of its own, and latch on that. Also mark the cause `:blocks_reset` against the latched effect, or a reset would go through while the cause is on and its delay is still running. To bypass that cause, name both of its intersections.
 
 ## Calls
 | Call | What it does |

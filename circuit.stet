@@ -69,7 +69,7 @@ pub fn Circuit.acts(self, effect: Size, link: Link) -> Bool {
 
   @is_live(effect, link) and match link.mark {
     :immediate | :latched => true
-    :delayed(delay) => @now - @signals[link.cause].on_since >= delay
+    :delayed(delay) | :latched_after(delay) => @now - @signals[link.cause].on_since >= delay
     :blocks_reset => false
   }
 }
@@ -159,7 +159,7 @@ pub fn Circuit.next_deadline(self) -> Moment? {
 fn Circuit.delay_end(self, link: Link) -> Moment? {
   require link.cause < @signals.size
 
-  :delayed(delay) = link.mark else return none
+  :delayed(delay) | :latched_after(delay) = link.mark else return none
   cause = @signals[link.cause]
   if not cause.is_on or @now - cause.on_since >= delay { return none }
 
@@ -257,7 +257,7 @@ fn Circuit.settle(edit self, from: Size) {
     for link in @matrix.columns[effect] {
       if not @acts(effect, link) { continue }
       is_driven = true
-      if link.mark is :latched { is_latched = true }
+      if link.mark is :latched | :latched_after(_) { is_latched = true }
     }
 
     spec before = self
@@ -291,7 +291,8 @@ pub spec fn Circuit.is_unbypassed(self, effect: Size, link: Link, time: Moment) 
 pub spec fn Circuit.calls_for(self, effect: Size, link: Link, time: Moment) -> Bool {
   @is_unbypassed(effect, link, time) and match link.mark {
     :immediate | :latched => true
-    :delayed(delay) => time.micros() >= @signals[link.cause].on_since.micros() + delay.micros()
+    :delayed(delay) | :latched_after(delay) =>
+      time.micros() >= @signals[link.cause].on_since.micros() + delay.micros()
     :blocks_reset => false
   }
 }
@@ -306,7 +307,9 @@ pub spec fn Circuit.is_right(self, effect: Size, time: Moment) -> Bool {
   column = @matrix.columns[effect]
   signal.is_on == (signal.is_latched or any link in column { @calls_for(effect, link, time) })
     and every link in column {
-      if link.mark is :latched and @calls_for(effect, link, time) { signal.is_latched }
+      if link.mark is :latched | :latched_after(_) and @calls_for(effect, link, time) {
+        signal.is_latched
+      }
     }
 }
 
@@ -327,7 +330,7 @@ pub spec fn Circuit.is_deadline(self, time: Moment) -> Bool {
   time > @now
     and (@bypasses.grants.any(grant => grant.until == time) or any column in @matrix.columns {
       any link in column {
-        link.mark is :delayed(delay)
+        link.mark is :delayed(delay) | :latched_after(delay)
           and @signals[link.cause].is_on
           and time.micros() == @signals[link.cause].on_since.micros() + delay.micros()
       }
@@ -360,7 +363,7 @@ pub spec fn Circuit.latched_with_cause(self, before: [Signal]) -> Bool {
   before.size == @signals.size and every effect, signal in @signals {
     if signal.is_latched and not before[effect].is_latched {
       any link in @matrix.columns[effect] {
-        link.mark is :latched and @calls_for(effect, link, @now)
+        link.mark is :latched | :latched_after(_) and @calls_for(effect, link, @now)
       }
     }
   }

@@ -7,10 +7,11 @@ import graph
 
 // How a cause acts on an effect.
 pub type Mark =
-  | immediate          // The effect is on while the cause is.
-  | delayed(Duration)  // The same, once the cause has been on for this long without a break.
-  | latched            // The effect comes on with the cause, and stays on until it's reset.
-  | blocks_reset       // The cause never trips the effect, but has to be clear for a reset.
+  | immediate                // The effect is on while the cause is.
+  | delayed(Duration)        // The same, once the cause has been on for this long without a break.
+  | latched                  // The effect comes on with the cause, and stays on until it's reset.
+  | latched_after(Duration)  // The same, once the cause has been on for this long without a break.
+  | blocks_reset             // The cause never trips the effect, but has to be clear for a reset.
 
 // A marked cell of the grid. Its cause is an input or another effect.
 pub data Intersection { cause: Text, effect: Text, mark: Mark }
@@ -140,7 +141,10 @@ fn check_intersections(inputs: Set<Text>, effects: Set<Text>, intersections: [In
     }
 
     if not effects.has(cell.effect) { fail MatrixError.unknown_effect(cell.effect) }
-    if cell.mark is :delayed(delay) and delay < 0s { fail MatrixError.negative_delay(cell) }
+    if cell.mark is :delayed(delay) | :latched_after(delay) and delay < 0s {
+      fail MatrixError.negative_delay(cell)
+    }
+
     if marked.has((cell.cause, cell.effect)) { fail MatrixError.marked_twice(cell) }
     marked.add((cell.cause, cell.effect))
   }

@@ -29,7 +29,8 @@ pub spec fn called_for(
     })
     and match link.mark {
       :immediate | :latched => true
-      :delayed(delay) => time.micros() >= end.signals[link.cause].on_since.micros() + delay.micros()
+      :delayed(delay) | :latched_after(delay) =>
+        time.micros() >= end.signals[link.cause].on_since.micros() + delay.micros()
       :blocks_reset => false
     }
 }
@@ -78,7 +79,7 @@ spec fn has_kept_watch(start: Circuit, end: Circuit, effect: Size) -> Bool {
   })
     and after.is_latched
       == (before.is_latched or any link in column {
-        link.mark is :latched and called_for(start, end, effect, link, end.now)
+        link.mark is :latched | :latched_after(_) and called_for(start, end, effect, link, end.now)
       })
     and after.last_dropped == before.last_dropped
     and if after.is_on and not before.is_on {

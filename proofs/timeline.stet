@@ -132,7 +132,7 @@ pub proof fn quiet_before_deadline(start: Circuit, end: Circuit, count: Size) {
     prove every link in start.matrix.columns[effect] {
       called_for(start, end, effect, link, end.now) == start.calls_for(effect, link, start.now)
     } by {
-      if link.mark is :delayed(delay) and start.signals[link.cause].is_on {
+      if link.mark is :delayed(delay) | :latched_after(delay) and start.signals[link.cause].is_on {
         due = start.signals[link.cause].on_since.micros() + delay.micros()
         if start.now.micros() < due <= end.now.micros() {
           prove Moment.checked_from_micros(due) is some(time) and start.is_deadline(time)

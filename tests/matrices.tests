@@ -20,7 +20,8 @@ fn random_draft(edit rng: random.Rng) -> Draft {
   rng.shuffle(edit draft.effects)
   declared = draft.inputs + draft.effects
   for _ in 0..rng.below(7) {
-    marks = [Mark.delayed((rng.below(5) - 1) * 1us), :immediate, :latched, :blocks_reset]
+    delay = (rng.below(5) - 1) * 1us
+    marks = [Mark.delayed(delay), :latched_after(delay), :immediate, :latched, :blocks_reset]
     cause = pick(edit rng, declared)
     effect = pick(edit rng, draft.effects)
     draft.cells.push(cell(cause, effect, marks[rng.below(marks.size)]))
@@ -53,7 +54,9 @@ fn Draft.is_sound(self) -> Bool {
   })
 }
 
-fn has_negative_delay(cell: Intersection) -> Bool { cell.mark is :delayed(delay) and delay < 0s }
+fn has_negative_delay(cell: Intersection) -> Bool {
+  cell.mark is :delayed(delay) | :latched_after(delay) and delay < 0s
+}
 
 fn Draft.has_fault(self, fault: MatrixError) -> Bool {
   match fault {

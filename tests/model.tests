@@ -32,7 +32,7 @@ fn Model.time_on(self, name: Str) -> Duration { @times_on.get(name) else 0s }
 fn Model.acting(self, effect: Str) -> List<Intersection> {
   @unbypassed(effect).filter(cell => match cell.mark {
     :immediate | :latched => true
-    :delayed(delay) => @time_on(cell.cause) >= delay
+    :delayed(delay) | :latched_after(delay) => @time_on(cell.cause) >= delay
     :blocks_reset => false
   })
 }
@@ -62,7 +62,9 @@ fn Model.is_behind(self, name: Str, effect: Str) -> Bool {
 pub fn Model.next_deadline(self) -> Moment? {
   var ends = @bypasses.map(bypass => bypass.until)
   for cell in @cells {
-    if cell.mark is :delayed(delay) and @is_on(cell.cause) and @time_on(cell.cause) < delay {
+    if cell.mark is :delayed(delay) | :latched_after(delay)
+        and @is_on(cell.cause)
+        and @time_on(cell.cause) < delay {
       ends.push(@now + (delay - @time_on(cell.cause)))
     }
   }
@@ -94,7 +96,7 @@ pub fn Model.update(edit self) {
   now = @now
   for effect in copy @signals {
     acting = @acting(effect)
-    if acting.any(cell => cell.mark == :latched) { @latched.add(effect) }
+    if acting.any(cell => cell.mark is :latched | :latched_after(_)) { @latched.add(effect) }
     if not acting.is_empty() and not @open_episodes.has(effect) {
       @open_episodes[effect] = @episodes.size
       @episodes.push(Episode { effect, started: now, ended: none, first_causes: [] })

@@ -13,7 +13,7 @@ test "a reset is blocked until the cause clears, and a blocked one isn't remembe
 }
 
 test "every kind of cause blocks a reset, even one whose delay is running" {
-  mark = each(:immediate, :latched, :delayed(1h), Mark.blocks_reset)
+  mark = each(:immediate, :latched, :delayed(1h), :latched_after(1h), Mark.blocks_reset)
   var panel = panel_of([cell("a", "x", :latched), cell("b", "x", mark)])
   panel.set(at(1), "a", true)
   panel.set(at(2), "a", false)

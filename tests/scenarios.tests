@@ -1,6 +1,6 @@
 // Runs generated matrices and histories through both the package and the model.
 
-import interlock { Bypass, Episode, Hold, Intersection, Mark, Panel }
+import interlock { Bypass, Episode, Hold, Intersection, Panel }
 import random
 
 import ./helpers { at, cell }
@@ -18,9 +18,14 @@ fn random_cells(edit rng: random.Rng, tick_length: Duration) -> List<Intersectio
   for effect in effects {
     for cause in inputs + effects {
       if cause >= effect or rng.below(2) == 0 { continue }
-      delayed = Mark.delayed(rng.below(5) * tick_length)
-      marks = [delayed, delayed, :immediate, :immediate, :latched, :latched, :blocks_reset]
-      cells.push(cell(cause, effect, marks[rng.below(marks.size)]))
+      delay = rng.below(5) * tick_length
+      cells.push(cell(cause, effect, match rng.below(9) {
+        0 | 1 => :immediate
+        2 | 3 => :delayed(delay)
+        4 | 5 => :latched
+        6 | 7 => :latched_after(delay)
+        else => :blocks_reset
+      }))
     }
   }
 
