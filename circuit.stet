@@ -82,7 +82,7 @@ pub fn Circuit.effects_on(self) -> List<Size> {
 
   var effects = List<Size>()
   for effect in @matrix.input_count..@signals.size {
-    if @signals[effect].is_on { effects.push(effect) }
+    if @signals[effect].is_on and not @matrix.is_vote(effect) { effects.push(effect) }
   }
 
   effects
@@ -236,7 +236,7 @@ pub fn Circuit.reset(edit self, effect: Size) -> Bool {
   true
 }
 
-// Works out the effects from a given one on. One pass is enough, since each comes after its causes.
+// Works out the signals from a given one on. One pass is enough, since each comes after its causes.
 fn Circuit.settle(edit self, from: Size) {
   require @matrix.input_count <= from <= @signals.size
   claim every earlier in 0..from { @signals[earlier] == (old @signals)[earlier] }
@@ -253,13 +253,15 @@ fn Circuit.settle(edit self, from: Size) {
     // An effect that has been worked out stays right.
     invariant every done in from..effect { @is_right(done, @now) }
 
-    var is_driven = false, is_latched = @signals[effect].is_latched
+    var callers = 0, is_latched = @signals[effect].is_latched
     for link in @matrix.columns[effect] {
       if not @acts(effect, link) { continue }
-      is_driven = true
+      callers += 1
       if link.mark is :latched | :latched_after(_) { is_latched = true }
     }
 
+    // An effect needs just one cause.
+    is_driven = callers >= (@matrix.needs[effect] else 1)
     spec before = self
     @signals[effect].is_latched = is_latched
     @signals[effect].switch(is_driven or is_latched, @now)

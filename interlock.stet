@@ -20,6 +20,7 @@ import ./timeline
 
 pub type Mark = matrix.Mark
 pub type Intersection = matrix.Intersection
+pub type Vote = matrix.Vote
 pub type MatrixError = matrix.MatrixError
 
 pub type PanelError =
@@ -106,6 +107,7 @@ pub fn Panel.new(
   effects: [Text],
   intersections: [Intersection],
   start: Moment,
+  votes: [Vote] = [],
 ) -> Panel fails MatrixError {
   claim if succeeds {
     result.circuit.matrix.is_made_of(inputs, effects, intersections)
@@ -120,7 +122,7 @@ pub fn Panel.new(
     result.circuit.signals.all(signal => signal.last_dropped is none)
   }
 
-  checked = Matrix.new(inputs, effects, intersections)
+  checked = Matrix.new(inputs, effects, intersections, votes)
   Panel { journal: Journal.new(checked.names.size), circuit: Circuit.new(checked, start) }
 }
 

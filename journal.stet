@@ -37,6 +37,7 @@ pub fn Journal.observe(edit self, circuit: Circuit) {
   }
 
   for effect in circuit.matrix.input_count..circuit.signals.size {
+    if circuit.matrix.is_vote(effect) { continue }
     if circuit.signals[effect].is_on {
       note_on(edit @entries[effect], circuit, effect)
     } else {

@@ -1,7 +1,8 @@
 // The grid of causes and effects, checked and put in the order in which it's evaluated.
 //
-// Inputs and effects are both *signals*, and each has a number. The inputs come first, and every
-// effect comes after all of its causes.
+// Inputs, effects and votes are all *signals*, and each has a number. The inputs come first, and
+// every other signal comes after all of its causes. A vote has a column as an effect does, in which
+// its members are immediate causes.
 
 import graph
 
@@ -13,8 +14,12 @@ pub type Mark =
   | latched_after(Duration)  // The same, once the cause has been on for this long without a break.
   | blocks_reset             // The cause never trips the effect, but has to be clear for a reset.
 
-// A marked cell of the grid. Its cause is an input or another effect.
+// A marked cell of the grid. Its cause is an input, a vote or another effect.
 pub data Intersection { cause: Text, effect: Text, mark: Mark }
+
+// A cause that's on while enough of its members count. A member is an input, an effect or another
+// vote, and counts while it's on and isn't bypassed in this vote.
+pub data Vote { name: Text, members: List<Text>, needed: Int }
 
 pub type MatrixError =
   | duplicate_name(Text)
@@ -22,7 +27,10 @@ pub type MatrixError =
   | unknown_effect(Text)
   | marked_twice(Intersection)
   | negative_delay(Intersection)
-  | feedback(List<Text>)  // Each of these effects is caused by the next, and the last by the first.
+  | feedback(List<Text>)         // Each of these is caused by the next, and the last by the first.
+  | unknown_member(Text, Text)   // A member and its vote.
+  | repeated_member(Text, Text)  // The same.
+  | needed_out_of_range(Text)
 
 pub MatrixError is Shown {
   fn text(self) -> Text {
@@ -33,19 +41,24 @@ pub MatrixError is Shown {
       :marked_twice(cell) => "{cell.cause} is marked twice against {cell.effect}"
       :negative_delay(cell) => "the delay from {cell.cause} to {cell.effect} is negative"
       :feedback(effects) => "these effects cause each other in a loop: {effects.join(", ")}"
+      :unknown_member(member, vote) => "{member}, a member of {vote}, isn't declared"
+      :repeated_member(member, vote) => "{member} is a member of {vote} twice"
+      :needed_out_of_range(vote) =>
+        "{vote} has to need at least one member, and no more than it has"
     }
   }
 }
 
-// An intersection in an effect's column, with its cause as a number.
+// An intersection in an effect's column, or a member in a vote's, with its cause as a number.
 pub data Link { cause: Size, mark: Mark }
 
 pub type Matrix {
   pub readonly names: List<Text>,
   pub readonly input_count: Size,
   pub readonly columns: List<List<Link>>,  // Each signal has one, and an input's is empty.
+  pub readonly needs: List<Size?>,  // The number that a vote needs, and none for other signals.
   numbers: Map<Text, Size>,
-} where input_count <= names.size and columns.size == names.size
+} where input_count <= names.size and columns.size == names.size and needs.size == names.size
   claim every effect, column in @columns {
     every link in column { link.cause < effect }
   }
@@ -53,11 +66,19 @@ pub type Matrix {
   claim every number, name in @names { @numbers.get(name) == number }
   claim every input in 0..@input_count { @columns[input].is_empty() }
 
-pub fn Matrix.new(inputs: [Text], effects: [Text], intersections: [Intersection]) -> Matrix {
+pub fn Matrix.new(
+  inputs: [Text],
+  effects: [Text],
+  intersections: [Intersection],
+  votes: [Vote] = [],
+) -> Matrix {
   claim if succeeds { result.is_made_of(inputs, effects, intersections) }
 
-  check_names(inputs + effects)
-  check_intersections(Set.of(inputs), Set.of(effects), intersections)
+  derived = effects + votes.map(vote => vote.name)
+  check_names(inputs + derived)
+  declared = Set.of(inputs + derived)
+  check_intersections(declared, Set.of(effects), intersections)
+  for vote in votes { check_vote(declared, vote) }
 
   prove every index, input in inputs { not effects.has(input) } by {
     prove every at, effect in effects {
@@ -68,7 +89,7 @@ pub fn Matrix.new(inputs: [Text], effects: [Text], intersections: [Intersection]
 
   prove every cell in intersections { not inputs.has(cell.effect) }
 
-  order = causes_first(effects, intersections)
+  order = causes_first(derived, intersections, votes)
   names = inputs + order
   var numbers = Map<Text, Size>()
   for number, name in names { numbers[name] = number }
@@ -85,15 +106,25 @@ pub fn Matrix.new(inputs: [Text], effects: [Text], intersections: [Intersection]
     columns[effect].push(Link { cause, mark: cell.mark })
   }
 
+  var needs = List.filled<Size?>(names.size, none)
+  for vote in votes {
+    number = numbers.get(vote.name) else panic("every vote was sorted")
+    needs[number] = vote.needed
+    columns[number] = vote.members.map(member => Link {
+      cause: numbers.get(member) else panic("every member was checked"),
+      mark: :immediate,
+    })
+  }
+
   // The sort comes with no proof, so its answer is checked.
   is_numbered = every number, name in names { numbers.get(name) == number }
   is_sorted = every effect, column in columns { column.all(link => link.cause < effect) }
-  if not is_numbered or not is_sorted or Set.of(order) != Set.of(effects) {
-    panic("the sort gives each effect once, after its causes")
+  if not is_numbered or not is_sorted or Set.of(order) != Set.of(derived) {
+    panic("the sort gives each effect and vote once, after its causes")
   }
 
   prove names[inputs.size..] == order
-  Matrix { names, input_count: inputs.size, columns, numbers }
+  Matrix { names, input_count: inputs.size, columns, needs, numbers }
 }
 
 pub fn Matrix.find(self, name: Str) -> Size? {
@@ -114,7 +145,13 @@ pub fn Matrix.find_effect(self, name: Str) -> Size? {
   claim result == if @names[@input_count..].has(name) { @find(name) } else { none }
 
   number = try @find(name)
-  if number >= @input_count { number } else { none }
+  if number >= @input_count and not @is_vote(number) { number } else { none }
+}
+
+pub fn Matrix.is_vote(self, number: Size) -> Bool {
+  require number < @names.size
+
+  @needs[number] is not none
 }
 
 fn check_names(names: [Text]) {
@@ -129,17 +166,14 @@ fn check_names(names: [Text]) {
   }
 }
 
-fn check_intersections(inputs: Set<Text>, effects: Set<Text>, intersections: [Intersection]) {
+fn check_intersections(declared: Set<Text>, effects: Set<Text>, intersections: [Intersection]) {
   claim if succeeds {
     every cell in intersections { effects.has(cell.effect) }
   }
 
   var marked = Set<(Text, Text)>()
   for cell in intersections {
-    if not inputs.has(cell.cause) and not effects.has(cell.cause) {
-      fail MatrixError.unknown_cause(cell.cause)
-    }
-
+    if not declared.has(cell.cause) { fail MatrixError.unknown_cause(cell.cause) }
     if not effects.has(cell.effect) { fail MatrixError.unknown_effect(cell.effect) }
     if cell.mark is :delayed(delay) | :latched_after(delay) and delay < 0s {
       fail MatrixError.negative_delay(cell)
@@ -150,11 +184,23 @@ fn check_intersections(inputs: Set<Text>, effects: Set<Text>, intersections: [In
   }
 }
 
+fn check_vote(declared: Set<Text>, vote: Vote) {
+  var seen = Set<Text>()
+  for member in vote.members {
+    if not declared.has(member) { fail MatrixError.unknown_member(member, vote.name) }
+    if seen.has(member) { fail MatrixError.repeated_member(member, vote.name) }
+    seen.add(member)
+  }
+
+  if not 1 <= vote.needed <= vote.members.size { fail MatrixError.needed_out_of_range(vote.name) }
+}
+
 // A loop is refused because it would hold itself on, and could block its own reset for good.
-fn causes_first(effects: [Text], intersections: [Intersection]) -> List<Text> {
-  declared = Set.of(effects)
-  chained = intersections.filter(cell => declared.has(cell.cause))
-  match graph.dependency_order(effects, chained.map(cell => (cell.effect, cell.cause))) {
+fn causes_first(derived: [Text], intersections: [Intersection], votes: [Vote]) -> List<Text> {
+  edges = intersections.map(cell => (cell.effect, cell.cause))
+    + votes.flat_map(vote => vote.members.map(member => (vote.name, member)))
+  sortable = Set.of(derived)
+  match graph.dependency_order(derived, edges.filter(((_, cause)) => sortable.has(cause))) {
     :sorted(order) => order
     :cycle(members) => fail MatrixError.feedback(members)
   }

@@ -1,24 +1,33 @@
 // Checks which matrices are refused, on generated ones that have every kind of fault.
 
-import interlock { Intersection, Mark, MatrixError, Panel }
+import interlock { Intersection, Mark, MatrixError, Panel, Vote }
 import random
 
 import ./helpers { at, cell }
 
-data Draft { inputs: List<Text>, effects: List<Text>, cells: List<Intersection> }
+data Draft { inputs: List<Text>, effects: List<Text>, cells: List<Intersection>, votes: List<Vote> }
+
+const possible_votes: List<Text> = ["u", "v"]
 
 fn pick(edit rng: random.Rng, names: [Text]) -> Text {
   if rng.below(20) == 0 {
-    ["a", "x", "undeclared"][rng.below(3)]
+    ["a", "x", "u", "undeclared"][rng.below(4)]
   } else {
     names[rng.below(names.size)]
   }
 }
 
 fn random_draft(edit rng: random.Rng) -> Draft {
-  var draft = Draft { inputs: ["a", "b"], effects: ["w", "x", "y", "z"], cells: [] }
+  var draft = Draft { inputs: ["a", "b"], effects: ["w", "x", "y", "z"], cells: [], votes: [] }
   rng.shuffle(edit draft.effects)
-  declared = draft.inputs + draft.effects
+  vote_names = possible_votes[..rng.below(3)]
+  declared = draft.inputs + draft.effects + vote_names
+  for name in vote_names {
+    members = List.filled_by(1 + rng.below(3), _ => pick(edit rng, declared))
+    needed = if rng.below(5) == 0 { rng.below(6) - 1 } else { 1 + rng.below(members.size) }
+    draft.votes.push(Vote { name: pick(edit rng, [name]), members, needed })
+  }
+
   for _ in 0..rng.below(7) {
     delay = (rng.below(5) - 1) * 1us
     marks = [Mark.delayed(delay), :latched_after(delay), :immediate, :latched, :blocks_reset]
@@ -32,27 +41,44 @@ fn random_draft(edit rng: random.Rng) -> Draft {
   draft
 }
 
-fn Draft.times_declared(self, name: Str) -> Int { (@inputs + @effects).count(each => each == name) }
+fn Draft.names(self) -> List<Text> { @inputs + @effects + @votes.map(vote => vote.name) }
+
+fn Draft.times_declared(self, name: Str) -> Int { @names().count(each => each == name) }
 
 fn Draft.times_marked(self, cause: Str, effect: Str) -> Int {
   @cells.count(cell => cell.cause == cause and cell.effect == effect)
 }
 
+fn Draft.has_vote(self, name: Str, is_wanted: fn(Vote) -> Bool) -> Bool {
+  @votes.any(vote => vote.name == name and is_wanted(vote))
+}
+
+fn Draft.feeds(self, from: Str, to: Str) -> Bool {
+  @times_marked(from, to) > 0 or @has_vote(to, vote => vote.members.has(from))
+}
+
 fn Draft.leads_to(self, from: Str, to: Str, steps: Int) -> Bool {
-  steps > 0 and @cells.any(cell => {
-    cell.cause == from and (cell.effect == to or @leads_to(cell.effect, to, steps - 1))
+  steps > 0 and @names().any(next => {
+    @feeds(from, next) and (next == to or @leads_to(next, to, steps - 1))
   })
 }
 
 fn Draft.is_sound(self) -> Bool {
-  (@inputs + @effects).all(name => @times_declared(name) == 1) and @cells.all(cell => {
-    @times_declared(cell.cause) == 1
-      and @effects.has(cell.effect)
-      and @times_marked(cell.cause, cell.effect) == 1
-      and not has_negative_delay(cell)
-      and not @leads_to(cell.effect, cell.effect, @effects.size)
-  })
+  names = @names()
+  names.all(name => @times_declared(name) == 1 and not @leads_to(name, name, names.size))
+    and @votes.all(vote => {
+      1 <= vote.needed <= vote.members.size
+        and vote.members.all(member => names.has(member) and times_listed(vote, member) == 1)
+    })
+    and @cells.all(cell => {
+      @times_declared(cell.cause) == 1
+        and @effects.has(cell.effect)
+        and @times_marked(cell.cause, cell.effect) == 1
+        and not has_negative_delay(cell)
+    })
 }
+
+fn times_listed(vote: Vote, member: Str) -> Int { vote.members.count(each => each == member) }
 
 fn has_negative_delay(cell: Intersection) -> Bool {
   cell.mark is :delayed(delay) | :latched_after(delay) and delay < 0s
@@ -65,17 +91,27 @@ fn Draft.has_fault(self, fault: MatrixError) -> Bool {
     :unknown_effect(name) => @cells.any(cell => cell.effect == name) and not @effects.has(name)
     :marked_twice(cell) => @times_marked(cell.cause, cell.effect) > 1
     :negative_delay(cell) => @cells.has(cell) and has_negative_delay(cell)
-    :feedback(members) => not members.is_empty() and every index, effect in members {
-      @times_marked(members[(index + 1) % members.size], effect) > 0
-    }
+    :feedback(members) => not members.is_empty()
+      and every index, effect in members { @feeds(members[(index + 1) % members.size], effect) }
+    :unknown_member(member, name) =>
+      @times_declared(member) == 0 and @has_vote(name, vote => vote.members.has(member))
+    :repeated_member(member, name) => @has_vote(name, vote => times_listed(vote, member) > 1)
+    :needed_out_of_range(name) =>
+      @has_vote(name, vote => vote.needed < 1 or vote.needed > vote.members.size)
   }
 }
 
 test "a matrix is refused just when it has a fault, and the error names one" (seed: u64) {
   var rng = random.new(seed)
-  for _ in 0..20 {
+  for _ in 0..60 {
     draft = random_draft(edit rng)
-    var panel = Panel.new(draft.inputs, draft.effects, draft.cells, at(0)) catch fault {
+    var panel = Panel.new(
+      draft.inputs,
+      draft.effects,
+      draft.cells,
+      at(0),
+      draft.votes,
+    ) catch fault {
       expect draft.has_fault(fault)
       continue
     }
