@@ -88,6 +88,22 @@ pub fn Circuit.effects_on(self) -> List<Size> {
   effects
 }
 
+// The members that count in a vote, as it declares them.
+pub fn Circuit.counting(self, vote: Size) -> List<Size> {
+  require vote < @signals.size
+
+  @matrix.columns[vote].filter(link => @acts(vote, link)).map(link => link.cause)
+}
+
+// The members that are bypassed in a vote, whether or not they're on.
+pub fn Circuit.bypassed(self, vote: Size) -> List<Size> {
+  require vote < @signals.size
+
+  @matrix.columns[vote]
+    .filter(link => @bypasses.covers(Cell { cause: link.cause, effect: vote }))
+    .map(link => link.cause)
+}
+
 // The causes that have to clear before an effect can go off. A latch waits for all that are live,
 // even one whose delay is still running.
 pub fn Circuit.blockers(self, effect: Size) -> List<Size> {
@@ -260,8 +276,7 @@ fn Circuit.settle(edit self, from: Size) {
       if link.mark is :latched | :latched_after(_) { is_latched = true }
     }
 
-    // An effect needs just one cause.
-    is_driven = callers >= (@matrix.needs[effect] else 1)
+    is_driven = callers >= @matrix.needed(effect)
     spec before = self
     @signals[effect].is_latched = is_latched
     @signals[effect].switch(is_driven or is_latched, @now)

@@ -27,6 +27,7 @@ pub type PanelError =
   | out_of_order(Moment)  // The panel has already reached this later time.
   | unknown_input(Text)
   | unknown_effect(Text)
+  | unknown_vote(Text)
   | unmarked(Text, Text)  // The matrix has no intersection of this cause and this effect.
   | empty_bypass(Text)
   | bypass_already_over(Text)
@@ -39,6 +40,7 @@ pub PanelError is Shown {
       :out_of_order(now) => "time can't go back, and the panel has reached {now}"
       :unknown_input(name) => "{name} isn't a declared input"
       :unknown_effect(name) => "{name} isn't a declared effect"
+      :unknown_vote(name) => "{name} isn't a declared vote"
       :unmarked(cause, effect) => "{cause} isn't marked against {effect}"
       :empty_bypass(name) => "the bypass {name} names no intersection"
       :bypass_already_over(name) => "the bypass {name} has to end after it starts"
@@ -52,6 +54,14 @@ pub data Bypass {
   name: Text,  // Any name that no other bypass in force has, such as a permit's number.
   intersections: List<(Text, Text)>,  // Each is a cause and an effect.
   until: Moment,  // The first instant that it no longer covers.
+}
+
+// How a vote stands. Its members are always listed in the order in which it declares them.
+pub data Standing {
+  is_on: Bool,
+  needed: Int,
+  counting: List<Text>,  // The members that are on, and aren't bypassed in this vote.
+  bypassed: List<Text>,  // Those that are bypassed in it, whether or not they're on.
 }
 
 // Why an effect is on, and what it would take to release it.
@@ -285,6 +295,16 @@ pub fn Panel.in_force(self) -> List<Text> {
   claim every name: Text { result.has(name) == @is_effect_on(name) }
 
   @names(@circuit.effects_on())
+}
+
+pub fn Panel.standing(self, vote: Str) -> Standing fails PanelError {
+  number = @circuit.matrix.find_vote(vote) else fail :unknown_vote(vote)
+  Standing {
+    is_on: @circuit.signals[number].is_on,
+    needed: @circuit.matrix.needed(number),
+    counting: @names(@circuit.counting(number)),
+    bypassed: @names(@circuit.bypassed(number)),
+  }
 }
 
 // What holds an effect on, or none if it's off.

@@ -148,10 +148,22 @@ pub fn Matrix.find_effect(self, name: Str) -> Size? {
   if number >= @input_count and not @is_vote(number) { number } else { none }
 }
 
+pub fn Matrix.find_vote(self, name: Str) -> Size? {
+  number = try @find(name)
+  if @is_vote(number) { number } else { none }
+}
+
 pub fn Matrix.is_vote(self, number: Size) -> Bool {
   require number < @names.size
 
   @needs[number] is not none
+}
+
+// How many of its causes it takes to turn a signal on. For an effect, any one is enough.
+pub fn Matrix.needed(self, number: Size) -> Size {
+  require number < @names.size
+
+  @needs[number] else 1
 }
 
 fn check_names(names: [Text]) {

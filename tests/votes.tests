@@ -1,14 +1,28 @@
-import interlock { Mark, Vote }
+import interlock { Mark, Standing, Vote }
 import ./helpers { at, cell, high, voted_panel }
 
 test "a vote trips once enough members are on, and is itself never in force" {
   var panel = voted_panel()
   panel.set(at(1), "A", true)
   expect panel.in_force() == []
+  expect panel.standing("high")
+    == Standing { is_on: false, needed: 2, counting: ["A"], bypassed: [] }
   panel.set(at(2), each("B", "C"), true)
   expect panel.in_force() == ["shut"]
   expect panel.episodes().map(episode => episode.effect) == ["shut"]
   expect panel.latest_episode("shut")?.first_causes == ["high"]
+}
+
+test "a standing lists the members as the vote declares them" {
+  var panel = voted_panel(votes: [Vote { name: "high", members: ["C", "M", "A", "B"], needed: 3 }])
+  for input in ["A", "B", "C"] { panel.set(at(1), input, true) }
+  expect panel.standing("high")
+    == Standing { is_on: true, needed: 3, counting: ["C", "A", "B"], bypassed: [] }
+}
+
+test "only a vote has a standing" {
+  name = each("A", "shut", "undeclared")
+  expect voted_panel().standing(name) fails :unknown_vote(named) and named == name
 }
 
 test "a vote takes any mark" {
