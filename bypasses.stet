@@ -1,6 +1,6 @@
 // The bypasses that are in force, with an index of the intersections that they cover.
 
-// An intersection, by the numbers of its signals.
+// An intersection, or a member and its vote, by the numbers of its signals.
 pub data Cell { cause: Size, effect: Size }
 
 pub data Grant { name: Text, cells: List<Cell>, until: Moment }

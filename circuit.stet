@@ -221,6 +221,28 @@ pub fn Circuit.set(edit self, input: Size, is_on: Bool) {
   @settle(from: @matrix.input_count)
 }
 
+// A vote that a new bypass would leave with too few members, given those in force at its time.
+pub fn Circuit.vote_left_short(self, grant: Grant, at: Moment) -> Size? {
+  require every cell in grant.cells { cell.effect < @signals.size }
+
+  votes = Set.of(grant.cells.map(cell => cell.effect).filter(effect => @matrix.is_vote(effect)))
+  if votes.is_empty() { return none }
+
+  var planned = copy @bypasses
+  planned.expire(at)
+  planned.add(grant)
+  for vote in votes {
+    left = @matrix.columns[vote].count(link => not planned.covers(Cell {
+      cause: link.cause,
+      effect: vote,
+    }))
+
+    if left < @matrix.needed(vote) { return vote }
+  }
+
+  none
+}
+
 pub fn Circuit.bypass(edit self, take grant: Grant) {
   require grant.until > @now
   claim @bypasses.grants == old @bypasses.grants + [old grant]

@@ -28,7 +28,9 @@ pub type PanelError =
   | unknown_input(Text)
   | unknown_effect(Text)
   | unknown_vote(Text)
-  | unmarked(Text, Text)  // The matrix has no intersection of this cause and this effect.
+  | unmarked(Text, Text)      // The matrix has no intersection of this cause and this effect.
+  | not_a_member(Text, Text)  // This name isn't a member of this vote.
+  | too_few_members(Text)     // A bypass would leave this vote fewer members than it needs.
   | empty_bypass(Text)
   | bypass_already_over(Text)
   | bypass_name_in_use(Text)
@@ -42,6 +44,8 @@ pub PanelError is Shown {
       :unknown_effect(name) => "{name} isn't a declared effect"
       :unknown_vote(name) => "{name} isn't a declared vote"
       :unmarked(cause, effect) => "{cause} isn't marked against {effect}"
+      :not_a_member(name, vote) => "{name} isn't a member of {vote}"
+      :too_few_members(vote) => "the bypass would leave {vote} fewer members than it needs"
       :empty_bypass(name) => "the bypass {name} names no intersection"
       :bypass_already_over(name) => "the bypass {name} has to end after it starts"
       :bypass_name_in_use(name) => "a bypass called {name} is already in force"
@@ -52,7 +56,7 @@ pub PanelError is Shown {
 
 pub data Bypass {
   name: Text,  // Any name that no other bypass in force has, such as a permit's number.
-  intersections: List<(Text, Text)>,  // Each is a cause and an effect.
+  intersections: List<(Text, Text)>,  // Each is a cause and an effect, or a member and its vote.
   until: Moment,  // The first instant that it no longer covers.
 }
 
@@ -183,6 +187,7 @@ pub fn Panel.set(edit self, at: Moment, input: Str, is_on: Bool) fails PanelErro
 
 // Makes the panel ignore some intersections for a time. It releases no latch, but a bypassed cause
 // doesn't block a reset. Bypasses may overlap, so to extend one, start another before it ends.
+// A member that's bypassed in a vote doesn't count there, and the number needed stays the same.
 pub fn Panel.bypass(edit self, at: Moment, bypass: Bypass) fails PanelError {
   claim succeeds
     == (old @now() <= at < bypass.until
@@ -204,9 +209,13 @@ pub fn Panel.bypass(edit self, at: Moment, bypass: Bypass) fails PanelError {
   if bypass.until <= at { fail :bypass_already_over(bypass.name) }
   if @has_bypass(bypass.name, at) { fail :bypass_name_in_use(bypass.name) }
   cells = bypass.intersections.map(((cause, effect)) => @find_cell(cause, effect))
+  grant = Grant { name: bypass.name, cells, until: bypass.until }
+  if @circuit.vote_left_short(grant, at) is some(vote) {
+    fail :too_few_members(@circuit.matrix.names[vote])
+  }
 
   @advance(at)
-  @circuit.bypass(Grant { name: bypass.name, cells, until: bypass.until })
+  @circuit.bypass(grant)
   @journal.observe(@circuit)
 }
 
@@ -432,10 +441,14 @@ fn Panel.find_cell(self, cause_name: Str, effect_name: Str) -> Cell {
   claim succeeds == @is_marked((cause_name, effect_name))
   claim if succeeds { @is_called(result, (cause_name, effect_name)) }
 
-  effect = @find_effect(effect_name)
+  vote = @circuit.matrix.find_vote(effect_name)
+  effect = vote else @find_effect(effect_name)
   link = @circuit.matrix.columns[effect].first_where(link => {
     @circuit.matrix.names[link.cause] == cause_name
-  }) else fail PanelError.unmarked(cause_name, effect_name)
+  }) else {
+    if vote is not none { fail PanelError.not_a_member(cause_name, effect_name) }
+    fail PanelError.unmarked(cause_name, effect_name)
+  }
 
   Cell { cause: link.cause, effect }
 }
