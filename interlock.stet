@@ -83,9 +83,14 @@ pub type ResetResult = released | not_latched | blocked(Hold)
 pub data Episode {
   effect: Text,
   started: Moment,
-  ended: Moment?,            // None while it lasts.
-  first_causes: List<Text>,  // All that reached the effect at the instant when it started.
+  ended: Moment?,                     // None while it lasts.
+  first_causes: List<Text>,           // All that reached the effect at the instant when it started.
+  first_votes: List<FirstVote> = [],  // The votes among those.
 }
+
+// A vote that came first, with each member that counted while it called for the effect in the
+// episode's first instant.
+pub data FirstVote { vote: Text, members: List<Text> }
 
 pub type Panel { circuit: Circuit, journal: Journal }
   claim @circuit.is_settled() and @journal.is_current(@circuit)
@@ -398,12 +403,24 @@ fn Panel.describe_episode(self, effect: Size, entry: Entry) -> Episode {
   proved require every cause in entry.first_causes { cause < effect }
   claim @tells_of(result, effect, entry)
 
+  causes = entry.first_causes.keys().sorted()
+  votes = causes.filter(cause => @circuit.matrix.is_vote(cause))
   Episode {
     effect: @circuit.matrix.names[effect],
     started: entry.started,
     ended: entry.ended,
-    first_causes: @names(entry.first_causes.keys().sorted()),
+    first_causes: @names(causes),
+    first_votes: votes.map(vote => @describe_first_vote(vote, entry)),
   }
+}
+
+fn Panel.describe_first_vote(self, vote: Size, entry: Entry) -> FirstVote {
+  require vote < @circuit.signals.size
+
+  members = @circuit.matrix.columns[vote]
+    .filter(link => entry.first_members.has(Cell { cause: link.cause, effect: vote }))
+    .map(link => link.cause)
+  FirstVote { vote: @circuit.matrix.names[vote], members: @names(members) }
 }
 
 // This comes before any other check, since the panel no longer knows how things stood back then.

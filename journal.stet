@@ -2,10 +2,17 @@
 
 part proofs/journal
 
+import ./bypasses { Cell }
 import ./circuit { Circuit }
 import ./timeline
 
-pub data Entry { started: Moment, ended: Moment?, was_reset: Bool, first_causes: Set<Size> }
+pub data Entry {
+  started: Moment,
+  ended: Moment? = none,
+  was_reset: Bool = false,
+  first_causes: Set<Size> = Set(),
+  first_members: Set<Cell> = Set(),  // The members that counted in the votes among those.
+}
 
 // Each signal has a list of entries, oldest first.
 pub type Journal { pub readonly entries: List<List<Entry>> }
@@ -87,13 +94,14 @@ fn note_on(edit entries: List<Entry>, circuit: Circuit, effect: Size) {
 
   now = circuit.now
   if not (entries.last() is some(last) and last.can_continue(now)) {
-    entries.push(Entry { started: now, ended: none, was_reset: false, first_causes: Set() })
+    entries.push(Entry { started: now })
   }
 
   edit entry = entries[entries.size - 1]
   entry.ended = none
   if entry.started != now { return }
   add_callers(edit entry.first_causes, circuit, effect)
+  add_members(edit entry.first_members, circuit, effect)
 }
 
 fn add_callers(edit causes: Set<Size>, circuit: Circuit, effect: Size) {
@@ -104,6 +112,16 @@ fn add_callers(edit causes: Set<Size>, circuit: Circuit, effect: Size) {
 
   for link in circuit.matrix.columns[effect] {
     if circuit.acts(effect, link) { causes.add(link.cause) }
+  }
+}
+
+fn add_members(edit members: Set<Cell>, circuit: Circuit, effect: Size) {
+  require effect < circuit.signals.size
+
+  for link in circuit.matrix.columns[effect] {
+    vote = link.cause
+    if not circuit.matrix.is_vote(vote) or not circuit.acts(effect, link) { continue }
+    for member in circuit.counting(vote) { members.add(Cell { cause: member, effect: vote }) }
   }
 }
 
