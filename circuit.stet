@@ -105,11 +105,12 @@ pub fn Circuit.bypassed(self, vote: Size) -> List<Size> {
 }
 
 // The causes that have to clear before an effect can go off. A latch waits for all that are live,
-// even one whose delay is still running.
+// even one whose delay is still running. A vote has none, since no one member has to clear.
 pub fn Circuit.blockers(self, effect: Size) -> List<Size> {
   require effect < @signals.size
   claim every cause: Size { result.has(cause) == holding.blocks(self, cause, effect) }
 
+  if @matrix.is_vote(effect) { return [] }
   is_latched = @signals[effect].is_latched
   @matrix.columns[effect]
     .filter(link => if is_latched { @is_live(effect, link) } else { @acts(effect, link) })

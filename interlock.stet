@@ -71,11 +71,15 @@ pub data Standing {
 // Why an effect is on, and what it would take to release it.
 pub data Hold {
   effect: Text,
-  is_latched: Bool,             // If it isn't, it goes off by itself once its blockers clear.
-  blockers: List<Text>,         // Its own causes that have to clear, which may be effects.
+  is_latched: Bool,  // If it isn't, it goes off by itself once its blockers clear.
+  blockers: List<Text>,  // Its own causes that have to clear, which may be effects or votes.
   inputs_to_clear: List<Text>,  // The inputs that are behind those, through any chain of effects.
-  resets_first: List<Text>,     // The latched effects in those chains, in an order that works.
+  resets_first: List<Text>,  // The latched effects in those chains, in an order that works.
+  votes_to_clear: List<VoteToClear> = [],  // The votes at which those chains stop.
 }
+
+// A vote that holds an effect. It's clear once enough of these members are off, whichever they are.
+pub data VoteToClear { vote: Text, members: List<Text>, must_go_off: Int }
 
 pub type ResetResult = released | not_latched | blocked(Hold)
 
@@ -437,12 +441,25 @@ fn Panel.describe_hold(self, effect: Size) -> Hold {
   claim @explains(result, effect)
 
   upstream = @circuit.all_blockers(effect)
+  votes = upstream.filter(signal => @circuit.matrix.is_vote(signal))
   Hold {
     effect: @circuit.matrix.names[effect],
     is_latched: @circuit.signals[effect].is_latched,
     blockers: @names(@circuit.blockers(effect)),
     inputs_to_clear: @names(upstream.filter(signal => signal < @circuit.matrix.input_count)),
     resets_first: @names(upstream.filter(signal => @circuit.signals[signal].is_latched)),
+    votes_to_clear: votes.map(vote => @describe_vote_to_clear(vote)),
+  }
+}
+
+fn Panel.describe_vote_to_clear(self, vote: Size) -> VoteToClear {
+  require vote < @circuit.signals.size
+
+  members = @circuit.counting(vote)
+  VoteToClear {
+    vote: @circuit.matrix.names[vote],
+    members: @names(members),
+    must_go_off: members.size - @circuit.matrix.needed(vote) + 1,
   }
 }
 
