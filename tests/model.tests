@@ -1,10 +1,11 @@
 // A slow, plain version of the rules. It visits every tick, and calls none of the package's code.
 
-import interlock { Bypass, Episode, Hold, Intersection }
+import interlock { Bypass, Episode, FirstVote, Hold, Intersection, Standing, Vote, VoteToClear }
 
 pub data Model {
   signals: List<Text>,  // Each is after its causes.
   cells: List<Intersection>,
+  votes: List<Vote>,  // In the order of `signals`.
   now: Moment,
   tick_length: Duration,  // Every delay and every bypass lasts a whole number of ticks.
   inputs_on: Set<Text> = Set(),
@@ -16,15 +17,43 @@ pub data Model {
 }
 
 pub fn Model.is_on(self, name: Str) -> Bool {
+  if @votes.first_where(vote => vote.name == name) is some(vote) {
+    return @counting(vote).size >= vote.needed
+  }
+
   @inputs_on.has(name) or @latched.has(name) or not @acting(name).is_empty()
 }
 
-fn Model.unbypassed(self, effect: Str) -> List<Intersection> {
-  @cells.filter(cell => cell.effect == effect and @is_on(cell.cause) and not @is_bypassed(cell))
+fn Model.counting(self, vote: Vote) -> List<Text> {
+  vote.members.filter(member => @is_on(member) and not @is_bypassed(member, vote.name))
 }
 
-fn Model.is_bypassed(self, cell: Intersection) -> Bool {
-  @bypasses.any(bypass => bypass.intersections.has((cell.cause, cell.effect)))
+pub fn Model.standing(self, vote: Vote) -> Standing {
+  Standing {
+    is_on: @is_on(vote.name),
+    needed: vote.needed,
+    counting: @counting(vote),
+    bypassed: vote.members.filter(member => @is_bypassed(member, vote.name)),
+  }
+}
+
+// The votes that a new bypass would leave with fewer unbypassed members than they need.
+pub fn Model.left_short(self, bypass: Bypass) -> List<Text> {
+  var after = copy self
+  after.bypasses.push(bypass)
+  @votes
+    .filter(vote => vote.members.size - after.standing(vote).bypassed.size < vote.needed)
+    .map(vote => vote.name)
+}
+
+fn Model.unbypassed(self, effect: Str) -> List<Intersection> {
+  @cells.filter(
+    cell => cell.effect == effect and @is_on(cell.cause) and not @is_bypassed(cell.cause, effect)
+  )
+}
+
+fn Model.is_bypassed(self, cause: Str, effect: Str) -> Bool {
+  @bypasses.any(bypass => bypass.intersections.has((cause, effect)))
 }
 
 fn Model.time_on(self, name: Str) -> Duration { @times_on.get(name) else 0s }
@@ -47,6 +76,11 @@ pub fn Model.hold(self, effect: Str) -> Hold? {
     blockers: @blockers(effect),
     inputs_to_clear: behind.filter(name => @inputs_on.has(name)),
     resets_first: behind.filter(name => @latched.has(name)),
+    votes_to_clear: @votes.filter(vote => behind.has(vote.name)).map(vote => {
+      members = @counting(vote)
+      may_stay_on = vote.needed - 1
+      VoteToClear { vote: vote.name, members, must_go_off: members.size - may_stay_on }
+    }),
   }
 }
 
@@ -107,6 +141,17 @@ pub fn Model.update(edit self) {
     if @episodes[index].started == now {
       known = @episodes[index].first_causes + acting.map(cell => cell.cause)
       @episodes[index].first_causes = @signals.filter(name => known.has(name))
+      @episodes[index].first_votes = @first_votes(@episodes[index], acting)
     }
   }
+}
+
+// Adds the members that count now, in the votes that call for an effect, to those that were kept.
+fn Model.first_votes(self, episode: Episode, acting: [Intersection]) -> List<FirstVote> {
+  @votes.filter(vote => episode.first_causes.has(vote.name)).map(vote => {
+    var known =
+      episode.first_votes.filter(kept => kept.vote == vote.name).flat_map(kept => kept.members)
+    if acting.any(cell => cell.cause == vote.name) { known.extend(@counting(vote)) }
+    FirstVote { vote: vote.name, members: vote.members.filter(member => known.has(member)) }
+  })
 }

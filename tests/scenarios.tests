@@ -1,6 +1,6 @@
 // Runs generated matrices and histories through both the package and the model.
 
-import interlock { Bypass, Episode, Hold, Intersection, Panel }
+import interlock { Bypass, Episode, Hold, Intersection, Panel, Vote }
 import random
 
 import ./helpers { at, cell }
@@ -8,15 +8,27 @@ import ./model { Model }
 
 const inputs: List<Text> = ["a", "b", "c"]
 const effects: List<Text> = ["w", "x", "y", "z"]
+const vote_names: List<Text> = ["v", "wv", "xv"]
 
 // The rules don't depend on the scale of time, so each scenario picks its own.
 const tick_lengths: List<Duration> = [1us, 250ms, 1s, 1h + 1us, 10_000h]
 
-// The effects are declared in any order, but only cause those later in the alphabet.
-fn random_cells(edit rng: random.Rng, tick_length: Duration) -> List<Intersection> {
+// The effects and votes are declared in any order, but only cause those later in the alphabet.
+fn random_vote(edit rng: random.Rng, name: Str) -> Vote {
+  var members = (inputs + effects + vote_names).filter(member => member < name)
+  rng.shuffle(edit members)
+  members.truncate(1 + rng.below(5))
+  Vote { name, members, needed: 1 + rng.below(min(members.size, 3)) }
+}
+
+fn random_cells(
+  edit rng: random.Rng,
+  signals: [Text],
+  tick_length: Duration,
+) -> List<Intersection> {
   var cells = List<Intersection>()
   for effect in effects {
-    for cause in inputs + effects {
+    for cause in signals {
       if cause >= effect or rng.below(2) == 0 { continue }
       delay = rng.below(5) * tick_length
       cells.push(cell(cause, effect, match rng.below(9) {
@@ -55,11 +67,17 @@ fn act(edit rng: random.Rng, edit panel: Panel, edit model: Model) {
       if answer is :blocked(hold) { expect panel.hold(effect) == hold }
     }
     8 => {
+      members = model.votes.flat_map(vote => vote.members.map(member => (member, vote.name)))
       chosen = model.cells.filter(_ => rng.below(3) == 0).map(cell => (cell.cause, cell.effect))
+        + members.filter(_ => rng.below(5) == 0)
       until = now + rng.below(8) * model.tick_length
       bypass = Bypass { name, intersections: chosen, until }
       if chosen.is_empty() or bypass.until == now or is_name_in_use {
         expect panel.bypass(now, bypass) fails _
+        expect panel == before
+      } else if not model.left_short(bypass).is_empty() {
+        expect panel.bypass(now, bypass) fails :too_few_members(vote)
+          and model.left_short(bypass).has(vote)
         expect panel == before
       } else {
         panel.bypass(now, bypass)
@@ -78,15 +96,20 @@ fn act(edit rng: random.Rng, edit panel: Panel, edit model: Model) {
   model.update()
 }
 
-// Calls `check` after each step. Half of the steps come in the same instant as the one before.
+// Runs a matrix without votes and one with them, and calls `check` after each step. Half of the
+// steps come in the same instant as the one before.
 fn run_scenario<E>(seed: u64, check: fn(Panel, Model) fails E) {
   var rng = random.new(seed), declared = copy effects
+  votes = vote_names[..each(0, vote_names.size)].map(name => random_vote(edit rng, name))
+  var declared_votes = copy votes
   rng.shuffle(edit declared)
+  rng.shuffle(edit declared_votes)
+  signals = (inputs + effects + votes.map(vote => vote.name)).sorted()
   tick_length = tick_lengths[rng.below(tick_lengths.size)]
   start = at(0) + (rng.below(100) - 50) * tick_length
-  cells = random_cells(edit rng, tick_length)
-  var panel = Panel.new(inputs, declared, cells, start)
-  var model = Model { signals: inputs + effects, cells, now: start, tick_length }
+  cells = random_cells(edit rng, signals, tick_length)
+  var panel = Panel.new(inputs, declared, cells, start, declared_votes)
+  var model = Model { signals, cells, votes, now: start, tick_length }
   for _ in 0..40 {
     if rng.below(2) == 0 {
       for _ in 0..=rng.below(5) { model.tick() }
@@ -99,7 +122,11 @@ fn run_scenario<E>(seed: u64, check: fn(Panel, Model) fails E) {
 }
 
 fn with_sorted_causes(episode: Episode) -> Episode {
-  Episode { ..episode, first_causes: episode.first_causes.sorted() }
+  Episode {
+    ..episode,
+    first_causes: episode.first_causes.sorted(),
+    first_votes: episode.first_votes.sorted_by(first => first.vote[..]),
+  }
 }
 
 fn in_name_order(episodes: [Episode]) -> List<Episode> {
@@ -107,8 +134,12 @@ fn in_name_order(episodes: [Episode]) -> List<Episode> {
 }
 
 // Several orders of resets may work. Another test tries the one that's given.
-fn with_sorted_resets(hold: Hold) -> Hold {
-  Hold { ..hold, resets_first: hold.resets_first.sorted() }
+fn with_sorted_lists(hold: Hold) -> Hold {
+  Hold {
+    ..hold,
+    resets_first: hold.resets_first.sorted(),
+    votes_to_clear: hold.votes_to_clear.sorted_by(listed => listed.vote[..]),
+  }
 }
 
 test "the panel agrees with the model" (seed: u64) {
@@ -121,10 +152,12 @@ test "the panel agrees with the model" (seed: u64) {
     expect panel.holds() == panel.in_force().filter_map(effect => panel.hold(effect))
     for effect in effects {
       expect panel.is_in_force(effect) == model.is_on(effect)
-      expect panel.hold(effect).map(with_sorted_resets) == model.hold(effect)
+      expect panel.hold(effect).map(with_sorted_lists) == model.hold(effect)
       latest = model.episodes.filter(episode => episode.effect == effect).last()
       expect panel.latest_episode(effect).map(with_sorted_causes) == latest
     }
+
+    for vote in model.votes { expect panel.standing(vote.name) == model.standing(vote) }
 
     // Each effect is listed after any that cause it.
     listed = panel.in_force()
@@ -146,6 +179,9 @@ test "extra calls of advance change nothing, and no answer changes before the de
       polled.advance(polled.now() + max(model.tick_length * 7 / 10, 1us))
       if before.next_deadline() is some(due) and due <= polled.now() { continue }
       expect polled.holds() == before.holds() and polled.bypasses() == before.bypasses()
+      for vote in model.votes {
+        expect polled.standing(vote.name) == before.standing(vote.name)
+      }
     }
 
     jumped.advance(polled.now())
@@ -161,10 +197,70 @@ fn releases(take panel: Panel, effect: Str, to_clear: [Text], to_reset: [Text]) 
   not panel.is_in_force(effect)
 }
 
+fn is_on(panel: Panel, model: Model, name: Str) -> Bool {
+  if effects.has(name) { return panel.is_in_force(name) }
+  if vote_names.has(name) { return panel.standing(name).is_on }
+  model.inputs_on.has(name)
+}
+
+// Turns a signal off as an operator would, going only by holds and standings.
+fn turn_off(edit rng: random.Rng, edit panel: Panel, name: Str) {
+  now = panel.now()
+  if inputs.has(name) {
+    panel.set(now, name, false)
+  } else if vote_names.has(name) {
+    standing = panel.standing(name)
+    turn_off_any(
+      edit rng,
+      edit panel,
+      standing.counting.size - standing.needed + 1,
+      standing.counting,
+    )
+  } else if panel.hold(name) is some(hold) {
+    for listed in hold.votes_to_clear {
+      turn_off_any(edit rng, edit panel, listed.must_go_off, listed.members)
+    }
+
+    for input in hold.inputs_to_clear { panel.set(now, input, false) }
+    for latch in hold.resets_first + [name] { expect panel.reset(now, latch) is not :blocked(_) }
+  }
+}
+
+fn turn_off_any(edit rng: random.Rng, edit panel: Panel, count: Int, take members: List<Text>) {
+  rng.shuffle(edit members)
+  for index in 0..count { turn_off(edit rng, edit panel, members[index]) }
+}
+
+// Clears and resets all that it can without turning off any of the spared signals.
+fn all_off_but(take panel: Panel, model: Model, spared: [Text]) -> Panel {
+  for name in inputs + effects {
+    if spared.has(name) { continue }
+    var tried = copy panel
+    if inputs.has(name) {
+      tried.set(panel.now(), name, false)
+    } else {
+      _ = tried.reset(panel.now(), name)
+    }
+
+    if spared.all(member => is_on(tried, model, member)) { panel = tried }
+  }
+
+  panel
+}
+
 test "doing all that a hold lists releases it, and leaving out any one thing doesn't" (seed: u64) {
-  run_scenario(seed, (panel, _) => {
+  var rng = random.new(seed)
+  run_scenario(seed, (panel, model) => {
     for hold in panel.holds() {
-      expect releases(panel, hold.effect, hold.inputs_to_clear, hold.resets_first)
+      var cleared = copy panel
+      turn_off(edit rng, edit cleared, hold.effect)
+      expect not cleared.is_in_force(hold.effect)
+      for listed in hold.votes_to_clear {
+        var members = copy listed.members
+        rng.shuffle(edit members)
+        expect all_off_but(panel, model, members[listed.must_go_off - 1..]).is_in_force(hold.effect)
+      }
+
       for spared in hold.inputs_to_clear + hold.resets_first {
         other_inputs = inputs.filter(name => name != spared)
         other_effects = effects.filter(name => name != spared)
