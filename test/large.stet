@@ -1,5 +1,5 @@
 // Times a panel on a plant-sized matrix, and on the shapes that cost it most.
-import interlock { Bypass, Intersection, Mark, Panel }
+import interlock { Bypass, Intersection, Mark, Panel, Vote }
 import random
 
 fn at(seconds: Int) -> Moment { Moment.epoch() + seconds * 1s }
@@ -69,8 +69,56 @@ fn tie() -> Int {
   panel.episodes().size
 }
 
+fn voted_plant() -> Int {
+  inputs = numbered("in", 6000)
+  effects = numbered("out", 500)
+  votes = List.filled_by(2000, n => Vote {
+    name: "vote{n}",
+    members: inputs[3 * n..3 * n + 3],
+    needed: 2,
+  })
+
+  cells = List.filled_by(4000, n => Intersection {
+    cause: votes[n % votes.size].name,
+    effect: effects[n / 8],
+    mark: if n % 2 == 0 { :latched_after(3s) } else { :immediate },
+  })
+
+  var panel = Panel.new(inputs, effects, cells, at(0), votes), rng = random.new(1)
+  for second in 0..30_000 {
+    vote = votes[rng.below(votes.size)]
+    match second % 100 {
+      0 => panel.bypass(at(second), Bypass {
+        name: "permit {second}",
+        intersections: [(vote.members[0], vote.name)],
+        until: at(second) + 1h,
+      })
+      1..=20 => _ = panel.reset(at(second), effects[rng.below(effects.size)])
+      else => panel.set(at(second), vote.members[rng.below(3)], rng.below(4) == 0)
+    }
+  }
+
+  panel.episodes().size
+}
+
+fn wide_vote() -> Int {
+  inputs = numbered("in", 10_000)
+  cells = [Intersection { cause: "half", effect: "out", mark: :latched }]
+  votes = [Vote { name: "half", members: inputs, needed: 5000 }]
+  var panel = Panel.new(inputs, ["out"], cells, at(0), votes)
+  for input in inputs { panel.set(at(1), input, true) }
+  episode = panel.latest_episode("out") else panic("the vote didn't trip")
+  if episode.first_votes[0].members != inputs { panic("a first member is missing") }
+  intersections: List<(Text, Text)> = inputs[..5000].map(input => (input, "half"))
+  panel.bypass(at(2), Bypass { name: "all that can be spared", intersections, until: at(9) })
+  if panel.holds()[0].votes_to_clear[0].must_go_off != 1 { panic("a bypassed member counted") }
+  panel.episodes().size
+}
+
 fn main() {
   timed("100,000 calls on 10,000 intersections", plant)
   timed("a chain of 10,000 delays, and all of its holds", chain)
   timed("10,000 causes in one instant, and a bypass of them all", tie)
+  timed("30,000 calls on 2,000 votes of three, with 4,000 intersections", voted_plant)
+  timed("a vote of 10,000 in one instant, and a bypass of half of them", wide_vote)
 }
