@@ -224,7 +224,7 @@ pub fn Circuit.set(edit self, input: Size, is_on: Bool) {
 
 // A vote that a new bypass would leave with too few members, given those in force at its time.
 pub fn Circuit.vote_left_short(self, grant: Grant, at: Moment) -> Size? {
-  require every cell in grant.cells { cell.effect < @signals.size }
+  proved require every cell in grant.cells { cell.effect < @signals.size }
 
   votes = Set.of(grant.cells.map(cell => cell.effect).filter(effect => @matrix.is_vote(effect)))
   if votes.is_empty() { return none }

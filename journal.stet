@@ -100,29 +100,26 @@ fn note_on(edit entries: List<Entry>, circuit: Circuit, effect: Size) {
   edit entry = entries[entries.size - 1]
   entry.ended = none
   if entry.started != now { return }
-  add_callers(edit entry.first_causes, circuit, effect)
-  add_members(edit entry.first_members, circuit, effect)
+  add_callers(edit entry.first_causes, edit entry.first_members, circuit, effect)
 }
 
-fn add_callers(edit causes: Set<Size>, circuit: Circuit, effect: Size) {
+fn add_callers(edit causes: Set<Size>, edit members: Set<Cell>, circuit: Circuit, effect: Size) {
   require effect < circuit.signals.size
   claim every cause: Size {
     causes.has(cause) == ((old causes).has(cause) or circuit.is_called_by(effect, cause))
   }
 
   for link in circuit.matrix.columns[effect] {
-    if circuit.acts(effect, link) { causes.add(link.cause) }
+    if not circuit.acts(effect, link) { continue }
+    causes.add(link.cause)
+    if circuit.matrix.is_vote(link.cause) { add_members(edit members, circuit, link.cause) }
   }
 }
 
-fn add_members(edit members: Set<Cell>, circuit: Circuit, effect: Size) {
-  require effect < circuit.signals.size
+fn add_members(edit members: Set<Cell>, circuit: Circuit, vote: Size) {
+  require vote < circuit.signals.size
 
-  for link in circuit.matrix.columns[effect] {
-    vote = link.cause
-    if not circuit.matrix.is_vote(vote) or not circuit.acts(effect, link) { continue }
-    for member in circuit.counting(vote) { members.add(Cell { cause: member, effect: vote }) }
-  }
+  for member in circuit.counting(vote) { members.add(Cell { cause: member, effect: vote }) }
 }
 
 fn note_off(edit entries: List<Entry>, now: Moment) {
