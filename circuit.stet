@@ -1,6 +1,8 @@
 // The state of every signal at one instant, and the rules that decide it. It knows signals only by
 // their numbers.
 
+part proofs/circuit
+
 import graph
 
 import ./bypasses { Bypasses, Cell, Grant }
@@ -31,7 +33,10 @@ pub type Circuit {
 }
   claim @signals.size == @matrix.names.size
   claim every grant in @bypasses.grants { @now < grant.until }
-  claim every input in 0..@matrix.input_count { not @signals[input].is_latched }
+  claim every number, signal in @signals {
+    if signal.is_latched { @matrix.is_effect(number) }
+  }
+  claim leaves_enough(@matrix, @bypasses.grants)
   claim every signal in @signals {
     signal.on_since <= @now and (signal.last_dropped else @now) <= @now
   }
@@ -77,7 +82,7 @@ pub fn Circuit.acts(self, effect: Size, link: Link) -> Bool {
 pub fn Circuit.effects_on(self) -> List<Size> {
   claim every effect in result { effect < @signals.size }
   claim every number, signal in @signals {
-    result.has(number) == (number >= @matrix.input_count and signal.is_on)
+    result.has(number) == (@matrix.is_effect(number) and signal.is_on)
   }
 
   var effects = List<Size>()
@@ -91,13 +96,18 @@ pub fn Circuit.effects_on(self) -> List<Size> {
 // The members that count in a vote, as it declares them.
 pub fn Circuit.counting(self, vote: Size) -> List<Size> {
   require vote < @signals.size
+  claim result == @counted(vote)
+  claim if @matrix.needs[vote] is not none {
+    every member: Size { result.has(member) == @is_called_by(vote, member) }
+  }
 
-  @matrix.columns[vote].filter(link => @acts(vote, link)).map(link => link.cause)
+  @matrix.columns[vote].filter(link => @is_live(vote, link)).map(link => link.cause)
 }
 
 // The members that are bypassed in a vote, whether or not they're on.
 pub fn Circuit.bypassed(self, vote: Size) -> List<Size> {
   require vote < @signals.size
+  claim result == @left_out(vote)
 
   @matrix.columns[vote]
     .filter(link => @bypasses.covers(Cell { cause: link.cause, effect: vote }))
@@ -206,6 +216,7 @@ pub fn Circuit.step_toward(edit self, target: Moment) {
   if @next_deadline() is some(due) and due <= target {
     @now = due
     @bypasses.expire(due)
+    proof fewer_bypasses_leave_more(@matrix, @bypasses.grants, old @bypasses.grants)
     @settle(from: @matrix.input_count)
   } else {
     @now = target
@@ -225,19 +236,40 @@ pub fn Circuit.set(edit self, input: Size, is_on: Bool) {
 // A vote that a new bypass would leave with too few members, given those in force at its time.
 pub fn Circuit.vote_left_short(self, grant: Grant, at: Moment) -> Size? {
   proved require every cell in grant.cells { cell.effect < @signals.size }
+  claim (result is none) == leaves_enough(@matrix, @grants_at(at) + [grant])
+  claim if result is some(vote) { vote < @signals.size }
 
+  spec grants = @grants_at(at) + [grant]
+  proof fewer_bypasses_leave_more(@matrix, @grants_at(at), @bypasses.grants)
   votes = Set.of(grant.cells.map(cell => cell.effect).filter(effect => @matrix.is_vote(effect)))
+  prove every vote in 0..@signals.size {
+    if not votes.has(vote) { leaves_enough_in(@matrix, grants, vote) }
+  } by {
+    prove leaves_enough_in(@matrix, @grants_at(at), vote)
+    if @matrix.needs[vote] is not none {
+      prove every link in @matrix.columns[vote] {
+        is_named(grants, vote, link) == is_named(@grants_at(at), vote, link)
+      }
+    }
+  }
+
   if votes.is_empty() { return none }
 
   var planned = copy @bypasses
   planned.expire(at)
   planned.add(grant)
+  prove planned.grants == grants
   for vote in votes {
+    invariant every done in votes {
+      if not _rest.has(done) { leaves_enough_in(@matrix, grants, done) }
+    }
+
     left = @matrix.columns[vote].count(link => not planned.covers(Cell {
       cause: link.cause,
       effect: vote,
     }))
 
+    prove left == @matrix.columns[vote].count(link => not is_named(grants, vote, link))
     if left < @matrix.needed(vote) { return vote }
   }
 
@@ -246,6 +278,7 @@ pub fn Circuit.vote_left_short(self, grant: Grant, at: Moment) -> Size? {
 
 pub fn Circuit.bypass(edit self, take grant: Grant) {
   require grant.until > @now
+  proved require leaves_enough(@matrix, @bypasses.grants + [grant])
   claim @bypasses.grants == old @bypasses.grants + [old grant]
 
   @bypasses.add(grant)
@@ -256,6 +289,7 @@ pub fn Circuit.end_bypass(edit self, name: Str) {
   claim @bypasses.grants == (old @bypasses.grants).filter(grant => grant.name != name)
 
   @bypasses.cancel(name)
+  proof fewer_bypasses_leave_more(@matrix, @bypasses.grants, old @bypasses.grants)
   @settle(from: @matrix.input_count)
 }
 
@@ -293,7 +327,10 @@ fn Circuit.settle(edit self, from: Size) {
     invariant every done in from..effect { @is_right(done, @now) }
 
     var callers = 0, is_latched = @signals[effect].is_latched
-    for link in @matrix.columns[effect] {
+    for seen, link in @matrix.columns[effect] {
+      invariant callers
+        == @matrix.columns[effect][..seen].count(each => @calls_for(effect, each, @now))
+
       if not @acts(effect, link) { continue }
       callers += 1
       if link.mark is :latched | :latched_after(_) { is_latched = true }
@@ -313,8 +350,11 @@ fn Circuit.settle(edit self, from: Size) {
 
     prove every done in from..effect { @is_right(done, @now) } by {
       prove before.is_right(done, @now) and @signals[done] == before.signals[done]
+      same_calls_drive_alike(before, self, done, @now, @now)
     }
 
+    prove is_driven == before.is_driven(effect, @now)
+    proof same_calls_drive_alike(before, self, effect, @now, @now)
     prove @is_right(effect, @now)
   }
 }
@@ -341,16 +381,61 @@ pub spec fn Circuit.is_called_by(self, effect: Size, cause: Size) -> Bool {
   any link in @matrix.columns[effect] { link.cause == cause and @calls_for(effect, link, @now) }
 }
 
-// An effect is on just when it's latched or a cause calls for it, and no latch has been missed.
+// Whether a member counts in a vote that calls for an effect.
+pub spec fn Circuit.is_voted_by(self, effect: Size, member: Cell) -> Bool {
+  @matrix.needed_by(member.effect) is not none
+    and @is_called_by(effect, member.effect)
+    and @is_called_by(member.effect, member.cause)
+}
+
+// An effect needs a cause that calls for it, and a vote needs its number of members.
+pub spec fn Circuit.is_driven(self, effect: Size, time: Moment) -> Bool {
+  column = @matrix.columns[effect]
+  match @matrix.needs[effect] {
+    none => any link in column { @calls_for(effect, link, time) }
+    some(needed) => column.count(link => @calls_for(effect, link, time)) >= needed
+  }
+}
+
+// A vote's members that are on and unbypassed.
+pub spec fn Circuit.counted(self, vote: Size) -> [Size] {
+  @matrix.columns[vote].filter(link => @is_unbypassed(vote, link, @now)).map(link => link.cause)
+}
+
+pub spec fn Circuit.left_out(self, vote: Size) -> [Size] {
+  @matrix.columns[vote]
+    .filter(link => is_named(@bypasses.grants, vote, link))
+    .map(link => link.cause)
+}
+
+pub spec fn Circuit.grants_at(self, time: Moment) -> [Grant] {
+  @bypasses.grants.filter(grant => time < grant.until)
+}
+
+pub spec fn is_named(grants: [Grant], effect: Size, link: Link) -> Bool {
+  any grant in grants { grant.cells.has(Cell { cause: link.cause, effect }) }
+}
+
+// Whether some bypasses leave every vote as many members as it needs.
+pub spec fn leaves_enough(matrix: Matrix, grants: [Grant]) -> Bool {
+  every vote in 0..matrix.names.size { leaves_enough_in(matrix, grants, vote) }
+}
+
+pub spec fn leaves_enough_in(matrix: Matrix, grants: [Grant], vote: Size) -> Bool {
+  if matrix.needed_by(vote) is some(needed) {
+    matrix.columns[vote].count(link => not is_named(grants, vote, link)) >= needed
+  }
+}
+
+// A signal is on just when it's latched or driven, and no latch has been missed.
 pub spec fn Circuit.is_right(self, effect: Size, time: Moment) -> Bool {
   signal = @signals[effect]
   column = @matrix.columns[effect]
-  signal.is_on == (signal.is_latched or any link in column { @calls_for(effect, link, time) })
-    and every link in column {
-      if link.mark is :latched | :latched_after(_) and @calls_for(effect, link, time) {
-        signal.is_latched
-      }
+  signal.is_on == (signal.is_latched or @is_driven(effect, time)) and every link in column {
+    if link.mark is :latched | :latched_after(_) and @calls_for(effect, link, time) {
+      signal.is_latched
     }
+  }
 }
 
 pub spec fn Circuit.is_settled(self) -> Bool {

@@ -16,10 +16,13 @@ pub spec fn holds_on(circuit: Circuit, effect: Size, link: Link) -> Bool {
   }
 }
 
+// Nothing blocks a vote, so a chain of blockers stops at one.
 pub spec fn blocks(circuit: Circuit, cause: Size, effect: Size) -> Bool {
-  cause < effect < circuit.signals.size and any link in circuit.matrix.columns[effect] {
-    link.cause == cause and holds_on(circuit, effect, link)
-  }
+  cause < effect
+    and circuit.matrix.is_effect(effect)
+    and any link in circuit.matrix.columns[effect] {
+      link.cause == cause and holds_on(circuit, effect, link)
+    }
 }
 
 // Whether a signal blocks an effect, directly or through a chain of others.
@@ -58,4 +61,13 @@ pub spec fn loses_nothing_held(before: Circuit, after: Circuit) -> Bool {
         signal.on_since == after.signals[number].on_since
       }) and if signal.is_latched { after.signals[number].is_latched or before.is_clear(number) }
     }
+}
+
+pub spec fn is_on(circuit: Circuit, number: Size) -> Bool {
+  circuit.signals.get(number) is some(signal) and signal.is_on
+}
+
+// How many of the members that counted in a vote are on afterward.
+pub spec fn still_counting(before: Circuit, after: Circuit, vote: Size) -> Int {
+  before.counted(vote).count(member => is_on(after, member))
 }

@@ -15,7 +15,7 @@ import ./bypasses { Cell, Grant }
 import ./circuit { Circuit }
 import ./holding
 import ./journal { Entry, Journal }
-import ./matrix { Matrix }
+import ./matrix { Link, Matrix }
 import ./timeline
 
 pub type Mark = matrix.Mark
@@ -133,7 +133,7 @@ pub fn Panel.new(
   votes: [Vote] = [],
 ) -> Panel fails MatrixError {
   claim if succeeds {
-    result.circuit.matrix.is_made_of(inputs, effects, intersections)
+    result.circuit.matrix.is_made_of(inputs, effects, intersections, votes)
       and result.now() == start
       and result.circuit.bypasses.grants.is_empty()
       and result.circuit.signals.all(signal => not signal.is_on and not signal.is_latched)
@@ -202,7 +202,8 @@ pub fn Panel.bypass(edit self, at: Moment, bypass: Bypass) fails PanelError {
     == (old @now() <= at < bypass.until
       and not bypass.intersections.is_empty()
       and not (old self).grants_at(at).any(grant => grant.name == bypass.name)
-      and every pair in bypass.intersections { (old self).is_marked(pair) })
+      and (every pair in bypass.intersections { (old self).is_marked(pair) })
+      and (old self).can_spare(bypass, at))
   claim (fails :out_of_order(_)) == (at < old @now())
   claim if succeeds { @now() == at }
   claim if succeeds {
@@ -219,11 +220,13 @@ pub fn Panel.bypass(edit self, at: Moment, bypass: Bypass) fails PanelError {
   if @has_bypass(bypass.name, at) { fail :bypass_name_in_use(bypass.name) }
   cells = bypass.intersections.map(((cause, effect)) => @find_cell(cause, effect))
   grant = Grant { name: bypass.name, cells, until: bypass.until }
+  proof sparing_by_name(self, bypass, grant, at)
   if @circuit.vote_left_short(grant, at) is some(vote) {
     fail :too_few_members(@circuit.matrix.names[vote])
   }
 
   @advance(at)
+  prove @circuit.bypasses.grants == (old @circuit).grants_at(at)
   @circuit.bypass(grant)
   @journal.observe(@circuit)
 }
@@ -316,7 +319,29 @@ pub fn Panel.in_force(self) -> List<Text> {
 }
 
 pub fn Panel.standing(self, vote: Str) -> Standing fails PanelError {
+  spec matrix = @circuit.matrix
+  spec asked = matrix.number_of(vote)
+
+  claim fails == (matrix.needed_by(asked) is none)
+  claim if succeeds {
+    result.is_on == @circuit.signals[asked].is_on
+      and matrix.needed_by(asked) == result.needed
+      and @are_named(@circuit.counted(asked), result.counting)
+      and @are_named(@circuit.left_out(asked), result.bypassed)
+  }
+
+  claim if succeeds { result.is_on == (result.counting.size >= result.needed) }
+  claim if succeeds {
+    matrix.columns[asked].size - result.bypassed.size >= result.needed
+  }
+
+  // No bypasses of its members can hide a fault that all of them report.
+  claim if succeeds and matrix.columns[asked].all(link => @circuit.signals[link.cause].is_on) {
+    result.is_on
+  }
+
   number = @circuit.matrix.find_vote(vote) else fail :unknown_vote(vote)
+  proof circuit.tally(@circuit, number)
   Standing {
     is_on: @circuit.signals[number].is_on,
     needed: @circuit.matrix.needed(number),
@@ -407,19 +432,40 @@ fn Panel.describe_episode(self, effect: Size, entry: Entry) -> Episode {
   proved require every cause in entry.first_causes { cause < effect }
   claim @tells_of(result, effect, entry)
 
-  causes = entry.first_causes.keys().sorted()
-  votes = causes.filter(cause => @circuit.matrix.is_vote(cause))
   Episode {
     effect: @circuit.matrix.names[effect],
     started: entry.started,
     ended: entry.ended,
-    first_causes: @names(causes),
-    first_votes: votes.map(vote => @describe_first_vote(vote, entry)),
+    first_causes: @names(entry.first_causes.keys().sorted()),
+    first_votes: @describe_first_votes(entry),
   }
+}
+
+fn Panel.describe_first_votes(self, entry: Entry) -> List<FirstVote> {
+  proved require every cause in entry.first_causes { cause < @circuit.signals.size }
+  claim @tells_of_votes(result, entry)
+
+  votes = entry.first_causes.keys().filter(cause => @circuit.matrix.is_vote(cause)).sorted()
+  described = votes.map(vote => @describe_first_vote(vote, entry))
+  prove every vote in 0..@circuit.signals.size {
+    votes.has(vote) == (entry.first_causes.has(vote) and @circuit.matrix.needs[vote] is not none)
+  }
+
+  prove every at, vote in votes { @circuit.matrix.number_of(described[at].vote) == vote }
+  prove every vote, name in @circuit.matrix.names {
+    described.any(first => first.vote == name) == votes.has(vote)
+  }
+
+  prove every first in described {
+    @tells_of_vote(first, @circuit.matrix.number_of(first.vote), entry)
+  }
+
+  described
 }
 
 fn Panel.describe_first_vote(self, vote: Size, entry: Entry) -> FirstVote {
   require vote < @circuit.signals.size
+  claim @tells_of_vote(result, vote, entry)
 
   members = @circuit.matrix.columns[vote]
     .filter(link => entry.first_members.has(Cell { cause: link.cause, effect: vote }))
@@ -442,18 +488,31 @@ fn Panel.describe_hold(self, effect: Size) -> Hold {
 
   upstream = @circuit.all_blockers(effect)
   votes = upstream.filter(signal => @circuit.matrix.is_vote(signal))
+  votes_to_clear = votes.map(vote => @describe_vote_to_clear(vote))
+  prove every at, vote in votes { @circuit.matrix.number_of(votes_to_clear[at].vote) == vote }
+  prove every later, vote in votes {
+    every earlier in 0..later { votes[earlier] < vote }
+  }
+
+  prove every vote, name in @circuit.matrix.names {
+    votes_to_clear.any(listed => listed.vote == name) == votes.has(vote)
+  }
+
+  prove @explains_votes(votes_to_clear, effect)
   Hold {
     effect: @circuit.matrix.names[effect],
     is_latched: @circuit.signals[effect].is_latched,
     blockers: @names(@circuit.blockers(effect)),
     inputs_to_clear: @names(upstream.filter(signal => signal < @circuit.matrix.input_count)),
     resets_first: @names(upstream.filter(signal => @circuit.signals[signal].is_latched)),
-    votes_to_clear: votes.map(vote => @describe_vote_to_clear(vote)),
+    votes_to_clear,
   }
 }
 
 fn Panel.describe_vote_to_clear(self, vote: Size) -> VoteToClear {
   require vote < @circuit.signals.size
+  proved require @circuit.matrix.needed_by(vote) is not none
+  claim @explains_vote(result, vote)
 
   members = @circuit.counting(vote)
   VoteToClear {
@@ -520,7 +579,9 @@ spec fn Panel.follows(self, earlier: Panel, released: Size?) -> Bool {
 
 spec fn Panel.is_effect_on(self, name: Str) -> Bool {
   any effect in @circuit.matrix.input_count..@circuit.signals.size {
-    @circuit.matrix.names[effect] == name and @circuit.signals[effect].is_on
+    @circuit.matrix.is_effect(effect)
+      and @circuit.matrix.names[effect] == name
+      and @circuit.signals[effect].is_on
   }
 }
 
@@ -536,9 +597,26 @@ spec fn Panel.tells_of(self, episode: Episode, effect: Size, entry: Entry) -> Bo
     and episode.started == entry.started
     and episode.ended == entry.ended
     and episode.first_causes.size == entry.first_causes.size
-    and every cause, name in names {
+    and (every cause, name in names {
       episode.first_causes.has(name) == entry.first_causes.has(cause)
-    }
+    })
+    and @tells_of_votes(episode.first_votes, entry)
+}
+
+spec fn Panel.tells_of_votes(self, votes: [FirstVote], entry: Entry) -> Bool {
+  opaque
+  matrix = @circuit.matrix
+  (every vote, name in matrix.names {
+    votes.any(first => first.vote == name)
+      == (entry.first_causes.has(vote) and matrix.needs[vote] is not none)
+  }) and every first in votes { @tells_of_vote(first, matrix.number_of(first.vote), entry) }
+}
+
+spec fn Panel.tells_of_vote(self, first: FirstVote, vote: Size, entry: Entry) -> Bool {
+  column = @circuit.matrix.columns.get(vote) else return false
+  kept = column.filter(link => entry.first_members.has(Cell { cause: link.cause, effect: vote }))
+  @circuit.matrix.names[vote] == first.vote
+    and @are_named(kept.map(link => link.cause), first.members)
 }
 
 spec fn Panel.is_recorded(self, episode: Episode) -> Bool {
@@ -559,11 +637,50 @@ spec fn Panel.explains(self, hold: Hold, effect: Size) -> Bool {
         and hold.inputs_to_clear.has(name) == (is_behind and signal < matrix.input_count)
         and hold.resets_first.has(name) == (is_behind and @circuit.signals[signal].is_latched)
     })
+    and @explains_votes(hold.votes_to_clear, effect)
     and every later, name in hold.resets_first {
       every earlier in 0..later {
         matrix.number_of(hold.resets_first[earlier]) < matrix.number_of(name)
       }
     }
+}
+
+// Whether a hold lists each vote that's behind an effect once, and no other.
+spec fn Panel.explains_votes(self, votes: [VoteToClear], effect: Size) -> Bool {
+  opaque
+  matrix = @circuit.matrix
+  (every vote, name in matrix.names {
+    votes.any(listed => listed.vote == name)
+      == (holding.is_behind(@circuit, vote, effect) and matrix.needs[vote] is not none)
+  })
+    and every later, listed in votes {
+      @explains_vote(listed, matrix.number_of(listed.vote))
+        and every earlier in 0..later { votes[earlier].vote != listed.vote }
+    }
+}
+
+spec fn Panel.explains_vote(self, listed: VoteToClear, vote: Size) -> Bool {
+  @circuit.matrix.needed_by(vote) is some(needed)
+    and @circuit.matrix.names[vote] == listed.vote
+    and @are_named(@circuit.counted(vote), listed.members)
+    and listed.members.size - listed.must_go_off == needed - 1
+}
+
+// Whether a bypass, with those in force at its time, leaves each vote the members that it needs.
+spec fn Panel.can_spare(self, bypass: Bypass, at: Moment) -> Bool {
+  opaque
+  matrix = @circuit.matrix
+  every vote, column in matrix.columns {
+    if matrix.needs[vote] is some(needed) {
+      column.count(link => @is_left_in(bypass, at, vote, link)) >= needed
+    }
+  }
+}
+
+spec fn Panel.is_left_in(self, bypass: Bypass, at: Moment, vote: Size, link: Link) -> Bool {
+  not circuit.is_named(@grants_at(at), vote, link) and every pair in bypass.intersections {
+    not @is_called(Cell { cause: link.cause, effect: vote }, pair)
+  }
 }
 
 spec fn Panel.is_granted(self, grant: Grant, bypass: Bypass) -> Bool {

@@ -44,7 +44,19 @@ pub fn Journal.observe(edit self, circuit: Circuit) {
   }
 
   for effect in circuit.matrix.input_count..circuit.signals.size {
+    invariant if (old self).is_up_to(circuit.now) { @is_up_to(circuit.now) }
+    invariant every later in effect..@entries.size {
+      identical(@entries[later], (old @entries)[later])
+    }
+
+    invariant if (old self).is_up_to(circuit.now)
+        and (old self).makes_sense()
+        and (old self).can_explain(circuit) {
+      @makes_sense()
+    }
+
     if circuit.matrix.is_vote(effect) { continue }
+    prove circuit.matrix.is_effect(effect)
     if circuit.signals[effect].is_on {
       note_on(edit @entries[effect], circuit, effect)
     } else {
@@ -109,7 +121,30 @@ fn add_callers(edit causes: Set<Size>, edit members: Set<Cell>, circuit: Circuit
     causes.has(cause) == ((old causes).has(cause) or circuit.is_called_by(effect, cause))
   }
 
-  for link in circuit.matrix.columns[effect] {
+  claim every member: Cell {
+    members.has(member) == ((old members).has(member) or circuit.is_voted_by(effect, member))
+  }
+
+  spec column = circuit.matrix.columns[effect]
+  for done, link in circuit.matrix.columns[effect] {
+    invariant every cause: Size {
+      causes.has(cause)
+        == ((old causes).has(cause) or any index in 0..done {
+          column[index].cause == cause and circuit.calls_for(effect, column[index], circuit.now)
+        })
+    }
+
+    invariant every member: Cell {
+      members.has(member)
+        == ((old members).has(member)
+          or (circuit.matrix.needed_by(member.effect) is not none
+            and circuit.is_called_by(member.effect, member.cause)
+            and any index in 0..done {
+              column[index].cause == member.effect
+                and circuit.calls_for(effect, column[index], circuit.now)
+            }))
+    }
+
     if not circuit.acts(effect, link) { continue }
     causes.add(link.cause)
     if circuit.matrix.is_vote(link.cause) { add_members(edit members, circuit, link.cause) }
@@ -118,6 +153,12 @@ fn add_callers(edit causes: Set<Size>, edit members: Set<Cell>, circuit: Circuit
 
 fn add_members(edit members: Set<Cell>, circuit: Circuit, vote: Size) {
   require vote < circuit.signals.size
+  proved require circuit.matrix.needed_by(vote) is not none
+  claim every member: Cell {
+    members.has(member)
+      == ((old members).has(member)
+        or (member.effect == vote and circuit.is_called_by(vote, member.cause)))
+  }
 
   for member in circuit.counting(vote) { members.add(Cell { cause: member, effect: vote }) }
 }
@@ -134,8 +175,10 @@ fn note_off(edit entries: List<Entry>, now: Moment) {
 pub spec fn Journal.is_current(self, circuit: Circuit) -> Bool {
   @entries.size == circuit.signals.size
     and every effect in circuit.matrix.input_count..@entries.size {
-      is_open(@entries[effect]) == circuit.signals[effect].is_on
-        and if circuit.signals[effect].is_on { has_all_ties(@entries[effect], circuit, effect) }
+      if circuit.matrix.is_effect(effect) {
+        is_open(@entries[effect]) == circuit.signals[effect].is_on
+          and if circuit.signals[effect].is_on { has_all_ties(@entries[effect], circuit, effect) }
+      }
     }
 }
 
@@ -147,7 +190,7 @@ pub spec fn Journal.has_observed(
   released: Size?,
 ) -> Bool {
   @entries.size == earlier.entries.size and every effect, before in earlier.entries {
-    if effect < circuit.matrix.input_count {
+    if not circuit.matrix.is_effect(effect) {
       identical(@entries[effect], before)
     } else if effect == released {
       before.last() is some(last) and identical(@entries[effect], with_last(before, Entry {
@@ -171,7 +214,7 @@ pub spec fn Journal.has_waited(self, earlier: Journal, start: Circuit, end: Circ
 }
 
 // An effect that comes on during a wait gets an episode that starts at that instant, and its first
-// causes are just those that called for it then.
+// causes are just those that called for it then, with the members that counted in them.
 spec fn is_written_up(
   before: [Entry],
   after: [Entry],
@@ -180,14 +223,21 @@ spec fn is_written_up(
   effect: Size,
 ) -> Bool {
   signal = end.signals.get(effect) else return false
-  if not signal.is_on or timeline.was_on(start, effect, start.now) {
+  if not start.matrix.is_effect(effect)
+      or not signal.is_on
+      or timeline.was_on(start, effect, start.now) {
     return identical(after, before)
   }
 
-  adds_episode(before, after, signal.on_since) and every cause: Size {
-    after[before.size].first_causes.has(cause)
-      == timeline.was_called_by(start, end, effect, cause, signal.on_since)
-  }
+  adds_episode(before, after, signal.on_since)
+    and (every cause: Size {
+      after[before.size].first_causes.has(cause)
+        == timeline.was_called_by(start, end, effect, cause, signal.on_since)
+    })
+    and every member: Cell {
+      after[before.size].first_members.has(member)
+        == timeline.was_voted_by(start, end, effect, member, signal.on_since)
+    }
 }
 
 // An operator is never shown an episode with no first cause, one that ends before it starts, or two
@@ -208,7 +258,9 @@ pub spec fn Journal.makes_sense(self) -> Bool {
 spec fn Journal.can_explain(self, circuit: Circuit) -> Bool {
   @entries.size == circuit.signals.size
     and every effect in circuit.matrix.input_count..@entries.size {
-      if circuit.signals[effect].is_on and not is_open(@entries[effect]) {
+      if circuit.matrix.is_effect(effect)
+          and circuit.signals[effect].is_on
+          and not is_open(@entries[effect]) {
         any link in circuit.matrix.columns[effect] { circuit.calls_for(effect, link, circuit.now) }
       }
     }
@@ -251,19 +303,29 @@ spec fn is_noted_on(before: [Entry], after: [Entry], circuit: Circuit, effect: S
       ..last,
       ended: none,
       first_causes: entry.first_causes,
+      first_members: entry.first_members,
     }))
       and if last.started == circuit.now {
-        every cause: Size {
+        (every cause: Size {
           entry.first_causes.has(cause)
             == (last.first_causes.has(cause) or circuit.is_called_by(effect, cause))
-        }
+        })
+          and every member: Cell {
+            entry.first_members.has(member)
+              == (last.first_members.has(member) or circuit.is_voted_by(effect, member))
+          }
       } else {
         identical(entry.first_causes, last.first_causes)
+          and identical(entry.first_members, last.first_members)
       }
   } else {
-    adds_episode(before, after, circuit.now) and every cause: Size {
-      entry.first_causes.has(cause) == circuit.is_called_by(effect, cause)
-    }
+    adds_episode(before, after, circuit.now)
+      and (every cause: Size {
+        entry.first_causes.has(cause) == circuit.is_called_by(effect, cause)
+      })
+      and every member: Cell {
+        entry.first_members.has(member) == circuit.is_voted_by(effect, member)
+      }
   }
 }
 

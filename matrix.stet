@@ -64,7 +64,10 @@ pub type Matrix {
   }
   claim every name, number in @numbers { number < @names.size and @names[number] == name }
   claim every number, name in @names { @numbers.get(name) == number }
-  claim every input in 0..@input_count { @columns[input].is_empty() }
+  claim every input in 0..@input_count { @columns[input].is_empty() and @needs[input] is none }
+  claim every vote, column in @columns {
+    if @needs[vote] is some(needed) { is_ballot(column, needed) }
+  }
 
 pub fn Matrix.new(
   inputs: [Text],
@@ -72,22 +75,18 @@ pub fn Matrix.new(
   intersections: [Intersection],
   votes: [Vote] = [],
 ) -> Matrix {
-  claim if succeeds { result.is_made_of(inputs, effects, intersections) }
+  claim if succeeds { result.is_made_of(inputs, effects, intersections, votes) }
 
+  spec vote_names = votes.map(vote => vote.name)
   derived = effects + votes.map(vote => vote.name)
   check_names(inputs + derived)
   declared = Set.of(inputs + derived)
   check_intersections(declared, Set.of(effects), intersections)
   for vote in votes { check_vote(declared, vote) }
 
-  prove every index, input in inputs { not effects.has(input) } by {
-    prove every at, effect in effects {
-      (inputs + effects)[inputs.size + at] == effect
-        and (inputs + effects)[..inputs.size + at][index] == input
-    }
-  }
-
-  prove every cell in intersections { not inputs.has(cell.effect) }
+  proof parts_differ(inputs, derived)
+  proof parts_differ(effects, vote_names)
+  prove every cell in intersections { derived.has(cell.effect) and not inputs.has(cell.effect) }
 
   order = causes_first(derived, intersections, votes)
   names = inputs + order
@@ -96,9 +95,9 @@ pub fn Matrix.new(
 
   prove names[..inputs.size] == inputs
   prove every name, number in numbers { number < names.size and names[number] == name }
-  var columns = List.filled(names.size, List<Link>())
+  var columns = List.filled(names.size, List<Link>()), needs = List.filled<Size?>(names.size, none)
   for done, cell in intersections {
-    invariant has_cells(names, columns, intersections[..done])
+    invariant has_cells(names, columns, needs, intersections[..done])
     invariant every input in 0..inputs.size { columns[input].is_empty() }
 
     cause = numbers.get(cell.cause) else panic("every cause was checked")
@@ -106,8 +105,25 @@ pub fn Matrix.new(
     columns[effect].push(Link { cause, mark: cell.mark })
   }
 
-  var needs = List.filled<Size?>(names.size, none)
-  for vote in votes {
+  spec marked = columns
+  for done, vote in votes {
+    invariant every number, name in names {
+      match needs[number] {
+        none => columns[number] == marked[number]
+        some(_) => vote_names.has(name)
+      }
+    }
+
+    invariant every number, column in columns {
+      if needs[number] is some(needed) { is_ballot(column, needed) }
+    }
+
+    invariant every earlier in 0..done {
+      numbers.get(votes[earlier].name) is some(number)
+        and needs[number] == votes[earlier].needed
+        and has_members(names, columns[number], votes[earlier].members)
+    }
+
     number = numbers.get(vote.name) else panic("every vote was sorted")
     needs[number] = vote.needed
     columns[number] = vote.members.map(member => Link {
@@ -124,7 +140,44 @@ pub fn Matrix.new(
   }
 
   prove names[inputs.size..] == order
-  Matrix { names, input_count: inputs.size, columns, needs, numbers }
+  prove every name in order { derived.has(name) }
+  prove every name in derived { order.has(name) }
+  prove every name in derived {
+    effects.has(name) or any vote in votes { vote.name == name }
+  }
+
+  prove every number, name in names {
+    if number >= inputs.size { effects.has(name) == (needs[number] is none) }
+  } by {
+    prove order.has(name)
+  }
+
+  prove has_cells(names, columns, needs, intersections) by {
+    prove every cell in intersections { not vote_names.has(cell.effect) }
+    prove every number, name in names {
+      if effects.has(name) { columns[number] == marked[number] }
+    }
+  }
+
+  prove every vote in votes { are_distinct(vote.members) }
+  prove every number, name in names {
+    if needs[number] is not none {
+      any vote in votes { vote.name == name }
+    }
+  }
+
+  matrix = Matrix { names, input_count: inputs.size, columns, needs, numbers }
+  prove every name: Text {
+    matrix.is_effect(matrix.number_of(name)) == effects.has(name)
+  }
+
+  prove every vote in votes {
+    number = matrix.number_of(vote.name)
+    matrix.needed_by(number) == vote.needed
+      and has_members(matrix.names, matrix.columns[number], vote.members)
+  }
+
+  matrix
 }
 
 pub fn Matrix.find(self, name: Str) -> Size? {
@@ -142,13 +195,15 @@ pub fn Matrix.find_input(self, name: Str) -> Size? {
 }
 
 pub fn Matrix.find_effect(self, name: Str) -> Size? {
-  claim result == if @names[@input_count..].has(name) { @find(name) } else { none }
+  claim result == if @is_effect(@number_of(name)) { @find(name) } else { none }
 
   number = try @find(name)
   if number >= @input_count and not @is_vote(number) { number } else { none }
 }
 
 pub fn Matrix.find_vote(self, name: Str) -> Size? {
+  claim result == if @needed_by(@number_of(name)) is not none { @find(name) } else { none }
+
   number = try @find(name)
   if @is_vote(number) { number } else { none }
 }
@@ -167,9 +222,7 @@ pub fn Matrix.needed(self, number: Size) -> Size {
 }
 
 fn check_names(names: [Text]) {
-  claim if succeeds {
-    every index, name in names { not names[..index].has(name) }
-  }
+  claim if succeeds { are_distinct(names) }
 
   var seen = Set<Text>()
   for name in names {
@@ -197,6 +250,10 @@ fn check_intersections(declared: Set<Text>, effects: Set<Text>, intersections: [
 }
 
 fn check_vote(declared: Set<Text>, vote: Vote) {
+  claim if succeeds {
+    are_distinct(vote.members) and 1 <= vote.needed <= vote.members.size
+  }
+
   var seen = Set<Text>()
   for member in vote.members {
     if not declared.has(member) { fail MatrixError.unknown_member(member, vote.name) }
@@ -222,27 +279,71 @@ fn causes_first(derived: [Text], intersections: [Intersection], votes: [Vote]) -
 
 pub spec fn Matrix.number_of(self, name: Str) -> Size { @numbers.get(name) else @names.size }
 
-// The matrix has just the names and the intersections that were given, with their marks unchanged.
+// The number that a vote needs, or none for any other number.
+pub spec fn Matrix.needed_by(self, number: Size) -> Size? {
+  if number < @needs.size { @needs[number] } else { none }
+}
+
+pub spec fn Matrix.is_effect(self, number: Size) -> Bool {
+  @input_count <= number < @names.size and @needs[number] is none
+}
+
+// The matrix has just the names, intersections and votes that were given, all unchanged.
 pub spec fn Matrix.is_made_of(
   self,
   inputs: [Text],
   effects: [Text],
   intersections: [Intersection],
+  votes: [Vote],
 ) -> Bool {
   @names[..@input_count] == inputs
-    and (every name: Text { @names[@input_count..].has(name) == effects.has(name) })
-    and has_cells(@names, @columns, intersections)
+    and (every name: Text { @is_effect(@number_of(name)) == effects.has(name) })
+    and (every number, name in @names {
+      if @needs[number] is not none {
+        any vote in votes { vote.name == name }
+      }
+    })
+    and (every vote in votes {
+      number = @number_of(vote.name)
+      @needed_by(number) == vote.needed
+        and has_members(@names, @columns[number], vote.members)
+        and are_distinct(vote.members)
+    })
+    and has_cells(@names, @columns, @needs, intersections)
 }
 
-spec fn has_cells(names: [Text], columns: [List<Link>], cells: [Intersection]) -> Bool {
+spec fn are_distinct(names: [Text]) -> Bool {
+  every index, name in names {
+    every earlier in 0..index { names[earlier] != name }
+  }
+}
+
+// A vote has enough members, and each counts as soon as it's on.
+spec fn is_ballot(column: [Link], needed: Size) -> Bool {
+  1 <= needed <= column.size and every link in column { link.mark is :immediate }
+}
+
+spec fn has_members(names: [Text], column: [Link], members: [Text]) -> Bool {
+  column.size == members.size
+    and every index, link in column { names.get(link.cause) == members[index] }
+}
+
+spec fn has_cells(
+  names: [Text],
+  columns: [List<Link>],
+  needs: [Size?],
+  cells: [Intersection],
+) -> Bool {
   (every cell in cells {
     any effect, column in columns {
       any link in column { stands_for(names, effect, link, cell) }
     }
   })
     and every effect, column in columns {
-      every link in column {
-        any cell in cells { stands_for(names, effect, link, cell) }
+      if effect < needs.size and needs[effect] is none {
+        every link in column {
+          any cell in cells { stands_for(names, effect, link, cell) }
+        }
       }
     }
 }
@@ -253,4 +354,12 @@ spec fn stands_for(names: [Text], effect: Size, link: Link, cell: Intersection) 
     and names[link.cause] == cell.cause
     and names[effect] == cell.effect
     and link.mark == cell.mark
+}
+
+proof fn parts_differ(first: [Text], second: [Text]) {
+  require are_distinct(first + second)
+  claim are_distinct(second) and every name in first { not second.has(name) }
+
+  prove every at, name in second { (first + second)[first.size + at] == name }
+  prove every at, name in first { (first + second)[at] == name }
 }

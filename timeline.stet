@@ -1,8 +1,9 @@
 // What has to happen while time passes and no call comes. It's only for claims, and is never
 // compiled.
 //
-// With the inputs fixed, delays and bypasses can only run out, so effects can only come on. The
-// signals at the end of a wait therefore tell its whole story, by when each of them came on.
+// With the inputs fixed, delays and bypasses can only run out, so effects and votes can only come
+// on. The signals at the end of a wait therefore tell its whole story, by when each of them came
+// on.
 
 part proofs/timeline
 
@@ -47,6 +48,28 @@ pub spec fn was_called_by(
   }
 }
 
+// Whether a member counted in a vote that called for an effect, at some time during a wait.
+pub spec fn was_voted_by(
+  start: Circuit,
+  end: Circuit,
+  effect: Size,
+  member: Cell,
+  time: Moment,
+) -> Bool {
+  start.matrix.needed_by(member.effect) is not none
+    and was_called_by(start, end, effect, member.effect, time)
+    and was_called_by(start, end, member.effect, member.cause, time)
+}
+
+// Whether a cause called for an effect, or enough members counted in a vote.
+pub spec fn was_driven(start: Circuit, end: Circuit, effect: Size, time: Moment) -> Bool {
+  column = start.matrix.columns.get(effect) else return false
+  match start.matrix.needs[effect] {
+    none => any link in column { called_for(start, end, effect, link, time) }
+    some(needed) => column.count(link => called_for(start, end, effect, link, time)) >= needed
+  }
+}
+
 // Whether every effect that came on during a wait did so at its very end.
 pub spec fn is_one_step(start: Circuit, end: Circuit) -> Bool {
   start.now < end.now and has_waited(start, end) and every number, signal in end.signals {
@@ -65,7 +88,7 @@ pub spec fn has_waited(start: Circuit, end: Circuit) -> Bool {
     }
 }
 
-// At every instant of a wait, an effect is on just when it was latched or a cause calls for it.
+// At every instant of a wait, an effect or a vote is on just when it was latched or is driven.
 spec fn has_kept_watch(start: Circuit, end: Circuit, effect: Size) -> Bool {
   before = start.signals.get(effect) else return false
   after = end.signals.get(effect) else return false
@@ -73,8 +96,7 @@ spec fn has_kept_watch(start: Circuit, end: Circuit, effect: Size) -> Bool {
 
   (every time: Moment {
     if start.now <= time <= end.now {
-      was_on(end, effect, time)
-        == (before.is_latched or any link in column { called_for(start, end, effect, link, time) })
+      was_on(end, effect, time) == (before.is_latched or was_driven(start, end, effect, time))
     }
   })
     and after.is_latched

@@ -77,17 +77,18 @@ pub proof fn clearing_eases(before: Circuit, after: Circuit, released: Size?) {
   timeline.more_causes_more_effects(after, before, after.signals.size)
 }
 
-// Once the inputs and the latches behind an effect are cleared, nothing holds it but its own latch.
+// Once the inputs, votes and latches behind an effect are cleared, nothing holds it but its own
+// latch.
 pub proof fn nothing_left_behind(before: Circuit, after: Circuit, effect: Size) {
   require has_eased(before, after) and after.is_settled() and effect < before.signals.size
   require every number, signal in after.signals {
     if is_behind(before, number, effect) {
-      not signal.is_latched and if number < before.matrix.input_count { not signal.is_on }
+      not signal.is_latched and if not before.matrix.is_effect(number) { not signal.is_on }
     }
   }
 
   claim if before.signals[effect].is_latched { after.is_clear(effect) }
-  claim if effect >= before.matrix.input_count and not after.signals[effect].is_latched {
+  claim if before.matrix.is_effect(effect) and not after.signals[effect].is_latched {
     not after.signals[effect].is_on
   }
 
@@ -121,4 +122,39 @@ pub proof fn stays_behind(before: Circuit, after: Circuit, signal: Size, effect:
       }
     }
   }
+}
+
+// Clearing makes no new member count.
+pub proof fn no_others_count(before: Circuit, after: Circuit, vote: Size) {
+  require has_eased(before, after) and vote < before.signals.size
+  claim after.counted(vote).size <= still_counting(before, after, vote)
+
+  counted_by_links(before, after, vote)
+}
+
+// Until a bypass starts, a member that counted still does while it's on.
+pub proof fn those_left_count(before: Circuit, after: Circuit, vote: Size) {
+  require identical(after.matrix, before.matrix) and vote < before.signals.size
+  require after.bypasses.grants.all(grant => before.bypasses.grants.has(grant))
+  claim after.counted(vote).size >= still_counting(before, after, vote)
+
+  prove every link in before.matrix.columns[vote] {
+    if before.is_unbypassed(vote, link, before.now) and is_on(after, link.cause) {
+      after.is_unbypassed(vote, link, after.now)
+    }
+  } by {
+    prove not circuit.is_named(before.bypasses.grants, vote, link)
+    prove not circuit.is_named(after.bypasses.grants, vote, link)
+  }
+
+  counted_by_links(before, after, vote)
+}
+
+proof fn counted_by_links(before: Circuit, after: Circuit, vote: Size) {
+  require identical(after.matrix, before.matrix) and vote < before.signals.size
+  claim after.counted(vote).size
+    == before.matrix.columns[vote].count(link => after.is_unbypassed(vote, link, after.now))
+  claim still_counting(before, after, vote) == before.matrix.columns[vote].count(link => {
+    before.is_unbypassed(vote, link, before.now) and is_on(after, link.cause)
+  })
 }

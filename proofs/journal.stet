@@ -35,6 +35,20 @@ pub proof fn waits_join(
     is_written_up(entries, third.entries[effect], start, end, effect)
   } by {
     timeline.same_calls(start, middle, end, effect)
+    time = end.signals[effect].on_since
+    prove every member: Cell {
+      if start.matrix.needed_by(member.effect) is not none {
+        timeline.was_voted_by(start, end, effect, member, time)
+          == if time <= middle.now {
+            timeline.was_voted_by(start, middle, effect, member, time)
+          } else {
+            timeline.was_voted_by(middle, end, effect, member, time)
+          }
+      }
+    } by {
+      timeline.same_calls(start, middle, end, member.effect)
+    }
+
     prove is_written_up(entries, second.entries[effect], start, middle, effect)
     prove is_written_up(second.entries[effect], third.entries[effect], middle, end, effect)
   }

@@ -3,8 +3,13 @@
 
 part of interlock
 
+// What I may do to turn a vote's members off.
+type Clearing = clear(Text) | reset(Text)
+
 // If I clear all that a held effect lists, every reset on the way succeeds and the effect goes off.
-fn doing_all_releases(take panel: Panel, effect: Str) -> Bool {
+// I may make up each vote's number with any of its listed members, by any steps. If those take in a
+// listed reset, I needn't make it again.
+fn doing_all_releases(take panel: Panel, effect: Str, steps: [Clearing]) -> Bool {
   proved require panel.is_effect_on(effect)
   claim succeeds and result
 
@@ -12,30 +17,124 @@ fn doing_all_releases(take panel: Panel, effect: Str) -> Bool {
   spec target = start.matrix.number_of(effect)
   prove start.matrix.find_effect(effect) == target
   hold = panel.hold(effect) else return false
-  if not clear_listed(edit panel, hold) { return false }
+  held = copy panel
+  for step in steps {
+    invariant holding.has_eased(start, panel.circuit)
+
+    take_step(edit panel, step) catch _ {}
+  }
+
+  for listed in hold.votes_to_clear {
+    if panel.count_off(listed.members) < listed.must_go_off { return true }
+  }
+
+  prove every listed in hold.votes_to_clear {
+    not panel.circuit.signals[start.matrix.number_of(listed.vote)].is_on
+  } by {
+    enough_off_clears(held, panel, listed, start.matrix.number_of(listed.vote))
+  }
+
+  is_latched = panel.is_latched(effect)
+  if not clear_listed(edit panel, held, hold) { return false }
 
   proof holding.nothing_left_behind(start, panel.circuit, target)
-  if hold.is_latched and not release(edit panel, effect) { return false }
+  if is_latched and not release(edit panel, effect) { return false }
   not panel.is_in_force(effect)
 }
 
-fn clear_listed(edit panel: Panel, hold: Hold) -> Bool {
-  spec start = old panel.circuit
+fn take_step(edit panel: Panel, step: Clearing) {
+  claim holding.has_eased(old panel.circuit, panel.circuit)
+
+  match step {
+    :clear(input) => {
+      panel.set(panel.now(), input, false)
+      proof holding.clearing_eases(old panel.circuit, panel.circuit, none)
+    }
+    :reset(effect) => if panel.reset(panel.now(), effect) is :released {
+      proof holding.clearing_eases(
+        old panel.circuit,
+        panel.circuit,
+        panel.circuit.matrix.find(effect),
+      )
+    }
+  }
+}
+
+fn Panel.is_latched(self, name: Str) -> Bool {
+  claim result == (@circuit.signals.get(@circuit.matrix.number_of(name))?.is_latched == true)
+
+  @circuit.matrix.find(name) is some(number) and @circuit.signals[number].is_latched
+}
+
+fn Panel.count_off(self, names: [Text]) -> Int {
+  claim result == names.count(name => @is_off(name))
+
+  names.count(
+    name => @circuit.matrix.find(name) is some(number) and not @circuit.signals[number].is_on
+  )
+}
+
+spec fn Panel.is_off(self, name: Str) -> Bool {
+  @circuit.signals.get(@circuit.matrix.number_of(name)) is some(signal) and not signal.is_on
+}
+
+// The listed members that are still on are those that counted then and are on now.
+proof fn members_left(held: Panel, later: Panel, listed: VoteToClear, vote: Size) {
+  require held.explains_vote(listed, vote) and identical(later.circuit.matrix, held.circuit.matrix)
+  claim listed.members.size - listed.members.count(name => later.is_off(name))
+    == holding.still_counting(held.circuit, later.circuit, vote)
+
+  counted = held.circuit.counted(vote)
+  prove every member in counted { member < later.circuit.signals.size }
+  prove every at, name in listed.members {
+    later.is_off(name) == not holding.is_on(later.circuit, counted[at])
+  }
+
+  prove every size in 0..=counted.size {
+    size - listed.members[..size].count(name => later.is_off(name))
+      == counted[..size].count(member => holding.is_on(later.circuit, member))
+  }
+}
+
+proof fn enough_off_clears(held: Panel, later: Panel, listed: VoteToClear, vote: Size) {
+  require held.explains_vote(listed, vote) and holding.has_eased(held.circuit, later.circuit)
+  require listed.members.count(name => later.is_off(name)) >= listed.must_go_off
+  claim not later.circuit.signals[vote].is_on
+
+  members_left(held, later, listed, vote)
+  holding.no_others_count(held.circuit, later.circuit, vote)
+  circuit.tally(later.circuit, vote)
+}
+
+// Clears the inputs and makes the resets that were listed when the panel was `held`.
+fn clear_listed(edit panel: Panel, held: Panel, hold: Hold) -> Bool {
+  spec start = held.circuit
   spec matrix = start.matrix
   spec target = matrix.number_of(hold.effect)
+  spec entry = old panel.circuit
 
-  proved require panel.explains(hold, panel.circuit.matrix.number_of(hold.effect))
-  claim succeeds and result and holding.has_eased(start, panel.circuit)
-  claim every number, signal in panel.circuit.signals {
-    if holding.is_behind(start, number, target) {
-      not signal.is_latched and if number < matrix.input_count { not signal.is_on }
-    } else {
-      signal.is_latched == start.signals[number].is_latched
+  proved require held.explains(hold, held.circuit.matrix.number_of(hold.effect))
+  proved require holding.has_eased(held.circuit, panel.circuit)
+  proved require every vote, signal in panel.circuit.signals {
+    if held.circuit.matrix.needed_by(vote) is not none
+        and holding.is_behind(held.circuit, vote, held.circuit.matrix.number_of(hold.effect)) {
+      not signal.is_on
     }
   }
 
+  claim succeeds and result and holding.has_eased(start, panel.circuit)
+  claim every number, signal in panel.circuit.signals {
+    if holding.is_behind(start, number, target) {
+      not signal.is_latched and if not matrix.is_effect(number) { not signal.is_on }
+    } else {
+      signal.is_latched == entry.signals[number].is_latched
+    }
+  }
+
+  is_still_latched = hold.resets_first.map(latch => panel.is_latched(latch))
   for done, input in hold.inputs_to_clear {
-    invariant every number, signal in start.signals {
+    invariant holding.has_eased(entry, panel.circuit)
+    invariant every number, signal in entry.signals {
       panel.circuit.signals[number].is_latched == signal.is_latched
     }
 
@@ -56,11 +155,13 @@ fn clear_listed(edit panel: Panel, hold: Hold) -> Bool {
   for done, latch in hold.resets_first {
     // Nothing has come on, so what held an effect at the start is all that can hold it now.
     invariant holding.has_eased(start, panel.circuit)
-    invariant every number in 0..matrix.input_count {
-      if holding.is_behind(start, number, target) { not panel.circuit.signals[number].is_on }
+    invariant every number, signal in panel.circuit.signals {
+      if holding.is_behind(start, number, target) and not matrix.is_effect(number) {
+        not signal.is_on
+      }
     }
 
-    invariant every number, signal in start.signals {
+    invariant every number, signal in entry.signals {
       panel.circuit.signals[number].is_latched
         == (signal.is_latched and not hold.resets_first[..done].has(matrix.names[number]))
     }
@@ -77,7 +178,7 @@ fn clear_listed(edit panel: Panel, hold: Hold) -> Bool {
     }
 
     proof holding.nothing_left_behind(start, panel.circuit, number)
-    if not release(edit panel, latch) { return false }
+    if is_still_latched[done] and not release(edit panel, latch) { return false }
   }
 
   true
@@ -124,6 +225,39 @@ fn sparing_one_holds(take panel: Panel, effect: Str, spared: Str, attempts: [Att
     spec before = panel.circuit
     make_attempt(edit panel, attempt, spared) catch _ {}
     proof holding.stays_behind(before, panel.circuit, source, target)
+  }
+
+  panel.is_in_force(effect)
+}
+
+// Nor is a listed vote, or any part of its number. While fewer of its listed members are off than
+// must be, the effect stays on, whatever else I try.
+fn too_few_off_holds(take panel: Panel, effect: Str, index: Size, attempts: [Attempt]) -> Bool {
+  proved require panel.is_effect_on(effect)
+  claim succeeds and result
+
+  spec held = panel
+  spec matrix = panel.circuit.matrix
+  spec target = matrix.number_of(effect)
+  prove matrix.find_effect(effect) == target
+  hold = panel.hold(effect) else return false
+  listed = hold.votes_to_clear.get(index) else return true
+  spec vote = matrix.number_of(listed.vote)
+  prove held.explains_vote(listed, vote) and holding.is_behind(held.circuit, vote, target)
+
+  for attempt in attempts {
+    // The chain from the vote to the effect is never broken.
+    invariant holding.is_behind(panel.circuit, vote, target)
+    invariant identical(panel.circuit.matrix, matrix)
+    invariant panel.circuit.bypasses.grants.all(grant => held.circuit.bypasses.grants.has(grant))
+
+    spec before = panel.circuit
+    make_attempt(edit panel, attempt, spared: listed.vote) catch _ {}
+    if panel.count_off(listed.members) >= listed.must_go_off { return true }
+    proof members_left(held, panel, listed, vote)
+    proof holding.those_left_count(held.circuit, panel.circuit, vote)
+    proof circuit.tally(panel.circuit, vote)
+    proof holding.stays_behind(before, panel.circuit, vote, target)
   }
 
   panel.is_in_force(effect)
@@ -199,4 +333,39 @@ proof fn waits_join(start: Panel, middle: Panel, end: Panel) {
   journal.waits_join(
     start.journal, middle.journal, end.journal, start.circuit, middle.circuit, end.circuit,
   )
+}
+
+// A bypass leaves out the same members by their names as its grant does by their numbers.
+proof fn sparing_by_name(panel: Panel, bypass: Bypass, grant: Grant, at: Moment) {
+  require panel.is_granted(grant, bypass)
+  claim panel.can_spare(bypass, at)
+    == circuit.leaves_enough(panel.circuit.matrix, panel.circuit.grants_at(at) + [grant])
+
+  matrix = panel.circuit.matrix
+  grants = panel.circuit.grants_at(at) + [grant]
+  prove every vote, column in matrix.columns {
+    column.count(link => panel.is_left_in(bypass, at, vote, link))
+      == column.count(link => not circuit.is_named(grants, vote, link))
+  } by {
+    prove every link in column {
+      panel.is_left_in(bypass, at, vote, link) == not circuit.is_named(grants, vote, link)
+    } by {
+      cell = Cell { cause: link.cause, effect: vote }
+      prove every index, pair in bypass.intersections {
+        panel.is_called(cell, pair) == (grant.cells[index] == cell)
+      }
+
+      prove circuit.is_named(grants, vote, link)
+        == (circuit.is_named(panel.grants_at(at), vote, link) or grant.cells.has(cell))
+    }
+  }
+
+  prove every vote, column in matrix.columns {
+    circuit.leaves_enough_in(matrix, grants, vote)
+      == if matrix.needs[vote] is some(needed) {
+        column.count(link => panel.is_left_in(bypass, at, vote, link)) >= needed
+      } else {
+        true
+      }
+  }
 }

@@ -23,6 +23,15 @@ pub proof fn one_step_waits(start: Circuit, end: Circuit) {
     prove every link in start.matrix.columns[effect] {
       called_for(start, end, effect, link, end.now) == end.calls_for(effect, link, end.now)
     }
+
+    driven_as_in(start, end, end, effect, end.now, end.now)
+    prove every time: Moment {
+      if start.now <= time < end.now {
+        was_driven(start, end, effect, time) == start.is_driven(effect, time)
+      }
+    } by {
+      driven_as_in(start, end, start, effect, time, time)
+    }
   }
 }
 
@@ -140,4 +149,21 @@ pub proof fn quiet_before_deadline(start: Circuit, end: Circuit, count: Size) {
       }
     }
   }
+}
+
+// The same calls drive a signal alike, in a wait and in a circuit.
+pub proof fn driven_as_in(
+  start: Circuit,
+  end: Circuit,
+  circuit: Circuit,
+  effect: Size,
+  time: Moment,
+  at: Moment,
+) {
+  require identical(circuit.matrix, start.matrix) and effect < start.signals.size
+  require every link in start.matrix.columns[effect] {
+    called_for(start, end, effect, link, time) == circuit.calls_for(effect, link, at)
+  }
+
+  claim was_driven(start, end, effect, time) == circuit.is_driven(effect, at)
 }

@@ -1,0 +1,65 @@
+// Lemmas about counting a vote's members.
+
+part of circuit
+
+pub proof fn more_calls_drive_more(
+  less: Circuit,
+  more: Circuit,
+  effect: Size,
+  earlier: Moment,
+  later: Moment,
+) {
+  require identical(less.matrix, more.matrix) and effect < less.signals.size
+  require every link in less.matrix.columns[effect] {
+    if less.calls_for(effect, link, earlier) { more.calls_for(effect, link, later) }
+  }
+
+  claim if less.is_driven(effect, earlier) { more.is_driven(effect, later) }
+}
+
+pub proof fn same_calls_drive_alike(
+  one: Circuit,
+  other: Circuit,
+  effect: Size,
+  earlier: Moment,
+  later: Moment,
+) {
+  require identical(one.matrix, other.matrix) and effect < one.signals.size
+  require every link in one.matrix.columns[effect] {
+    one.calls_for(effect, link, earlier) == other.calls_for(effect, link, later)
+  }
+
+  claim one.is_driven(effect, earlier) == other.is_driven(effect, later)
+
+  more_calls_drive_more(one, other, effect, earlier, later)
+  more_calls_drive_more(other, one, effect, later, earlier)
+}
+
+pub proof fn fewer_bypasses_leave_more(matrix: Matrix, fewer: [Grant], more: [Grant]) {
+  require leaves_enough(matrix, more) and every grant in fewer { more.has(grant) }
+  claim leaves_enough(matrix, fewer)
+
+  prove every vote, column in matrix.columns {
+    column.count(link => not is_named(more, vote, link))
+      <= column.count(link => not is_named(fewer, vote, link))
+  }
+}
+
+// How a vote's state follows from the members that count, and how many are left to count.
+pub proof fn tally(circuit: Circuit, vote: Size) {
+  require circuit.is_settled() and circuit.matrix.needed_by(vote) is not none
+  claim circuit.matrix.needs[vote] is some(needed)
+    and circuit.signals[vote].is_on == (circuit.counted(vote).size >= needed)
+    and circuit.matrix.columns[vote].size - circuit.left_out(vote).size >= needed
+
+  column = circuit.matrix.columns[vote]
+  grants = circuit.bypasses.grants
+  prove circuit.is_right(vote, circuit.now) and leaves_enough_in(circuit.matrix, grants, vote)
+  prove circuit.counted(vote).size
+    == column.count(link => circuit.is_unbypassed(vote, link, circuit.now))
+  prove circuit.counted(vote).size
+    == column.count(link => circuit.calls_for(vote, link, circuit.now))
+  prove circuit.left_out(vote).size == column.count(link => is_named(grants, vote, link))
+  prove column.size - circuit.left_out(vote).size
+    == column.count(link => not is_named(grants, vote, link))
+}
