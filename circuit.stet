@@ -264,12 +264,9 @@ pub fn Circuit.vote_left_short(self, grant: Grant, at: Moment) -> Size? {
       if not _rest.has(done) { leaves_enough_in(@matrix, grants, done) }
     }
 
-    left = @matrix.columns[vote].count(link => not planned.covers(Cell {
-      cause: link.cause,
-      effect: vote,
-    }))
-
-    prove left == @matrix.columns[vote].count(link => not is_named(grants, vote, link))
+    members = @matrix.columns[vote]
+    left = members.count(link => not planned.covers(Cell { cause: link.cause, effect: vote }))
+    prove left == members.count(link => not is_named(grants, vote, link))
     if left < @matrix.needed(vote) { return vote }
   }
 

@@ -226,7 +226,6 @@ pub fn Panel.bypass(edit self, at: Moment, bypass: Bypass) fails PanelError {
   }
 
   @advance(at)
-  prove @circuit.bypasses.grants == (old @circuit).grants_at(at)
   @circuit.bypass(grant)
   @journal.observe(@circuit)
 }
@@ -451,13 +450,8 @@ fn Panel.describe_first_votes(self, entry: Entry) -> List<FirstVote> {
     votes.has(vote) == (entry.first_causes.has(vote) and @circuit.matrix.needs[vote] is not none)
   }
 
-  prove every at, vote in votes { @circuit.matrix.number_of(described[at].vote) == vote }
   prove every vote, name in @circuit.matrix.names {
     described.any(first => first.vote == name) == votes.has(vote)
-  }
-
-  prove every first in described {
-    @tells_of_vote(first, @circuit.matrix.number_of(first.vote), entry)
   }
 
   described

@@ -106,31 +106,7 @@ pub fn Matrix.new(
   }
 
   spec marked = columns
-  for done, vote in votes {
-    invariant every number, name in names {
-      match needs[number] {
-        none => columns[number] == marked[number]
-        some(_) => vote_names.has(name)
-      }
-    }
-
-    invariant every number, column in columns {
-      if needs[number] is some(needed) { is_ballot(column, needed) }
-    }
-
-    invariant every earlier in 0..done {
-      numbers.get(votes[earlier].name) is some(number)
-        and needs[number] == votes[earlier].needed
-        and has_members(names, columns[number], votes[earlier].members)
-    }
-
-    number = numbers.get(vote.name) else panic("every vote was sorted")
-    needs[number] = vote.needed
-    columns[number] = vote.members.map(member => Link {
-      cause: numbers.get(member) else panic("every member was checked"),
-      mark: :immediate,
-    })
-  }
+  add_votes(edit columns, edit needs, names, numbers, votes)
 
   // The sort comes with no proof, so its answer is checked.
   is_numbered = every number, name in names { numbers.get(name) == number }
@@ -142,27 +118,19 @@ pub fn Matrix.new(
   prove names[inputs.size..] == order
   prove every name in order { derived.has(name) }
   prove every name in derived { order.has(name) }
-  prove every name in derived {
-    effects.has(name) or any vote in votes { vote.name == name }
-  }
-
   prove every number, name in names {
     if number >= inputs.size { effects.has(name) == (needs[number] is none) }
   } by {
-    prove order.has(name)
-  }
-
-  prove has_cells(names, columns, needs, intersections) by {
-    prove every cell in intersections { not vote_names.has(cell.effect) }
-    prove every number, name in names {
-      if effects.has(name) { columns[number] == marked[number] }
+    prove order.has(name) and numbers.get(name) == number
+    prove effects.has(name) != vote_names.has(name)
+    prove every vote in votes {
+      if vote.name == name { needs[number] is not none }
     }
   }
 
-  prove every vote in votes { are_distinct(vote.members) }
-  prove every number, name in names {
-    if needs[number] is not none {
-      any vote in votes { vote.name == name }
+  prove has_cells(names, columns, needs, intersections) by {
+    prove every number, name in names {
+      if effects.has(name) { columns[number] == marked[number] }
     }
   }
 
@@ -171,13 +139,45 @@ pub fn Matrix.new(
     matrix.is_effect(matrix.number_of(name)) == effects.has(name)
   }
 
-  prove every vote in votes {
-    number = matrix.number_of(vote.name)
-    matrix.needed_by(number) == vote.needed
-      and has_members(matrix.names, matrix.columns[number], vote.members)
+  prove every vote in votes { matrix.has_vote(vote) }
+  matrix
+}
+
+// Fills in each vote's column, and the number that it needs.
+fn add_votes(
+  edit columns: List<List<Link>>,
+  edit needs: List<Size?>,
+  names: [Text],
+  numbers: Map<Text, Size>,
+  votes: [Vote],
+) {
+  proved require columns.size == names.size and needs.size == names.size
+  proved require every name, number in numbers { number < names.size and names[number] == name }
+  proved require every need in needs { need is none }
+  proved require are_distinct(votes.map(vote => vote.name))
+  proved require every vote in votes { 1 <= vote.needed <= vote.members.size }
+  claim columns.size == names.size and needs.size == names.size
+  claim every number, name in names {
+    match needs[number] {
+      none => columns[number] == (old columns)[number]
+      some(needed) => is_ballot(columns[number], needed) and any vote in votes { vote.name == name }
+    }
   }
 
-  matrix
+  claim every vote in votes {
+    numbers.get(vote.name) is some(number)
+      and needs[number] == vote.needed
+      and has_members(names, columns[number], vote.members)
+  }
+
+  for vote in votes {
+    number = numbers.get(vote.name) else panic("every vote was sorted")
+    needs[number] = vote.needed
+    columns[number] = vote.members.map(member => Link {
+      cause: numbers.get(member) else panic("every member was checked"),
+      mark: :immediate,
+    })
+  }
 }
 
 pub fn Matrix.find(self, name: Str) -> Size? {
@@ -303,13 +303,15 @@ pub spec fn Matrix.is_made_of(
         any vote in votes { vote.name == name }
       }
     })
-    and (every vote in votes {
-      number = @number_of(vote.name)
-      @needed_by(number) == vote.needed
-        and has_members(@names, @columns[number], vote.members)
-        and are_distinct(vote.members)
-    })
+    and (every vote in votes { @has_vote(vote) })
     and has_cells(@names, @columns, @needs, intersections)
+}
+
+spec fn Matrix.has_vote(self, vote: Vote) -> Bool {
+  number = @number_of(vote.name)
+  @needed_by(number) == vote.needed
+    and has_members(@names, @columns[number], vote.members)
+    and are_distinct(vote.members)
 }
 
 spec fn are_distinct(names: [Text]) -> Bool {
@@ -359,7 +361,4 @@ spec fn stands_for(names: [Text], effect: Size, link: Link, cell: Intersection) 
 proof fn parts_differ(first: [Text], second: [Text]) {
   require are_distinct(first + second)
   claim are_distinct(second) and every name in first { not second.has(name) }
-
-  prove every at, name in second { (first + second)[first.size + at] == name }
-  prove every at, name in first { (first + second)[at] == name }
 }

@@ -2,21 +2,6 @@
 
 part of circuit
 
-pub proof fn more_calls_drive_more(
-  less: Circuit,
-  more: Circuit,
-  effect: Size,
-  earlier: Moment,
-  later: Moment,
-) {
-  require identical(less.matrix, more.matrix) and effect < less.signals.size
-  require every link in less.matrix.columns[effect] {
-    if less.calls_for(effect, link, earlier) { more.calls_for(effect, link, later) }
-  }
-
-  claim if less.is_driven(effect, earlier) { more.is_driven(effect, later) }
-}
-
 pub proof fn same_calls_drive_alike(
   one: Circuit,
   other: Circuit,
@@ -30,19 +15,11 @@ pub proof fn same_calls_drive_alike(
   }
 
   claim one.is_driven(effect, earlier) == other.is_driven(effect, later)
-
-  more_calls_drive_more(one, other, effect, earlier, later)
-  more_calls_drive_more(other, one, effect, later, earlier)
 }
 
 pub proof fn fewer_bypasses_leave_more(matrix: Matrix, fewer: [Grant], more: [Grant]) {
   require leaves_enough(matrix, more) and every grant in fewer { more.has(grant) }
   claim leaves_enough(matrix, fewer)
-
-  prove every vote, column in matrix.columns {
-    column.count(link => not is_named(more, vote, link))
-      <= column.count(link => not is_named(fewer, vote, link))
-  }
 }
 
 // How a vote's state follows from the members that count, and how many are left to count.
@@ -57,9 +34,5 @@ pub proof fn tally(circuit: Circuit, vote: Size) {
   prove circuit.is_right(vote, circuit.now) and leaves_enough_in(circuit.matrix, grants, vote)
   prove circuit.counted(vote).size
     == column.count(link => circuit.is_unbypassed(vote, link, circuit.now))
-  prove circuit.counted(vote).size
-    == column.count(link => circuit.calls_for(vote, link, circuit.now))
   prove circuit.left_out(vote).size == column.count(link => is_named(grants, vote, link))
-  prove column.size - circuit.left_out(vote).size
-    == column.count(link => not is_named(grants, vote, link))
 }

@@ -142,9 +142,6 @@ pub proof fn those_left_count(before: Circuit, after: Circuit, vote: Size) {
     if before.is_unbypassed(vote, link, before.now) and is_on(after, link.cause) {
       after.is_unbypassed(vote, link, after.now)
     }
-  } by {
-    prove not circuit.is_named(before.bypasses.grants, vote, link)
-    prove not circuit.is_named(after.bypasses.grants, vote, link)
   }
 
   counted_by_links(before, after, vote)

@@ -53,3 +53,27 @@ pub proof fn waits_join(
     prove is_written_up(second.entries[effect], third.entries[effect], middle, end, effect)
   }
 }
+
+// A wait can only be written up in one way.
+pub proof fn waits_agree(
+  before: Journal,
+  one: Journal,
+  other: Journal,
+  start: Circuit,
+  one_end: Circuit,
+  other_end: Circuit,
+) {
+  require one.has_waited(before, start, one_end) and other.has_waited(before, start, other_end)
+  require one_end.signals == other_end.signals
+  claim one == other
+
+  prove every effect, entries in one.entries { entries == other.entries[effect] } by {
+    prove is_written_up(before.entries[effect], entries, start, one_end, effect)
+    prove is_written_up(before.entries[effect], other.entries[effect], start, other_end, effect)
+    at = before.entries[effect].size
+    if at < entries.size {
+      prove entries[at].first_causes == other.entries[effect][at].first_causes
+      prove entries[at].first_members == other.entries[effect][at].first_members
+    }
+  }
+}

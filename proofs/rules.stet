@@ -50,13 +50,7 @@ fn take_step(edit panel: Panel, step: Clearing) {
       panel.set(panel.now(), input, false)
       proof holding.clearing_eases(old panel.circuit, panel.circuit, none)
     }
-    :reset(effect) => if panel.reset(panel.now(), effect) is :released {
-      proof holding.clearing_eases(
-        old panel.circuit,
-        panel.circuit,
-        panel.circuit.matrix.find(effect),
-      )
-    }
+    :reset(effect) => _ = panel.reset(panel.now(), effect)
   }
 }
 
@@ -83,17 +77,6 @@ proof fn members_left(held: Panel, later: Panel, listed: VoteToClear, vote: Size
   require held.explains_vote(listed, vote) and identical(later.circuit.matrix, held.circuit.matrix)
   claim listed.members.size - listed.members.count(name => later.is_off(name))
     == holding.still_counting(held.circuit, later.circuit, vote)
-
-  counted = held.circuit.counted(vote)
-  prove every member in counted { member < later.circuit.signals.size }
-  prove every at, name in listed.members {
-    later.is_off(name) == not holding.is_on(later.circuit, counted[at])
-  }
-
-  prove every size in 0..=counted.size {
-    size - listed.members[..size].count(name => later.is_off(name))
-      == counted[..size].count(member => holding.is_on(later.circuit, member))
-  }
 }
 
 proof fn enough_off_clears(held: Panel, later: Panel, listed: VoteToClear, vote: Size) {
@@ -134,9 +117,6 @@ fn clear_listed(edit panel: Panel, held: Panel, hold: Hold) -> Bool {
   is_still_latched = hold.resets_first.map(latch => panel.is_latched(latch))
   for done, input in hold.inputs_to_clear {
     invariant holding.has_eased(entry, panel.circuit)
-    invariant every number, signal in entry.signals {
-      panel.circuit.signals[number].is_latched == signal.is_latched
-    }
 
     invariant every name in hold.inputs_to_clear[..done] {
       not panel.circuit.signals[matrix.number_of(name)].is_on
@@ -239,16 +219,13 @@ fn too_few_off_holds(take panel: Panel, effect: Str, index: Size, attempts: [Att
   spec held = panel
   spec matrix = panel.circuit.matrix
   spec target = matrix.number_of(effect)
-  prove matrix.find_effect(effect) == target
   hold = panel.hold(effect) else return false
   listed = hold.votes_to_clear.get(index) else return true
   spec vote = matrix.number_of(listed.vote)
-  prove held.explains_vote(listed, vote) and holding.is_behind(held.circuit, vote, target)
 
   for attempt in attempts {
     // The chain from the vote to the effect is never broken.
     invariant holding.is_behind(panel.circuit, vote, target)
-    invariant identical(panel.circuit.matrix, matrix)
     invariant panel.circuit.bypasses.grants.all(grant => held.circuit.bypasses.grants.has(grant))
 
     spec before = panel.circuit
@@ -308,7 +285,9 @@ fn polling_changes_nothing(take panel: Panel, polls: [Moment], end: Moment) -> B
   )
   prove polled.circuit.signals == panel.circuit.signals
   prove polled.circuit.bypasses == panel.circuit.bypasses
-  prove every effect, entries in polled.journal.entries { entries == panel.journal.entries[effect] }
+  proof journal.waits_agree(
+    start.journal, polled.journal, panel.journal, start.circuit, polled.circuit, panel.circuit,
+  )
   polled == panel
 }
 
@@ -349,23 +328,6 @@ proof fn sparing_by_name(panel: Panel, bypass: Bypass, grant: Grant, at: Moment)
   } by {
     prove every link in column {
       panel.is_left_in(bypass, at, vote, link) == not circuit.is_named(grants, vote, link)
-    } by {
-      cell = Cell { cause: link.cause, effect: vote }
-      prove every index, pair in bypass.intersections {
-        panel.is_called(cell, pair) == (grant.cells[index] == cell)
-      }
-
-      prove circuit.is_named(grants, vote, link)
-        == (circuit.is_named(panel.grants_at(at), vote, link) or grant.cells.has(cell))
     }
-  }
-
-  prove every vote, column in matrix.columns {
-    circuit.leaves_enough_in(matrix, grants, vote)
-      == if matrix.needs[vote] is some(needed) {
-        column.count(link => panel.is_left_in(bypass, at, vote, link)) >= needed
-      } else {
-        true
-      }
   }
 }

@@ -24,7 +24,6 @@ pub proof fn one_step_waits(start: Circuit, end: Circuit) {
       called_for(start, end, effect, link, end.now) == end.calls_for(effect, link, end.now)
     }
 
-    driven_as_in(start, end, end, effect, end.now, end.now)
     prove every time: Moment {
       if start.now <= time < end.now {
         was_driven(start, end, effect, time) == start.is_driven(effect, time)
