@@ -29,11 +29,4 @@
 - An effect that goes off and on in one instant stays in one episode, unless it was reset in between.
 - Episodes are kept for each effect. A first cause is the effect's own cause, so in a chain it's the effect or the vote before it.
 - A matrix is refused if a name is undeclared or declared twice, an intersection is marked twice, or a delay is negative. A delay of zero is immediate, and a latch that's delayed by zero is a plain latch.
-- A delayed latch acts as a latched mark once its cause has been on for the delay without a break.
-- A vote has a name, members and the number needed. A member is an input, an effect or another vote, and may be in several votes. It counts while it's on and isn't bypassed in that vote.
-- A vote is a cause, and takes any mark. Its delays run while it stays on, whichever members count. It can't be set or reset, is never listed as in force, and has no episodes.
-- A vote's standing says whether it's on, the number needed, the members that count and those bypassed. Members are always listed as the vote declares them.
 - A matrix is refused, naming the vote, if a vote's name is taken, a member is undeclared or repeated, it needs less than one or more than it has, or it's an intersection's effect.
-- A bypass may name members of votes as well as intersections. That takes a member out of that vote alone, and the number needed stays. If the vote goes off, its delays start afresh.
-- A bypass is refused whole, naming the vote, if together with those in force at its time it would leave a vote fewer unbypassed members than it needs.
-- A vote is clear when it's off, even with some members on. A hold lists once each vote that holds its effect, directly or through a chain of effects, with the members that count and how many of them must go off. It doesn't trace through a vote.

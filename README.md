@@ -1,6 +1,6 @@
 # interlock
 
-A Stet package that evaluates a cause and effect matrix, with delays, latches, timed bypasses and resets. You give it timestamped changes. It tells you which effects are in force, which causes came first, and what has to clear before a reset can succeed. It has no clock and does no input or output, so it can run live or replay a log.
+A Stet package that evaluates a cause and effect matrix, with votes, delays, latches, timed bypasses and resets. You give it timestamped changes. It tells you which effects are in force, which causes came first, and what has to clear before a reset can succeed. It has no clock and does no input or output, so it can run live or replay a log.
 
 Add it with `stet add PATH/TO/THIS/FOLDER plant/interlock`, and then:
 
@@ -42,7 +42,7 @@ fn main() {
 demo/main.stet is a longer example.
 
 ## Marks
-A cause is an input or another effect. Inputs start clear. Effects can't cause each other in a loop.
+A cause is an input, a vote or another effect. Inputs start clear. Effects and votes can't cause each other in a loop.
 
 | Mark | What the cause does |
 |-|-|
@@ -52,45 +52,89 @@ A cause is an input or another effect. Inputs start clear. Effects can't cause e
 | `:latched_after(d)` | The same, once it has been on for `d` without a break. It blocks a reset even while that delay is running. |
 | `:blocks_reset` | Never trips the effect, but has to be clear for a reset. |
 
+## Votes
+This trip is "two of three transmitters, for three seconds, latched":
+
+```stet
+import plant/interlock { Bypass, Intersection, Panel, Vote }
+
+fn main() {
+  start = Clock.now()
+  var panel = Panel.new(
+    inputs: ["A", "B", "C"],
+    effects: ["shut"],
+    intersections: [Intersection { cause: "high", effect: "shut", mark: :latched_after(3s) }],
+    start,
+    votes: [Vote { name: "high", members: ["A", "B", "C"], needed: 2 }],
+  )
+
+  // While A is out of the vote, it's two of two.
+  covered: List<(Text, Text)> = [("A", "high")]
+  panel.bypass(start, Bypass { name: "calibrate A", intersections: covered, until: start + 1h })
+  for input in ["A", "B", "C"] { panel.set(start + 1s, input, true) }
+  Console.print(panel.standing("high").counting.join(", "))  // B, C
+
+  if panel.reset(start + 5s, "shut") is :blocked(hold) {
+    for listed in hold.votes_to_clear {
+      Console.print("clear {listed.must_go_off} of {listed.members.join(", ")}")  // clear 1 of B, C
+    }
+  }
+
+  for episode in panel.episodes() {
+    for first in episode.first_votes {
+      Console.print("{first.vote}, by {first.members.join(", ")}")  // high, by B, C
+    }
+  }
+}
+```
+- **A member** is an input, an effect or another vote, and may be in several votes. It counts while it's on and isn't bypassed in that vote. Members are always listed as the vote declares them.
+- **A vote** is on while at least the number needed count, and takes any mark. Its delays run while it stays on, whichever members count. It can't be set or reset, is never listed as in force, and has no episodes.
+- **A bypass** may name a member and its vote, beside any intersections. That takes the member out of that vote alone, and the number needed stays. If the vote goes off, its delays start afresh. A bypass that, with those in force at its time, would leave a vote fewer members than it needs fails with `:too_few_members`. To defeat a whole vote, bypass its intersections.
+- **An episode** has a vote among its `first_causes` under the vote's own name. Its `first_votes` add the members that counted while the vote called for the effect in the first instant.
+- **A hold** lists each vote that holds its effect, directly or through a chain of effects, in `votes_to_clear`. A vote is clear once it's off, even with some members on, so turn off enough of them before you make the resets. The hold doesn't trace through a vote. If you choose a member that's an effect or a vote, ask for its own hold or standing.
+
 ## Calls
 | Call | What it does |
 |-|-|
 | `set(at, input, is_on)` | Turns an input on, or clears it. |
-| `bypass(at, bypass)`, `end_bypass(at, name)` | Ignores the named intersections until a set time, or stops early. Bypasses may overlap. |
+| `bypass(at, bypass)`, `end_bypass(at, name)` | Ignores the named intersections and members until a set time, or stops early. Bypasses may overlap. |
 | `reset(at, effect)` | Returns `:released`, `:not_latched` or `:blocked(hold)`. |
 | `advance(to)`, `next_deadline()` | Lets time pass, and says when a delay or a bypass next runs out. |
 | `in_force()`, `is_in_force(effect)`, `bypasses()`, `now()` | The state at the time of the latest call. |
-| `holds()`, `hold(effect)` | For effects that are on: the causes that hold them, the inputs behind those, and the latches to reset first. |
+| `standing(vote)` | Whether a vote is on, the number needed, the members that count and those bypassed. |
+| `holds()`, `hold(effect)` | For effects that are on: the causes that hold them, the inputs and votes behind those, and the latches to reset first. |
 | `episodes()`, `latest_episode(effect)` | When effects came on and went off, with their first causes. |
 | `take_ended_episodes()` | Hands over the finished episodes, so that a long run doesn't keep them all. |
 
 - **Time can't go back.** An earlier timestamp fails with `:out_of_order`, whatever else is wrong with the call, so sort a log first. If your clock can jump, pass the start plus the monotonic time since then.
 - **Within one instant,** delays and bypasses run out first, and then your calls apply in order. So a cause that clears just as its delay or its bypass ends still trips.
 - **Nothing is saved.** To keep latches across a restart, log your calls and replay them.
-- **A change scans the matrix.** With 10,000 intersections that takes about 30 µs, as does each deadline that it passes (test/large.stet). `holds()` traces each effect separately, so a chain of 10,000 effects that are all on takes it about a second.
+- **A change scans the matrix.** With 10,000 intersections that takes about 30 µs, as does each deadline that it passes (test/large.stet). A vote's member costs about as much as an intersection. In the instant when a vote trips, that's for each effect that it trips, since each episode keeps the members. `holds()` traces each effect separately, so a chain of 10,000 effects that are all on takes it about a second.
 
 ## What's proved
 These are claims about the `Panel` calls that you make, for every matrix and every series of calls.
-- **The matrix.** A new panel has just the names and the marks that you gave, with every delay unchanged.
-- **Effects.** After each call, and at every instant between two calls, an effect is on exactly when it's latched or an unbypassed cause calls for it. It latches only by a latched intersection.
+- **The matrix.** A new panel has just the names, marks and votes that you gave, with every delay, list of members and number needed unchanged.
+- **Effects.** After each call, and at every instant between two calls, an effect is on exactly when it's latched or an unbypassed cause calls for it. It latches exactly when a `:latched` intersection calls for it, or a `:latched_after` one whose delay has run out.
+- **Votes.** After each call, and at every instant between two calls, a vote is on exactly when at least the number needed count. The bypasses in force never leave it fewer unbypassed members than that, so it's on whenever all its members are. It can't be set or reset, is never listed as in force and has no episodes. All that's said here of causes and their delays holds for a vote too.
 - **Resets.** Only a reset releases a latch, and only that of the effect that it names. It answers `:released` exactly when, at its time, the effect is latched and all its unbypassed causes are clear.
-- **Bypasses.** A bypass covers just the intersections that it names, until its end or until it's ended early.
+- **Bypasses.** A bypass covers just the intersections and the members that it names, until its end or until it's ended early.
 - **Time.** Extra calls of `advance` make no difference. `next_deadline` is the first time at which a delay or a bypass runs out, and nothing but the clock changes before then.
-- **First causes.** An episode starts at the instant when its effect comes on, even between calls, and ends when it goes off. If the effect comes back in the same instant, the episode carries on, unless it was reset in between. Its first causes are just those that called for the effect in its first instant, and there's at least one. An effect's episodes never overlap.
-- **What must clear.** If you clear a hold's inputs, and make its resets in order and then the effect's own, each reset succeeds and the effect goes off. That's proved for calls in the hold's own instant, since the list can grow when a delay or a bypass runs out. If you leave any one of those inputs or latches alone, the effect stays on, whatever else you do short of starting a bypass. `blockers` names just the effect's own causes that hold it.
-- **Answers.** `in_force`, `is_in_force`, `bypasses`, `episodes` and `latest_episode` give just what the panel holds, under the right names. `take_ended_episodes` returns and removes just the episodes that ended before the present instant.
-- **Failures.** A call that fails changes nothing. Once a panel is made, a call fails only if it's late, names something unknown, or gives a bypass that's empty, already over or under a name in use. It fails with `:out_of_order` exactly when it's late.
+- **First causes.** An episode starts at the instant when its effect comes on, even between calls, and ends when it goes off. If the effect comes back in the same instant, the episode carries on, unless it was reset in between. Its first causes are just those that called for the effect in its first instant, and there's at least one. For each vote among them, it keeps just the members that counted while the vote called for the effect in that instant. An effect's episodes never overlap.
+- **What must clear.** If you turn off the stated number of each listed vote's members, whichever you choose, clear the hold's inputs, and make its resets in order and then the effect's own, each reset succeeds and the effect goes off. A latch that you already reset to turn a member off is skipped. That's proved for calls in the hold's own instant, since the list can grow when a delay or a bypass runs out. If you leave any one of those inputs or latches alone, or never have as many of a vote's listed members off as it says, the effect stays on, whatever else you do short of starting a bypass. `blockers` names just the effect's own causes that hold it, and `votes_to_clear` has each vote once, and none that's only reached through another.
+- **Answers.** `in_force`, `is_in_force`, `standing`, `bypasses`, `episodes` and `latest_episode` give just what the panel holds, under the right names. A vote's members always come in the order in which it declares them. `take_ended_episodes` returns and removes just the episodes that ended before the present instant.
+- **Failures.** A call that fails changes nothing. Once a panel is made, a call fails only if it's late, names something unknown, or gives a bypass that's empty, already over, under a name in use or would leave a vote too few members. It fails with `:out_of_order` exactly when it's late.
 - **Panics.** No index or `require` in this package can fail. Only `Panel.new` can panic, in Stet's sort or in the checks below.
 
 The claims are on the calls in interlock.stet, and those about a series of calls are in proofs/rules.stet. They're about calls that return. They don't cover running out of memory, and they take the claims of Stet's `graph.reachable` as given. That search isn't proved to end.
 
 ## What's checked at run time
-Stet's sort of the effects isn't proved to be right, or never to panic. So `Panel.new` checks that it gave each effect once, after its causes, and panics if not.
+Stet's sort of the effects and votes isn't proved to be right, or never to panic. So `Panel.new` checks that it gave each one once, after its causes, and panics if not.
 
 ## What's only tested
 - Which matrices are refused, and that a sound one is accepted (tests/matrices.tests).
-- Which error a call gives when it's refused for anything but being late.
-- The order of the names in an answer, and that none is repeated. For `resets_first` both are proved.
+- Which error a call gives when it's refused for anything but being late, and which vote the error names.
+- That any member you choose can be turned off, by following its own hold or standing.
+- The order of the names in an answer, and that none is repeated. For `resets_first` and a vote's members both are proved.
 - Speed, which test/large.stet prints but doesn't judge.
 
 Tests also compare every answer with a plain model that visits every tick, on generated matrices and histories whose ticks last from a microsecond to a year.
