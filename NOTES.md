@@ -1,7 +1,7 @@
 # Notes
 
 ## Open questions about the spec
-- **Does a bypass restart a vote's delays if it turns the vote off for no time at all?** That happens if another member comes on in the same instant, or the bypass is ended in it. Taken as no, since the rules for one instant apply to a vote as to any cause. The alternative is to restart them, so that the order of simultaneous calls could put off a trip.
+- **Is an amendment refused if it would leave a vote too few members?** The ticket's list of refusals leaves that out, but rule 8 forbids it. Taken as yes, with `:too_few_members`. The new list is counted with the other bypasses in force, and the old list isn't, so a permit can move from one member to the next.
 
 ## Rules that must always hold
 1. An effect is on whenever an unbypassed cause calls for it, and never without a cause or a latch.
@@ -12,6 +12,8 @@
 6. If I clear all that a held effect lists, choosing any of a vote's listed members to make up its number, its reset succeeds. Nothing on the list is needless.
 7. A call that fails changes nothing.
 8. A vote is on exactly while at least the number needed count, and no bypasses ever leave it fewer unbypassed members than that.
+9. What's in both the old list and the new one of an amended bypass stays covered without a break.
+10. Once amended, a bypass covers just its new list, and ends at its new end.
 
 ## Other rules
 - A delayed cause arrives when its delay runs out. So if an immediate and a delayed cause come on together, only the immediate one is first.
@@ -22,10 +24,13 @@
 - A bypass that starts just as another ends isn't unbroken cover. The first ends before any call of that instant, so a cause that's on trips its effect, and may latch it.
 - Effects and votes can't cause each other in a loop.
 - A bypass releases no latch. It does let a reset through, and if the cause is still on when it ends, that's a new episode.
-- A bypass or a reset sees only the changes that were given before it, even in the same instant. To extend a bypass, start another, under another name, before the first ends.
+- A bypass, an amendment or a reset sees only the changes that were given before it, even in the same instant.
 - A bypass is refused whole if it's empty, has already ended, names an unmarked intersection or a member that its vote doesn't have, or has the name of one in force. Ending one that isn't in force fails.
+- An amendment gives a bypass in force a whole new list and a new end, earlier or later, as one change. The bypass keeps its name and its place. What's added is covered at once, and what's dropped stops being covered at once, unless another bypass covers it. It releases no latch.
+- A late amendment fails as out of order. Otherwise it fails as an unknown bypass if none of that name is in force at its time, even if one ends just then. Only after that are its list and its end checked, as a new bypass's are.
 - A blocked reset isn't remembered. An effect's own cause blocks its reset even while its delay is still running.
 - A cause that's on for no time at all still latches. One that's off for no time at all doesn't restart its delays.
+- Nor does a vote that a bypass turns off for no time at all, as when another member comes on in the same instant, or the bypass is ended or amended in it.
 - An effect that goes off and on in one instant stays in one episode, unless it was reset in between.
 - Episodes are kept for each effect. A first cause is the effect's own cause, so in a chain it's the effect or the vote before it.
 - A matrix is refused if a name is undeclared or declared twice, an intersection is marked twice, or a delay is negative. A delay of zero is immediate, and a latch that's delayed by zero is a plain latch.
