@@ -213,18 +213,9 @@ pub fn Panel.bypass(edit self, at: Moment, bypass: Bypass) fails PanelError {
   }
 
   @check_time(at)
-
-  // Whoever gives an empty list may mean "all of them", and would think that they were covered.
-  if bypass.intersections.is_empty() { fail :empty_bypass(bypass.name) }
-  if bypass.until <= at { fail :bypass_already_over(bypass.name) }
+  check_extent(bypass, at)
   if @has_bypass(bypass.name, at) { fail :bypass_name_in_use(bypass.name) }
-  cells = bypass.intersections.map(((cause, effect)) => @find_cell(cause, effect))
-  grant = Grant { name: bypass.name, cells, until: bypass.until }
-  proof sparing_by_name(self, bypass, grant, at)
-  if @circuit.vote_left_short(grant, at) is some(vote) {
-    fail :too_few_members(@circuit.matrix.names[vote])
-  }
-
+  grant = @grant_for(bypass, at)
   @advance(at)
   @circuit.bypass(grant)
   @journal.observe(@circuit)
@@ -474,6 +465,24 @@ fn Panel.check_time(self, at: Moment) {
 
 fn Panel.has_bypass(self, name: Str, at: Moment) -> Bool {
   @circuit.bypasses.grants.any(grant => grant.name == name and at < grant.until)
+}
+
+fn check_extent(bypass: Bypass, at: Moment) {
+  // Whoever gives an empty list may mean "all of them", and would think that they were covered.
+  if bypass.intersections.is_empty() { fail PanelError.empty_bypass(bypass.name) }
+  if bypass.until <= at { fail PanelError.bypass_already_over(bypass.name) }
+}
+
+// Looks up what a bypass names, and checks that each vote can spare those members.
+fn Panel.grant_for(self, bypass: Bypass, at: Moment) -> Grant {
+  cells = bypass.intersections.map(((cause, effect)) => @find_cell(cause, effect))
+  grant = Grant { name: bypass.name, cells, until: bypass.until }
+  proof sparing_by_name(self, bypass, grant, at)
+  if @circuit.vote_left_short(grant, at) is some(vote) {
+    fail PanelError.too_few_members(@circuit.matrix.names[vote])
+  }
+
+  grant
 }
 
 fn Panel.describe_hold(self, effect: Size) -> Hold {
