@@ -19,7 +19,17 @@ pub fn Bypasses.add(edit self, take grant: Grant) {
   @grants.push(grant)
 }
 
+// Puts a grant in the place of the one that has its name.
+pub fn Bypasses.amend(edit self, amended: Grant) {
+  for edit grant in @grants {
+    if grant.name == amended.name { grant = amended }
+  }
+
+  @covered = cells_of(@grants)
+}
+
 pub fn Bypasses.cancel(edit self, name: Str) {
+  if @grants.all(grant => grant.name != name) { return }
   @grants.retain(grant => grant.name != name)
   @covered = cells_of(@grants)
 }
@@ -30,7 +40,7 @@ pub fn Bypasses.expire(edit self, now: Moment) {
   @covered = cells_of(@grants)
 }
 
-// The index is rebuilt when a bypass ends, since another may cover some of the same cells.
+// The index is rebuilt when a bypass ends or changes, since another may cover the same cells.
 fn cells_of(grants: [Grant]) -> Set<Cell> {
   claim every cell: Cell {
     result.has(cell) == grants.any(grant => grant.cells.has(cell))

@@ -233,7 +233,8 @@ pub fn Circuit.set(edit self, input: Size, is_on: Bool) {
   @settle(from: @matrix.input_count)
 }
 
-// A vote that a new bypass would leave with too few members, given those in force at its time.
+// A vote that a bypass would leave with too few members, given the others in force at its time. One
+// of the same name is left out, since this would take its place.
 pub fn Circuit.vote_left_short(self, grant: Grant, at: Moment) -> Size? {
   proved require every cell in grant.cells { cell.effect < @signals.size }
   claim (result is none) == leaves_enough(@matrix, @grants_at(at) + [grant])
@@ -257,6 +258,7 @@ pub fn Circuit.vote_left_short(self, grant: Grant, at: Moment) -> Size? {
 
   var planned = copy @bypasses
   planned.expire(at)
+  planned.cancel(grant.name)
   planned.add(grant)
   prove planned.grants == grants
   for vote in votes {
@@ -279,6 +281,14 @@ pub fn Circuit.bypass(edit self, take grant: Grant) {
   claim @bypasses.grants == old @bypasses.grants + [old grant]
 
   @bypasses.add(grant)
+  @settle(from: @matrix.input_count)
+}
+
+// The signals are only worked out once the new list is in place, so nothing trips in between.
+pub fn Circuit.amend_bypass(edit self, grant: Grant) {
+  require grant.until > @now
+
+  @bypasses.amend(grant)
   @settle(from: @matrix.input_count)
 }
 

@@ -106,7 +106,7 @@ pub type Panel { circuit: Circuit, journal: Journal }
     if fails { identical(self, old self) }
   }
   claim every pub method { identical(@circuit.matrix, old @circuit.matrix) }
-  claim every pub method except [bypass, end_bypass] {
+  claim every pub method except [bypass, amend_bypass, end_bypass] {
     @circuit.bypasses.grants == (old self).grants_at(@now())
   }
   claim every pub method except [set] {
@@ -195,7 +195,7 @@ pub fn Panel.set(edit self, at: Moment, input: Str, is_on: Bool) fails PanelErro
 }
 
 // Makes the panel ignore some intersections for a time. It releases no latch, but a bypassed cause
-// doesn't block a reset. Bypasses may overlap, so to extend one, start another before it ends.
+// doesn't block a reset. Bypasses may overlap. To extend one, use `amend_bypass`.
 // A member that's bypassed in a vote doesn't count there, and the number needed stays the same.
 pub fn Panel.bypass(edit self, at: Moment, bypass: Bypass) fails PanelError {
   claim succeeds
@@ -218,6 +218,18 @@ pub fn Panel.bypass(edit self, at: Moment, bypass: Bypass) fails PanelError {
   grant = @grant_for(bypass, at)
   @advance(at)
   @circuit.bypass(grant)
+  @journal.observe(@circuit)
+}
+
+// Gives the bypass in force that has this name a whole new list and a new end, earlier or later.
+// It's one change, so what's in both lists stays covered without a break. It releases no latch.
+pub fn Panel.amend_bypass(edit self, at: Moment, bypass: Bypass) fails PanelError {
+  @check_time(at)
+  if not @has_bypass(bypass.name, at) { fail :unknown_bypass(bypass.name) }
+  check_extent(bypass, at)
+  grant = @grant_for(bypass, at)
+  @advance(at)
+  @circuit.amend_bypass(grant)
   @journal.observe(@circuit)
 }
 

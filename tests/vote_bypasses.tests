@@ -65,3 +65,15 @@ test "a bypass that turns a vote off for no time doesn't restart its delay" {
   panel.advance(at(20))
   expect panel.latest_episode("shut")?.started == at(3)
 }
+
+test "moving a bypass between members restarts the delay only if the vote is off for a time" {
+  (c_comes_on, latches) = each((1, 3), (2, 3), (3, 6))
+  var panel = voted_panel([cell("high", "shut", :latched_after(3s))])
+  panel.bypass(at(0), permit("p", "C", "high", at(10)))
+  for input in ["A", "B"] { panel.set(at(0), input, true) }
+  if c_comes_on < 2 { panel.set(at(c_comes_on), "C", true) }
+  panel.amend_bypass(at(2), permit("p", "A", "high", at(10)))
+  if c_comes_on >= 2 { panel.set(at(c_comes_on), "C", true) }
+  panel.advance(at(20))
+  expect panel.latest_episode("shut")?.started == at(latches)
+}
