@@ -37,10 +37,18 @@ pub fn Model.standing(self, vote: Vote) -> Standing {
   }
 }
 
-// The votes that a new bypass would leave with fewer unbypassed members than they need.
+// Starts a bypass, or amends the one that has its name.
+pub fn Model.put(edit self, bypass: Bypass) {
+  match @bypasses.find_where(other => other.name == bypass.name) {
+    some(place) => @bypasses[place] = bypass
+    none => @bypasses.push(bypass)
+  }
+}
+
+// The votes that a new or amended bypass would leave with fewer unbypassed members than they need.
 pub fn Model.left_short(self, bypass: Bypass) -> List<Text> {
   var after = copy self
-  after.bypasses.push(bypass)
+  after.put(bypass)
   @votes
     .filter(vote => vote.members.size - after.standing(vote).bypassed.size < vote.needed)
     .map(vote => vote.name)

@@ -45,13 +45,51 @@ fn random_cells(
   cells
 }
 
+// It may be empty, already over or too much for a vote.
+fn random_bypass(edit rng: random.Rng, model: Model, name: Str) -> Bypass {
+  members = model.votes.flat_map(vote => vote.members.map(member => (member, vote.name)))
+  chosen = model.cells.filter(_ => rng.below(3) == 0).map(cell => (cell.cause, cell.effect))
+    + members.filter(_ => rng.below(5) == 0)
+  Bypass { name, intersections: chosen, until: model.now + rng.below(8) * model.tick_length }
+}
+
+// Tries to amend a bypass, which is usually one that's in force if there are any.
+fn amend(edit rng: random.Rng, edit panel: Panel, edit model: Model, other_name: Str) {
+  now = model.now
+  names = model.bypasses.map(bypass => bypass.name)
+  name = if names.is_empty() or rng.below(5) == 0 {
+    other_name
+  } else {
+    names[rng.below(names.size)]
+  }
+
+  bypass = random_bypass(edit rng, model, name)
+  before = copy panel
+  if not names.has(name) {
+    expect panel.amend_bypass(now, bypass) fails :unknown_bypass(_)
+  } else if bypass.intersections.is_empty() {
+    expect panel.amend_bypass(now, bypass) fails :empty_bypass(_)
+  } else if bypass.until == now {
+    expect panel.amend_bypass(now, bypass) fails :bypass_already_over(_)
+  } else if not model.left_short(bypass).is_empty() {
+    expect panel.amend_bypass(now, bypass) fails :too_few_members(vote)
+      and model.left_short(bypass).has(vote)
+  } else {
+    panel.amend_bypass(now, bypass)
+    model.put(bypass)
+    return
+  }
+
+  expect panel == before
+}
+
 // Makes one random call at the model's time.
 fn act(edit rng: random.Rng, edit panel: Panel, edit model: Model) {
   now = model.now
   name = "permit {rng.below(3)}"
   is_name_in_use = model.bypasses.any(bypass => bypass.name == name)
   before = copy panel
-  match rng.below(10) {
+  match rng.below(12) {
     0..=4 => {
       input = inputs[rng.below(inputs.size)]
       is_on = rng.below(5) < 2
@@ -67,12 +105,8 @@ fn act(edit rng: random.Rng, edit panel: Panel, edit model: Model) {
       if answer is :blocked(hold) { expect panel.hold(effect) == hold }
     }
     8 => {
-      members = model.votes.flat_map(vote => vote.members.map(member => (member, vote.name)))
-      chosen = model.cells.filter(_ => rng.below(3) == 0).map(cell => (cell.cause, cell.effect))
-        + members.filter(_ => rng.below(5) == 0)
-      until = now + rng.below(8) * model.tick_length
-      bypass = Bypass { name, intersections: chosen, until }
-      if chosen.is_empty() or bypass.until == now or is_name_in_use {
+      bypass = random_bypass(edit rng, model, name)
+      if bypass.intersections.is_empty() or bypass.until == now or is_name_in_use {
         expect panel.bypass(now, bypass) fails _
         expect panel == before
       } else if not model.left_short(bypass).is_empty() {
@@ -81,9 +115,10 @@ fn act(edit rng: random.Rng, edit panel: Panel, edit model: Model) {
         expect panel == before
       } else {
         panel.bypass(now, bypass)
-        model.bypasses.push(bypass)
+        model.put(bypass)
       }
     }
+    9 | 10 => amend(edit rng, edit panel, edit model, name)
     else => if is_name_in_use {
       panel.end_bypass(now, name)
       model.bypasses.retain(bypass => bypass.name != name)
@@ -110,7 +145,7 @@ fn run_scenario<E>(seed: u64, check: fn(Panel, Model) fails E) {
   cells = random_cells(edit rng, signals, tick_length)
   var panel = Panel.new(inputs, declared, cells, start, declared_votes)
   var model = Model { signals, cells, votes, now: start, tick_length }
-  for _ in 0..40 {
+  for _ in 0..48 {
     if rng.below(2) == 0 {
       for _ in 0..=rng.below(5) { model.tick() }
     }
