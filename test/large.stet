@@ -115,10 +115,31 @@ fn wide_vote() -> Int {
   panel.episodes().size
 }
 
+fn moving_permit() -> Int {
+  inputs = numbered("in", 10_000)
+  cells = [Intersection { cause: "half", effect: "out", mark: :latched }]
+  votes = [Vote { name: "half", members: inputs, needed: 5000 }]
+  members: List<(Text, Text)> = inputs.map(input => (input, "half"))
+  var panel = Panel.new(inputs, ["out"], cells, at(0), votes)
+  panel.bypass(at(0), Bypass { name: "permit", intersections: members[..5000], until: at(2) })
+
+  // Each list leaves the vote one short, so any break in the cover would latch.
+  for input in inputs[..9999] { panel.set(at(0), input, true) }
+  for second in 1..=20 {
+    intersections = copy members[second..second + 5000]
+    panel.amend_bypass(at(second), Bypass { name: "permit", intersections, until: at(second + 2) })
+  }
+
+  panel.advance(at(30))
+  if panel.latest_episode("out")?.started != at(22) { panic("the cover didn't end at its new end") }
+  panel.episodes().size
+}
+
 fn main() {
   timed("100,000 calls on 10,000 intersections", plant)
   timed("a chain of 10,000 delays, and all of its holds", chain)
   timed("10,000 causes in one instant, and a bypass of them all", tie)
   timed("30,000 calls on 2,000 votes of three, with 4,000 intersections", voted_plant)
   timed("a vote of 10,000 in one instant, and a bypass of half of them", wide_vote)
+  timed("20 amendments of a bypass of 5,000 members", moving_permit)
 }
