@@ -21,6 +21,8 @@ pub fn Bypasses.add(edit self, take grant: Grant) {
 
 // Puts a grant in the place of the one that has its name.
 pub fn Bypasses.amend(edit self, amended: Grant) {
+  claim @grants == with_amended(old @grants, amended)
+
   for edit grant in @grants {
     if grant.name == amended.name { grant = amended }
   }
@@ -29,6 +31,8 @@ pub fn Bypasses.amend(edit self, amended: Grant) {
 }
 
 pub fn Bypasses.cancel(edit self, name: Str) {
+  claim @grants == (old @grants).filter(grant => grant.name != name)
+
   if @grants.all(grant => grant.name != name) { return }
   @grants.retain(grant => grant.name != name)
   @covered = cells_of(@grants)
@@ -49,4 +53,9 @@ fn cells_of(grants: [Grant]) -> Set<Cell> {
   var cells = Set<Cell>()
   for grant in grants { cells.extend(grant.cells) }
   cells
+}
+
+// The claims are written in this term, which is never compiled.
+pub spec fn with_amended(grants: [Grant], amended: Grant) -> [Grant] {
+  grants.map(grant => if grant.name == amended.name { amended } else { grant })
 }

@@ -5,7 +5,7 @@ part proofs/circuit
 
 import graph
 
-import ./bypasses { Bypasses, Cell, Grant }
+import ./bypasses { Bypasses, Cell, Grant, with_amended }
 import ./holding
 import ./matrix { Link, Matrix }
 import ./timeline
@@ -237,19 +237,20 @@ pub fn Circuit.set(edit self, input: Size, is_on: Bool) {
 // of the same name is left out, since this would take its place.
 pub fn Circuit.vote_left_short(self, grant: Grant, at: Moment) -> Size? {
   proved require every cell in grant.cells { cell.effect < @signals.size }
-  claim (result is none) == leaves_enough(@matrix, @grants_at(at) + [grant])
+  claim (result is none) == leaves_enough(@matrix, @others_at(at, grant.name) + [grant])
   claim if result is some(vote) { vote < @signals.size }
 
-  spec grants = @grants_at(at) + [grant]
-  proof fewer_bypasses_leave_more(@matrix, @grants_at(at), @bypasses.grants)
+  spec others = @others_at(at, grant.name)
+  spec grants = others + [grant]
+  proof fewer_bypasses_leave_more(@matrix, others, @bypasses.grants)
   votes = Set.of(grant.cells.map(cell => cell.effect).filter(effect => @matrix.is_vote(effect)))
   prove every vote in 0..@signals.size {
     if not votes.has(vote) { leaves_enough_in(@matrix, grants, vote) }
   } by {
-    prove leaves_enough_in(@matrix, @grants_at(at), vote)
+    prove leaves_enough_in(@matrix, others, vote)
     if @matrix.needs[vote] is not none {
       prove every link in @matrix.columns[vote] {
-        is_named(grants, vote, link) == is_named(@grants_at(at), vote, link)
+        is_named(grants, vote, link) == is_named(others, vote, link)
       }
     }
   }
@@ -268,6 +269,10 @@ pub fn Circuit.vote_left_short(self, grant: Grant, at: Moment) -> Size? {
 
     members = @matrix.columns[vote]
     left = members.count(link => not planned.covers(Cell { cause: link.cause, effect: vote }))
+    prove every link in members {
+      planned.covers(Cell { cause: link.cause, effect: vote }) == is_named(grants, vote, link)
+    }
+
     prove left == members.count(link => not is_named(grants, vote, link))
     if left < @matrix.needed(vote) { return vote }
   }
@@ -287,6 +292,8 @@ pub fn Circuit.bypass(edit self, take grant: Grant) {
 // The signals are only worked out once the new list is in place, so nothing trips in between.
 pub fn Circuit.amend_bypass(edit self, grant: Grant) {
   require grant.until > @now
+  proved require leaves_enough(@matrix, with_amended(@bypasses.grants, grant))
+  claim @bypasses.grants == with_amended(old @bypasses.grants, grant)
 
   @bypasses.amend(grant)
   @settle(from: @matrix.input_count)
@@ -415,8 +422,9 @@ pub spec fn Circuit.left_out(self, vote: Size) -> [Size] {
     .map(link => link.cause)
 }
 
-pub spec fn Circuit.grants_at(self, time: Moment) -> [Grant] {
-  @bypasses.grants.filter(grant => time < grant.until)
+// The bypasses that will still be in force at some time, apart from any of this name.
+pub spec fn Circuit.others_at(self, time: Moment, name: Str) -> [Grant] {
+  @bypasses.grants.filter(grant => time < grant.until).filter(grant => grant.name != name)
 }
 
 pub spec fn is_named(grants: [Grant], effect: Size, link: Link) -> Bool {

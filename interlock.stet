@@ -11,7 +11,7 @@ must only panic explicitly
 
 part proofs/rules
 
-import ./bypasses { Cell, Grant }
+import ./bypasses { Cell, Grant, with_amended }
 import ./circuit { Circuit }
 import ./holding
 import ./journal { Entry, Journal }
@@ -216,6 +216,7 @@ pub fn Panel.bypass(edit self, at: Moment, bypass: Bypass) fails PanelError {
   check_extent(bypass, at)
   if @has_bypass(bypass.name, at) { fail :bypass_name_in_use(bypass.name) }
   grant = @grant_for(bypass, at)
+  prove @circuit.others_at(at, grant.name) == @grants_at(at)
   @advance(at)
   @circuit.bypass(grant)
   @journal.observe(@circuit)
@@ -224,11 +225,30 @@ pub fn Panel.bypass(edit self, at: Moment, bypass: Bypass) fails PanelError {
 // Gives the bypass in force that has this name a whole new list and a new end, earlier or later.
 // It's one change, so what's in both lists stays covered without a break. It releases no latch.
 pub fn Panel.amend_bypass(edit self, at: Moment, bypass: Bypass) fails PanelError {
+  spec is_in_force = (old self).grants_at(at).any(grant => grant.name == bypass.name)
+
+  claim succeeds
+    == (old @now() <= at < bypass.until
+      and is_in_force
+      and not bypass.intersections.is_empty()
+      and (every pair in bypass.intersections { (old self).is_marked(pair) })
+      and (old self).can_spare(bypass, at))
+  claim (fails :out_of_order(_)) == (at < old @now())
+  claim (fails :unknown_bypass(_)) == (at >= old @now() and not is_in_force)
+  claim if succeeds { @now() == at }
+  claim if succeeds { @has_amended((old self).grants_at(at), bypass) }
+
   @check_time(at)
   if not @has_bypass(bypass.name, at) { fail :unknown_bypass(bypass.name) }
   check_extent(bypass, at)
   grant = @grant_for(bypass, at)
+  spec others = @circuit.others_at(at, grant.name)
   @advance(at)
+  proof circuit.fewer_bypasses_leave_more(
+    @circuit.matrix,
+    with_amended(@circuit.bypasses.grants, grant),
+    others + [grant],
+  )
   @circuit.amend_bypass(grant)
   @journal.observe(@circuit)
 }
@@ -487,6 +507,15 @@ fn check_extent(bypass: Bypass, at: Moment) {
 
 // Looks up what a bypass names, and checks that each vote can spare those members.
 fn Panel.grant_for(self, bypass: Bypass, at: Moment) -> Grant {
+  claim succeeds
+    == ((every pair in bypass.intersections { @is_marked(pair) }) and @can_spare(bypass, at))
+  claim not (fails PanelError.out_of_order(_)) and not (fails PanelError.unknown_bypass(_))
+  claim if succeeds {
+    @is_granted(result, bypass)
+      and (every cell in result.cells { cell.cause < cell.effect < @circuit.signals.size })
+      and circuit.leaves_enough(@circuit.matrix, @circuit.others_at(at, result.name) + [result])
+  }
+
   cells = bypass.intersections.map(((cause, effect)) => @find_cell(cause, effect))
   grant = Grant { name: bypass.name, cells, until: bypass.until }
   proof sparing_by_name(self, bypass, grant, at)
@@ -681,7 +710,7 @@ spec fn Panel.explains_vote(self, listed: VoteToClear, vote: Size) -> Bool {
     and listed.members.size - listed.must_go_off == needed - 1
 }
 
-// Whether a bypass, with those in force at its time, leaves each vote the members that it needs.
+// Whether a bypass, with the others in force at its time, leaves each vote the members it needs.
 spec fn Panel.can_spare(self, bypass: Bypass, at: Moment) -> Bool {
   opaque
   matrix = @circuit.matrix
@@ -693,9 +722,10 @@ spec fn Panel.can_spare(self, bypass: Bypass, at: Moment) -> Bool {
 }
 
 spec fn Panel.is_left_in(self, bypass: Bypass, at: Moment, vote: Size, link: Link) -> Bool {
-  not circuit.is_named(@grants_at(at), vote, link) and every pair in bypass.intersections {
-    not @is_called(Cell { cause: link.cause, effect: vote }, pair)
-  }
+  not circuit.is_named(@circuit.others_at(at, bypass.name), vote, link)
+    and every pair in bypass.intersections {
+      not @is_called(Cell { cause: link.cause, effect: vote }, pair)
+    }
 }
 
 spec fn Panel.is_granted(self, grant: Grant, bypass: Bypass) -> Bool {
@@ -703,6 +733,18 @@ spec fn Panel.is_granted(self, grant: Grant, bypass: Bypass) -> Bool {
     and grant.until == bypass.until
     and grant.cells.size == bypass.intersections.size
     and every index, cell in grant.cells { @is_called(cell, bypass.intersections[index]) }
+}
+
+// Whether the bypass of this name is now just as given, in its old place, and no other has changed.
+spec fn Panel.has_amended(self, before: [Grant], bypass: Bypass) -> Bool {
+  grants = @circuit.bypasses.grants
+  grants.size == before.size and every place, grant in before {
+    if grant.name == bypass.name {
+      @is_granted(grants[place], bypass)
+    } else {
+      grants[place] == grant
+    }
+  }
 }
 
 spec fn Panel.is_marked(self, pair: (Text, Text)) -> Bool {

@@ -317,11 +317,13 @@ proof fn waits_join(start: Panel, middle: Panel, end: Panel) {
 // A bypass leaves out the same members by their names as its grant does by their numbers.
 proof fn sparing_by_name(panel: Panel, bypass: Bypass, grant: Grant, at: Moment) {
   require panel.is_granted(grant, bypass)
-  claim panel.can_spare(bypass, at)
-    == circuit.leaves_enough(panel.circuit.matrix, panel.circuit.grants_at(at) + [grant])
+  claim panel.can_spare(bypass, at) == circuit.leaves_enough(
+    panel.circuit.matrix,
+    panel.circuit.others_at(at, grant.name) + [grant],
+  )
 
   matrix = panel.circuit.matrix
-  grants = panel.circuit.grants_at(at) + [grant]
+  grants = panel.circuit.others_at(at, grant.name) + [grant]
   prove every vote, column in matrix.columns {
     column.count(link => panel.is_left_in(bypass, at, vote, link))
       == column.count(link => not circuit.is_named(grants, vote, link))
