@@ -181,7 +181,7 @@ fn release(edit panel: Panel, effect: Str) -> Bool {
   answer is :released
 }
 
-// Anything that I could do, short of starting a bypass.
+// Anything that I could do, short of starting or amending a bypass.
 type Attempt = wait_until(Moment) | set(Text, Bool) | reset(Text) | end_bypass(Text)
 
 // Nothing on the list is needless. If I leave any one thing alone, the effect stays on, whatever
@@ -257,6 +257,110 @@ fn make_attempt(edit panel: Panel, attempt: Attempt, spared: Str) {
     :reset(effect) => if effect != spared { _ = panel.reset(panel.now(), effect) }
     :end_bypass(name) => panel.end_bypass(panel.now(), name)
   }
+}
+
+// Once amended, a bypass is listed just as I gave it until its new end, and from then on is gone.
+fn amendment_lasts_to_its_end(take panel: Panel, at: Moment, bypass: Bypass, time: Moment) -> Bool {
+  proved require time >= at
+  claim succeeds and result
+
+  panel.amend_bypass(at, bypass) catch _ { return true }
+  panel.advance(time)
+  listed = panel.bypasses()
+  listed.has(bypass) == (time < bypass.until)
+    and listed.all(other => other.name != bypass.name or other == bypass)
+}
+
+// Nothing on the new list gets through, from the amendment until its new end. Whatever latches
+// meanwhile has a cause that the list doesn't name.
+fn amended_cover_holds(edit panel: Panel, at: Moment, bypass: Bypass, time: Moment) {
+  spec before = (old panel).advanced(at).circuit
+
+  proved require panel.now() <= at <= time < bypass.until
+  claim if succeeds {
+    every effect, column in before.matrix.columns {
+      every link in column {
+        if panel.is_listed(Cell { cause: link.cause, effect }, bypass) {
+          not panel.circuit.is_unbypassed(effect, link, time)
+        }
+      }
+    }
+  }
+
+  claim if succeeds {
+    every effect, signal in panel.circuit.signals {
+      if signal.is_latched and not before.signals[effect].is_latched {
+        any link in before.matrix.columns[effect] {
+          link.mark is :latched | :latched_after(_)
+            and panel.circuit.calls_for(effect, link, time)
+            and not panel.is_listed(Cell { cause: link.cause, effect }, bypass)
+        }
+      }
+    }
+  }
+
+  panel.amend_bypass(at, bypass)
+  proof amended_list_is_covered(panel, (old panel).grants_at(at), bypass)
+  spec amended = panel.circuit
+  panel.advance(time)
+  prove amended.latched_with_cause(before.signals)
+  prove every effect, signal in panel.circuit.signals {
+    if signal.is_latched and not before.signals[effect].is_latched {
+      any link in before.matrix.columns[effect] {
+        link.mark is :latched | :latched_after(_) and panel.circuit.calls_for(effect, link, time)
+      }
+    }
+  } by {
+    prove every link in before.matrix.columns[effect] {
+      if amended.calls_for(effect, link, at)
+          or timeline.called_for(amended, panel.circuit, effect, link, time) {
+        panel.circuit.calls_for(effect, link, time)
+      }
+    }
+  }
+}
+
+proof fn amended_list_is_covered(panel: Panel, before: [Grant], bypass: Bypass) {
+  require panel.has_amended(before, bypass) and before.any(grant => grant.name == bypass.name)
+  claim any grant in panel.circuit.bypasses.grants {
+    grant.until == bypass.until and every cell: Cell {
+      if panel.is_listed(cell, bypass) { grant.cells.has(cell) }
+    }
+  }
+
+  if before.find_where(grant => grant.name == bypass.name) is some(place) {
+    grant = panel.circuit.bypasses.grants[place]
+    prove panel.is_granted(grant, bypass)
+    prove every cell: Cell {
+      if panel.is_listed(cell, bypass) { grant.cells.has(cell) }
+    }
+  }
+}
+
+// An amendment that drops nothing, such as a plain extension, turns on no effect and no vote, and
+// sets no latch.
+fn dropping_nothing_trips_nothing(edit panel: Panel, bypass: Bypass) {
+  proved require every grant in panel.circuit.bypasses.grants {
+    if grant.name == bypass.name {
+      every cell in grant.cells { panel.is_listed(cell, bypass) }
+    }
+  }
+
+  claim every number, before in old panel.circuit.signals {
+    (if panel.circuit.signals[number].is_on { before.is_on })
+      and if panel.circuit.signals[number].is_latched { before.is_latched }
+  }
+
+  panel.amend_bypass(panel.now(), bypass)
+  proof timeline.more_causes_more_effects(
+    panel.circuit,
+    old panel.circuit,
+    panel.circuit.signals.size,
+  )
+}
+
+spec fn Panel.is_listed(self, cell: Cell, bypass: Bypass) -> Bool {
+  any pair in bypass.intersections { @is_called(cell, pair) }
 }
 
 // How often I call makes no difference.

@@ -34,12 +34,15 @@ pub proof fn one_step_waits(start: Circuit, end: Circuit) {
   }
 }
 
-// If one circuit has all the inputs and latches that another has, and no more bypasses, it has all
+// If one circuit has all the inputs and latches that another has, and no more cover, it has all
 // its effects too.
 pub proof fn more_causes_more_effects(less: Circuit, more: Circuit, count: Size) {
   require less.is_settled() and more.is_settled() and identical(less.matrix, more.matrix)
   require less.now <= more.now and count <= less.signals.size
-  require every grant in more.bypasses.grants { less.bypasses.grants.has(grant) }
+  require every cell: Cell {
+    if more.bypasses.covers(cell) { less.bypasses.covers(cell) }
+  }
+
   require less.latched_with_cause(more.signals)
   require every number, signal in less.signals {
     if signal.is_on and more.signals[number].is_on {
@@ -59,6 +62,12 @@ pub proof fn more_causes_more_effects(less: Circuit, more: Circuit, count: Size)
   if count > 0 {
     effect = count - 1
     more_causes_more_effects(less, more, effect)
+    prove every link in less.matrix.columns[effect] {
+      if less.calls_for(effect, link, less.now) { more.calls_for(effect, link, more.now) }
+    } by {
+      prove not less.bypasses.covers(Cell { cause: link.cause, effect })
+      prove not more.bypasses.covers(Cell { cause: link.cause, effect })
+    }
   }
 }
 
