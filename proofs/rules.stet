@@ -331,9 +331,6 @@ proof fn amended_list_is_covered(panel: Panel, before: [Grant], bypass: Bypass) 
   if before.find_where(grant => grant.name == bypass.name) is some(place) {
     grant = panel.circuit.bypasses.grants[place]
     prove panel.is_granted(grant, bypass)
-    prove every cell: Cell {
-      if panel.is_listed(cell, bypass) { grant.cells.has(cell) }
-    }
   }
 }
 

@@ -64,9 +64,6 @@ pub proof fn more_causes_more_effects(less: Circuit, more: Circuit, count: Size)
     more_causes_more_effects(less, more, effect)
     prove every link in less.matrix.columns[effect] {
       if less.calls_for(effect, link, less.now) { more.calls_for(effect, link, more.now) }
-    } by {
-      prove not less.bypasses.covers(Cell { cause: link.cause, effect })
-      prove not more.bypasses.covers(Cell { cause: link.cause, effect })
     }
   }
 }
