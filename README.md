@@ -89,15 +89,46 @@ fn main() {
 ```
 - **A member** is an input, an effect or another vote, and may be in several votes. It counts while it's on and isn't bypassed in that vote. Members are always listed as the vote declares them.
 - **A vote** is on while at least the number needed count, and takes any mark. Its delays run while it stays on, whichever members count. It can't be set or reset, is never listed as in force, and has no episodes.
-- **A bypass** may name a member and its vote, beside any intersections. That takes the member out of that vote alone, and the number needed stays. If the vote goes off, its delays start afresh. A bypass that, with those in force at its time, would leave a vote fewer members than it needs fails with `:too_few_members`. To defeat a whole vote, bypass its intersections.
+- **A bypass** may name a member and its vote, beside any intersections. That takes the member out of that vote alone, and the number needed stays. If the vote goes off, its delays start afresh, unless it's back on in the same instant. A bypass that, with those in force at its time, would leave a vote fewer members than it needs fails with `:too_few_members`. To defeat a whole vote, bypass its intersections.
 - **An episode** has a vote among its `first_causes` under the vote's own name. Its `first_votes` add the members that counted while the vote called for the effect in the first instant.
 - **A hold** lists each vote that holds its effect, directly or through a chain of effects, in `votes_to_clear`. A vote is clear once it's off, even with some members on, so turn off enough of them before you make the resets. The hold doesn't trace through a vote. If you choose a member that's an effect or a vote, ask for its own hold or standing.
+
+## Extending a bypass
+When work overruns or moves on, amend its bypass. Give its name, its whole new list and its new end, which may be earlier or later than the old one.
+
+```stet
+import plant/interlock { Bypass, Intersection, Panel }
+
+fn main() {
+  start = Clock.now()
+  var panel = Panel.new(
+    inputs: ["door"],
+    effects: ["shut"],
+    intersections: [Intersection { cause: "door", effect: "shut", mark: :latched }],
+    start,
+  )
+
+  permit = Bypass { name: "permit 17", intersections: [("door", "shut")], until: start + 1h }
+  panel.bypass(start, permit)
+  panel.set(start + 1m, "door", true)
+
+  panel.amend_bypass(start + 50m, Bypass { ..permit, until: start + 2h })
+  panel.advance(start + 90m)
+  Console.print("{panel.is_in_force("shut")}")  // false
+  panel.advance(start + 2h)
+  Console.print("{panel.is_in_force("shut")}")  // true
+}
+```
+- **It's one change.** What's in both lists stays covered without a break. What you add is covered at once, and what you leave out stops being covered at once, unless another bypass covers it. No latch is released, and the bypass keeps its place in `bypasses()`.
+- **Amend it before it ends.** From its end on, even in that very instant, the call fails with `:unknown_bypass`.
+- **The list and the end are checked** as a new bypass's are, `:too_few_members` included. The old list isn't counted, so a permit can move from one member of a vote to the next.
 
 ## Calls
 | Call | What it does |
 |-|-|
 | `set(at, input, is_on)` | Turns an input on, or clears it. |
 | `bypass(at, bypass)`, `end_bypass(at, name)` | Ignores the named intersections and members until a set time, or stops early. Bypasses may overlap. |
+| `amend_bypass(at, bypass)` | Gives the bypass in force that has this name a whole new list and a new end. |
 | `reset(at, effect)` | Returns `:released`, `:not_latched` or `:blocked(hold)`. |
 | `advance(to)`, `next_deadline()` | Lets time pass, and says when a delay or a bypass next runs out. |
 | `in_force()`, `is_in_force(effect)`, `bypasses()`, `now()` | The state at the time of the latest call. |
@@ -109,7 +140,7 @@ fn main() {
 - **Time can't go back.** An earlier timestamp fails with `:out_of_order`, whatever else is wrong with the call, so sort a log first. If your clock can jump, pass the start plus the monotonic time since then.
 - **Within one instant,** delays and bypasses run out first, and then your calls apply in order. So a cause that clears just as its delay or its bypass ends still trips.
 - **Nothing is saved.** To keep latches across a restart, log your calls and replay them.
-- **A change scans the matrix.** With 10,000 intersections that takes about 30 µs, as does each deadline that it passes (test/large.stet). A vote's member costs about as much as an intersection. In the instant when a vote trips, that's for each effect that it trips, since each episode keeps the members. `holds()` traces each effect separately, so a chain of 10,000 effects that are all on takes it about a second.
+- **A change scans the matrix.** With 10,000 intersections that takes about 30 µs, as does each deadline that it passes (test/large.stet). A vote's member costs about as much as an intersection. In the instant when a vote trips, that's for each effect that it trips, since each episode keeps the members. Starting or amending a bypass also scans a vote's members for each one that it names, so naming 5,000 of 10,000 takes up to about 0.1 s. `holds()` traces each effect separately, so a chain of 10,000 effects that are all on takes it about a second.
 
 ## What's proved
 These are claims about the `Panel` calls that you make, for every matrix and every series of calls.
@@ -117,12 +148,13 @@ These are claims about the `Panel` calls that you make, for every matrix and eve
 - **Effects.** After each call, and at every instant between two calls, an effect is on exactly when it's latched or an unbypassed cause calls for it. It latches exactly when a `:latched` intersection calls for it, or a `:latched_after` one whose delay has run out.
 - **Votes.** After each call, and at every instant between two calls, a vote is on exactly when at least the number needed count. The bypasses in force never leave it fewer unbypassed members than that, so it's on whenever all its members are. It can't be set or reset, is never listed as in force and has no episodes. All that's said here of causes and their delays holds for a vote too.
 - **Resets.** Only a reset releases a latch, and only that of the effect that it names. It answers `:released` exactly when, at its time, the effect is latched and all its unbypassed causes are clear.
-- **Bypasses.** A bypass covers just the intersections and the members that it names, until its end or until it's ended early.
+- **Bypasses.** A bypass covers just the intersections and the members that it names, until its end, or until it's amended or ended early.
+- **Amendments.** An amendment succeeds exactly when it isn't late, a bypass of that name is in force at its time, the new end is after that time, and the new list isn't empty, names only marked intersections and members, and with the other bypasses leaves every vote enough. The bypass keeps its name and its place, and no other changes. It then covers just its new list, until its new end. Latches, delays and episodes go straight from the old list to the new, so what's in both is covered without a break. Whatever latches at the amendment, or while you then wait short of the new end, has a cause that the new list doesn't cover. An amendment releases no latch, and one that drops nothing turns nothing on and latches nothing.
 - **Time.** Extra calls of `advance` make no difference. `next_deadline` is the first time at which a delay or a bypass runs out, and nothing but the clock changes before then.
 - **First causes.** An episode starts at the instant when its effect comes on, even between calls, and ends when it goes off. If the effect comes back in the same instant, the episode carries on, unless it was reset in between. Its first causes are just those that called for the effect in its first instant, and there's at least one. For each vote among them, it keeps just the members that counted while the vote called for the effect in that instant. An effect's episodes never overlap.
-- **What must clear.** If you turn off the stated number of each listed vote's members, whichever you choose, clear the hold's inputs, and make its resets in order and then the effect's own, each reset succeeds and the effect goes off. A latch that you already reset to turn a member off is skipped. That's proved for calls in the hold's own instant, since the list can grow when a delay or a bypass runs out. If you leave any one of those inputs or latches alone, or never have as many of a vote's listed members off as it says, the effect stays on, whatever else you do short of starting a bypass. `blockers` names just the effect's own causes that hold it, and `votes_to_clear` has each vote once, and none that's only reached through another.
+- **What must clear.** If you turn off the stated number of each listed vote's members, whichever you choose, clear the hold's inputs, and make its resets in order and then the effect's own, each reset succeeds and the effect goes off. A latch that you already reset to turn a member off is skipped. That's proved for calls in the hold's own instant, since the list can grow when a delay or a bypass runs out. If you leave any one of those inputs or latches alone, or never have as many of a vote's listed members off as it says, the effect stays on, whatever else you do short of starting or amending a bypass. `blockers` names just the effect's own causes that hold it, and `votes_to_clear` has each vote once, and none that's only reached through another.
 - **Answers.** `in_force`, `is_in_force`, `standing`, `bypasses`, `episodes` and `latest_episode` give just what the panel holds, under the right names. A vote's members always come in the order in which it declares them. `take_ended_episodes` returns and removes just the episodes that ended before the present instant.
-- **Failures.** A call that fails changes nothing. Once a panel is made, a call fails only if it's late, names something unknown, or gives a bypass that's empty, already over, under a name in use or would leave a vote too few members. It fails with `:out_of_order` exactly when it's late.
+- **Failures.** A call that fails changes nothing. Once a panel is made, a call fails only if it's late, names something unknown, starts a bypass under a name in use, or gives one that's empty, already over or would leave a vote too few members. It fails with `:out_of_order` exactly when it's late. Otherwise an amendment fails with `:unknown_bypass` exactly when none of that name is in force at its time.
 - **Panics.** No index or `require` in this package can fail. Only `Panel.new` can panic, in Stet's sort or in the checks below.
 
 The claims are on the calls in interlock.stet, and those about a series of calls are in proofs/rules.stet. They're about calls that return. They don't cover running out of memory, and they take the claims of Stet's `graph.reachable` as given. That search isn't proved to end.
@@ -132,7 +164,7 @@ Stet's sort of the effects and votes isn't proved to be right, or never to panic
 
 ## What's only tested
 - Which matrices are refused, and that a sound one is accepted (tests/matrices.tests).
-- Which error a call gives when it's refused for anything but being late, and which vote the error names.
+- Which error a call gives when it's refused for anything but being late or amending an unknown bypass, and which vote the error names.
 - That any member you choose can be turned off, by following its own hold or standing.
 - The order of the names in an answer, and that none is repeated. For `resets_first` and a vote's members both are proved.
 - Speed, which test/large.stet prints but doesn't judge.
