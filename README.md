@@ -143,28 +143,38 @@ fn main() {
 - **A change scans the matrix.** With 10,000 intersections that takes about 30 µs, as does each deadline that it passes (test/large.stet). A vote's member costs about as much as an intersection. In the instant when a vote trips, that's for each effect that it trips, since each episode keeps the members. Starting or amending a bypass also scans a vote's members for each one that it names, so naming 5,000 of 10,000 takes up to about 0.1 s. `holds()` traces each effect separately, so a chain of 10,000 effects that are all on takes it about a second.
 
 ## What's proved
-These are claims about the `Panel` calls that you make, for every matrix and every series of calls.
-- **The matrix.** A new panel has just the names, marks and votes that you gave, with every delay, list of members and number needed unchanged.
-- **Effects.** After each call, and at every instant between two calls, an effect is on exactly when it's latched or an unbypassed cause calls for it. It latches exactly when a `:latched` intersection calls for it, or a `:latched_after` one whose delay has run out.
-- **Votes.** After each call, and at every instant between two calls, a vote is on exactly when at least the number needed count. The bypasses in force never leave it fewer unbypassed members than that, so it's on whenever all its members are. It can't be set or reset, is never listed as in force and has no episodes. All that's said here of causes and their delays holds for a vote too.
+These hold for every matrix and every series of calls, both after each call and at every instant between two calls. A cause *calls for* an effect while it's on, its intersection isn't bypassed, and any delay has run out. One marked `:blocks_reset` never does.
+- **The matrix.** A new panel has just the names, marks, delays and votes that you gave.
+- **Effects.** An effect is on exactly when it's latched or a cause calls for it. It latches exactly when that cause is marked `:latched` or `:latched_after`.
+- **Delays.** A delay counts from when its cause comes on, even while its intersection is bypassed. It starts afresh if the cause goes off, unless it's back on in the same instant.
+- **Votes.** A vote is on exactly when at least the number needed count, and is then a cause like any other. It can't be set or reset, is never listed as in force and has no episodes. Bypasses never take so many members out of a vote that it has fewer than it needs. They can still keep a vote off, by bypassing the causes of a member that's an effect.
 - **Resets.** Only a reset releases a latch, and only that of the effect that it names. It answers `:released` exactly when, at its time, the effect is latched and all its unbypassed causes are clear.
 - **Bypasses.** A bypass covers just the intersections and the members that it names, until its end, or until it's amended or ended early.
-- **Amendments.** An amendment succeeds exactly when it isn't late, a bypass of that name is in force at its time, the new end is after that time, and the new list isn't empty, names only marked intersections and members, and with the other bypasses leaves every vote enough. The bypass keeps its name and its place, and no other changes. It then covers just its new list, until its new end. Latches, delays and episodes go straight from the old list to the new, so what's in both is covered without a break. Whatever latches at the amendment, or while you then wait short of the new end, has a cause that the new list doesn't cover. An amendment releases no latch, and one that drops nothing turns nothing on and latches nothing.
-- **Time.** Extra calls of `advance` make no difference. `next_deadline` is the first time at which a delay or a bypass runs out, and nothing but the clock changes before then.
-- **First causes.** An episode starts at the instant when its effect comes on, even between calls, and ends when it goes off. If the effect comes back in the same instant, the episode carries on, unless it was reset in between. Its first causes are just those that called for the effect in its first instant, and there's at least one. For each vote among them, it keeps just the members that counted while the vote called for the effect in that instant. An effect's episodes never overlap.
-- **What must clear.** If you turn off the stated number of each listed vote's members, whichever you choose, clear the hold's inputs, and make its resets in order and then the effect's own, each reset succeeds and the effect goes off. A latch that you already reset to turn a member off is skipped. That's proved for calls in the hold's own instant, since the list can grow when a delay or a bypass runs out. If you leave any one of those inputs or latches alone, or never have as many of a vote's listed members off as it says, the effect stays on, whatever else you do short of starting or amending a bypass. `blockers` names just the effect's own causes that hold it, and `votes_to_clear` has each vote once, and none that's only reached through another.
+- **Amendments.** An amended bypass covers just its new list, until its new end. It keeps its name and its place, and no other bypass changes.
+  - What's in both lists is covered without a break. No latch is released. If the new list drops nothing, the amendment itself turns nothing on and latches nothing.
+  - It succeeds exactly when it isn't late, a bypass of that name is in force at its time, and a new bypass could have that list and that end if the old one were gone.
+- **Time.** Extra calls of `advance` make no difference. `next_deadline` is the first time at which a delay or a bypass runs out, and waiting changes nothing but the clock before then.
+- **Episodes.** An episode starts at the instant when its effect comes on, and ends when it goes off. If the effect comes back in the same instant, the episode carries on, unless it was reset in between. An effect's episodes never overlap.
+- **First causes.** They're just the causes that called for the effect in the episode's first instant, and there's at least one. For each vote among them, the episode keeps just the members that counted while the vote called for the effect in that instant.
+- **What must clear.** A hold's `blockers` are just the effect's own causes that hold it. It lists each vote once, and none that's only reached through another vote.
+  - **The list is enough.** Turn off the stated number of each vote's members, whichever you choose. Then clear the inputs, make the listed resets in order, and reset the effect. None of those resets is blocked, and the effect goes off. That's proved only if you do it all in the hold's own instant, since the list can grow when a delay or a bypass runs out.
+  - **Nothing on it is needless.** If you leave out one input or one reset, or too few of a vote's listed members are ever off together, the effect stays on, unless you start or amend a bypass.
 - **Answers.** `in_force`, `is_in_force`, `standing`, `bypasses`, `episodes` and `latest_episode` give just what the panel holds, under the right names. A vote's members always come in the order in which it declares them. `take_ended_episodes` returns and removes just the episodes that ended before the present instant.
-- **Failures.** A call that fails changes nothing. Once a panel is made, a call fails only if it's late, names something unknown, starts a bypass under a name in use, or gives one that's empty, already over or would leave a vote too few members. It fails with `:out_of_order` exactly when it's late. Otherwise an amendment fails with `:unknown_bypass` exactly when none of that name is in force at its time.
-- **Panics.** No index or `require` in this package can fail. Only `Panel.new` can panic, in Stet's sort or in the checks below.
+- **Failures.** A call that fails changes nothing.
+  - Once a panel is made, a call fails only if it's late, names something that isn't there, starts a bypass under a name in use, or gives a bypass that's empty, is already over or would leave a vote too few members.
+  - It fails with `:out_of_order` exactly when it's late. Otherwise an amendment fails with `:unknown_bypass` exactly when no bypass of that name is in force at its time.
+- **Panics.** No index in this package can be out of range, and none of its `require`s can fail.
 
-The claims are on the calls in interlock.stet, and those about a series of calls are in proofs/rules.stet. They're about calls that return. They don't cover running out of memory, and they take the claims of Stet's `graph.reachable` as given. That search isn't proved to end.
+These rules are about calls that return, and it isn't proved that every call does. Only `Panel.new` calls `panic`, in the checks below, but the proofs don't rule out a panic in Stet's libraries, or running out of memory. Holds are traced by Stet's `graph.reachable`, whose claims are taken as given, and which isn't proved to end.
+
+The claims are in interlock.stet, and those about a series of calls are in proofs/rules.stet.
 
 ## What's checked at run time
 Stet's sort of the effects and votes isn't proved to be right, or never to panic. So `Panel.new` checks that it gave each one once, after its causes, and panics if not.
 
 ## What's only tested
 - Which matrices are refused, and that a sound one is accepted (tests/matrices.tests).
-- Which error a call gives when it's refused for anything but being late or amending an unknown bypass, and which vote the error names.
+- Which error a refused call gives, apart from being late or amending an unknown bypass, and the name or the time that an error carries.
 - That any member you choose can be turned off, by following its own hold or standing.
 - The order of the names in an answer, and that none is repeated. For `resets_first` and a vote's members both are proved.
 - Speed, which test/large.stet prints but doesn't judge.
