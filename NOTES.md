@@ -1,7 +1,7 @@
 # Notes
 
 ## Open questions about the spec
-- **Is an amendment refused if it would leave a vote too few members?** The ticket's list of refusals leaves that out, but rule 8 forbids it. Taken as yes, with `:too_few_members`. The new list is counted with the other bypasses in force, and the old list isn't, so a permit can move from one member to the next.
+None.
 
 ## Rules that must always hold
 1. An effect is on whenever an unbypassed cause calls for it, and never without a cause or a latch.
@@ -28,6 +28,7 @@
 - A bypass is refused whole if it's empty, has already ended, names an unmarked intersection or a member that its vote doesn't have, or has the name of one in force. Ending one that isn't in force fails.
 - An amendment gives a bypass in force a whole new list and a new end, earlier or later, as one change. The bypass keeps its name and its place. What's added is covered at once, and what's dropped stops being covered at once, unless another bypass covers it. It releases no latch.
 - A late amendment fails as out of order. Otherwise it fails as an unknown bypass if none of that name is in force at its time, even if one ends just then. Only after that are its list and its end checked, as a new bypass's are.
+- An amendment that would leave a vote too few members is refused, with `:too_few_members`. The new list is counted with the other bypasses in force, and the old list isn't, so a permit can move from one member to the next.
 - A blocked reset isn't remembered. An effect's own cause blocks its reset even while its delay is still running.
 - A cause that's on for no time at all still latches. One that's off for no time at all doesn't restart its delays.
 - Nor does a vote that a bypass turns off for no time at all, as when another member comes on in the same instant, or the bypass is ended or amended in it.
