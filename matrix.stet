@@ -68,6 +68,8 @@ pub type Matrix {
   claim every vote, column in @columns {
     if @needs[vote] is some(needed) { is_ballot(column, needed) }
   }
+  // Every mark that blocks a reset is against an effect that can latch.
+  claim every column in @columns { has_latch_to_block(column) }
 
 pub fn Matrix.new(
   inputs: [Text],
@@ -323,6 +325,12 @@ spec fn are_distinct(names: [Text]) -> Bool {
 // A vote has enough members, and each counts as soon as it's on.
 spec fn is_ballot(column: [Link], needed: Size) -> Bool {
   1 <= needed <= column.size and every link in column { link.mark is :immediate }
+}
+
+spec fn has_latch_to_block(column: [Link]) -> Bool {
+  if column.any(link => link.mark is :blocks_reset) {
+    column.any(link => link.mark is :latched | :latched_after(_))
+  }
 }
 
 spec fn has_members(names: [Text], column: [Link], members: [Text]) -> Bool {

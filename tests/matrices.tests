@@ -63,7 +63,17 @@ fn Draft.leads_to(self, from: Str, to: Str, steps: Int) -> Bool {
   })
 }
 
+fn Draft.protects_nothing(self, cell: Intersection) -> Bool {
+  cell.mark is :blocks_reset and not @cells.any(other => {
+    other.effect == cell.effect and other.mark is :latched | :latched_after(_)
+  })
+}
+
 fn Draft.is_sound(self) -> Bool {
+  @is_well_formed() and not @cells.any(cell => @protects_nothing(cell))
+}
+
+fn Draft.is_well_formed(self) -> Bool {
   names = @names()
   names.all(name => @times_declared(name) == 1 and not @leads_to(name, name, names.size))
     and @votes.all(vote => {
