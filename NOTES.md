@@ -14,6 +14,7 @@ None.
 8. A vote is on exactly while at least the number needed count, and no bypasses ever leave it fewer unbypassed members than that.
 9. What's in both the old list and the new one of an amended bypass stays covered without a break.
 10. Once amended, a bypass covers just its new list, and ends at its new end.
+11. In an accepted matrix, every mark that blocks a reset is against an effect that can latch.
 
 ## Other rules
 - A delayed cause arrives when its delay runs out. So if an immediate and a delayed cause come on together, only the immediate one is first.
@@ -35,4 +36,5 @@ None.
 - An effect that goes off and on in one instant stays in one episode, unless it was reset in between.
 - Episodes are kept for each effect. A first cause is the effect's own cause, so in a chain it's the effect or the vote before it.
 - A matrix is refused if a name is undeclared or declared twice, an intersection is marked twice, or a delay is negative. A delay of zero is immediate, and a latch that's delayed by zero is a plain latch.
+- A matrix is refused for a mark that blocks the reset of an effect that can't latch only if it has no other fault. A latch further up the chain doesn't count.
 - A matrix is refused, naming the vote, if a vote's name is taken, a member is undeclared or repeated, it needs less than one or more than it has, or it's an intersection's effect.

@@ -50,7 +50,7 @@ A cause is an input, a vote or another effect. Inputs start clear. Effects and v
 | `:delayed(d)` | The same, once it has been on for `d` without a break. |
 | `:latched` | Turns the effect on until it's reset with all its unbypassed causes clear, whatever their marks. |
 | `:latched_after(d)` | The same, once it has been on for `d` without a break. It blocks a reset even while that delay is running. |
-| `:blocks_reset` | Never trips the effect, but has to be clear for a reset. |
+| `:blocks_reset` | Never trips the effect, but has to be clear for a reset. The effect needs a mark of its own that latches, with or without a delay, or the matrix is refused with `:nothing_to_reset(intersection)`. |
 
 ## Votes
 This trip is "two of three transmitters, for three seconds, latched":
@@ -144,7 +144,7 @@ fn main() {
 
 ## What's proved
 These hold for every matrix and every series of calls, both after each call and at every instant between two calls. A cause *calls for* an effect while it's on, its intersection isn't bypassed, and any delay has run out. One marked `:blocks_reset` never does.
-- **The matrix.** A new panel has just the names, marks, delays and votes that you gave.
+- **The matrix.** A new panel has just the names, marks, delays and votes that you gave. Every mark in it that blocks a reset is against an effect that has a mark that latches.
 - **Effects.** An effect is on exactly when it's latched or a cause calls for it. It latches exactly when that cause is marked `:latched` or `:latched_after`.
 - **Delays.** A delay counts from when its cause comes on, even while its intersection is bypassed. It starts afresh if the cause goes off, unless it's back on in the same instant.
 - **Votes.** A vote is on exactly when at least the number needed count, and is then a cause like any other. It can't be set or reset, is never listed as in force and has no episodes. Bypasses never take so many members out of a vote that it has fewer than it needs. They can still keep a vote off, by bypassing the causes of a member that's an effect.

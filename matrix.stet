@@ -31,6 +31,7 @@ pub type MatrixError =
   | unknown_member(Text, Text)   // A member and its vote.
   | repeated_member(Text, Text)  // The same.
   | needed_out_of_range(Text)
+  | nothing_to_reset(Intersection)  // It blocks a reset, but no mark latches its effect.
 
 pub MatrixError is Shown {
   fn text(self) -> Text {
@@ -45,6 +46,8 @@ pub MatrixError is Shown {
       :repeated_member(member, vote) => "{member} is a member of {vote} twice"
       :needed_out_of_range(vote) =>
         "{vote} has to need at least one member, and no more than it has"
+      :nothing_to_reset(cell) =>
+        "{cell.cause} is marked to block a reset of {cell.effect}, which nothing latches"
     }
   }
 }
@@ -116,6 +119,9 @@ pub fn Matrix.new(
   if not is_numbered or not is_sorted or Set.of(order) != Set.of(derived) {
     panic("the sort gives each effect and vote once, after its causes")
   }
+
+  // This comes last, so that any other fault is the one that's named.
+  check_reset_marks(names, columns)
 
   prove names[inputs.size..] == order
   prove every name in order { derived.has(name) }
@@ -266,6 +272,24 @@ fn check_vote(declared: Set<Text>, vote: Vote) {
   if not 1 <= vote.needed <= vote.members.size { fail MatrixError.needed_out_of_range(vote.name) }
 }
 
+// An effect with no latch goes off without a reset, so a mark that blocks one would protect
+// nothing.
+fn check_reset_marks(names: [Text], columns: [List<Link>]) {
+  proved require columns.size == names.size
+  proved require every effect, column in columns {
+    every link in column { link.cause < effect }
+  }
+
+  claim succeeds == every column in columns { has_latch_to_block(column) }
+
+  for effect, column in columns {
+    link = column.first_where(link => link.mark is :blocks_reset) else continue
+    if column.any(other => other.mark is :latched | :latched_after(_)) { continue }
+    cell = Intersection { cause: names[link.cause], effect: names[effect], mark: link.mark }
+    fail MatrixError.nothing_to_reset(cell)
+  }
+}
+
 // A loop is refused because it would hold itself on, and could block its own reset for good.
 fn causes_first(derived: [Text], intersections: [Intersection], votes: [Vote]) -> List<Text> {
   edges = intersections.map(cell => (cell.effect, cell.cause))
@@ -328,6 +352,7 @@ spec fn is_ballot(column: [Link], needed: Size) -> Bool {
 }
 
 spec fn has_latch_to_block(column: [Link]) -> Bool {
+  opaque
   if column.any(link => link.mark is :blocks_reset) {
     column.any(link => link.mark is :latched | :latched_after(_))
   }

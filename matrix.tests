@@ -41,3 +41,6 @@ test "a loop is refused, with its members" {
 }
 
 expect "{MatrixError.feedback(["x", "y"])}" == "these effects cause each other in a loop: x, y"
+
+expect "{MatrixError.nothing_to_reset(cell("door", "stop", :blocks_reset))}"
+  == "door is marked to block a reset of stop, which nothing latches"

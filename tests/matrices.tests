@@ -108,6 +108,7 @@ fn Draft.has_fault(self, fault: MatrixError) -> Bool {
     :repeated_member(member, name) => @has_vote(name, vote => times_listed(vote, member) > 1)
     :needed_out_of_range(name) =>
       @has_vote(name, vote => vote.needed < 1 or vote.needed > vote.members.size)
+    :nothing_to_reset(cell) => @is_well_formed() and @cells.has(cell) and @protects_nothing(cell)
   }
 }
 

@@ -15,7 +15,8 @@ fn machine(trip_mark: Mark, others: [Intersection] = []) -> Panel {
 }
 
 test "a mark that blocks the reset of an effect that can't latch is refused" {
-  expect machine(each(Mark.immediate, :delayed(5s))) fails _
+  expect machine(each(Mark.immediate, :delayed(5s))) fails :nothing_to_reset(named)
+    and named == cell("door", "stop", :blocks_reset)
 }
 
 test "any other fault in such a matrix is the one that's named" {

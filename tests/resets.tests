@@ -22,7 +22,7 @@ test "every kind of cause blocks a reset, even one whose delay is running" {
 }
 
 test "a cause that only blocks a reset never trips" {
-  var panel = panel_of([cell("a", "x", :blocks_reset)])
+  var panel = panel_of([cell("a", "x", :blocks_reset), cell("b", "x", :latched)])
   panel.set(at(1), "a", true)
   expect panel.in_force() == [] and panel.next_deadline() is none
 }

@@ -41,6 +41,10 @@ fn random_cells(
     }
   }
 
+  // A matrix is refused if it blocks the reset of an effect that can't latch.
+  can_latch =
+    cells.filter(cell => cell.mark is :latched | :latched_after(_)).map(cell => cell.effect)
+  cells.retain(cell => cell.mark is not :blocks_reset or can_latch.has(cell.effect))
   rng.shuffle(edit cells)
   cells
 }

@@ -34,7 +34,7 @@ test "a vote takes any mark" {
     (Mark.blocks_reset, false, false, false),
   )
 
-  var panel = voted_panel([cell("high", "shut", mark)])
+  var panel = voted_panel([cell("high", "shut", mark), cell("M", "shut", :latched)])
   for input in ["A", "B"] { panel.set(at(0), input, true) }
   expect panel.is_in_force("shut") == at_once
   panel.advance(at(3))
