@@ -87,9 +87,11 @@ pub type ResetResult = released | not_latched | blocked(Hold)
 pub data Episode {
   effect: Text,
   started: Moment,
-  ended: Moment?,                     // None while it lasts.
-  first_causes: List<Text>,           // All that reached the effect at the instant when it started.
+  ended: Moment?,  // None while it lasts.
+  first_causes: List<Text>,  // All that reached the effect at the instant when it started.
   first_votes: List<FirstVote> = [],  // The votes among those.
+  latched: Moment? = none,  // When the effect latched, if it has in this episode.
+  latched_by: List<Text> = [],  // All that are marked to latch, and reached it at that instant.
 }
 
 // A vote that came first, with each member that counted while it called for the effect in the
