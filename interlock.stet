@@ -435,6 +435,16 @@ pub fn Panel.latest_episode(self, effect: Str) -> Episode? fails PanelError {
     }
   }
 
+  // Whoever resets an effect can learn when it latched, and from what.
+  claim if succeeds and @circuit.matrix.find(effect) is some(number) {
+    if @circuit.signals[number].is_latched {
+      result is some(episode)
+        and episode.latched is some(time)
+        and episode.started <= time <= @now()
+        and not episode.latched_by.is_empty()
+    }
+  }
+
   number = @find_effect(effect)
   @describe_episode(number, try @journal.entries[number].last())
 }

@@ -138,7 +138,8 @@ pub fn Model.update(edit self) {
   now = @now
   for effect in copy @signals {
     acting = @acting(effect)
-    if acting.any(cell => cell.mark is :latched | :latched_after(_)) { @latched.add(effect) }
+    latching = acting.filter(cell => cell.mark is :latched | :latched_after(_))
+    is_new_latch = not latching.is_empty() and @latched.add(effect)
     if not acting.is_empty() and not @open_episodes.has(effect) {
       @open_episodes[effect] = @episodes.size
       @episodes.push(Episode { effect, started: now, ended: none, first_causes: [] })
@@ -150,6 +151,12 @@ pub fn Model.update(edit self) {
       known = @episodes[index].first_causes + acting.map(cell => cell.cause)
       @episodes[index].first_causes = @signals.filter(name => known.has(name))
       @episodes[index].first_votes = @first_votes(@episodes[index], acting)
+    }
+
+    if is_new_latch { @episodes[index].latched = now }
+    if @episodes[index].latched == now {
+      known = @episodes[index].latched_by + latching.map(cell => cell.cause)
+      @episodes[index].latched_by = @signals.filter(name => known.has(name))
     }
   }
 }

@@ -165,6 +165,7 @@ fn with_sorted_causes(episode: Episode) -> Episode {
     ..episode,
     first_causes: episode.first_causes.sorted(),
     first_votes: episode.first_votes.sorted_by(first => first.vote[..]),
+    latched_by: episode.latched_by.sorted(),
   }
 }
 
