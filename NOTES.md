@@ -15,6 +15,7 @@ None.
 9. What's in both the old list and the new one of an amended bypass stays covered without a break.
 10. Once amended, a bypass covers just its new list, and ends at its new end.
 11. In an accepted matrix, every mark that blocks a reset is against an effect that can latch.
+12. A latched effect's episode says when it latched, and names every cause that latched it in that instant, at least one, and no other.
 
 ## Other rules
 - A delayed cause arrives when its delay runs out. So if an immediate and a delayed cause come on together, only the immediate one is first.
@@ -35,6 +36,7 @@ None.
 - Nor does a vote that a bypass turns off for no time at all, as when another member comes on in the same instant, or the bypass is ended or amended in it.
 - An effect that goes off and on in one instant stays in one episode, unless it was reset in between.
 - Episodes are kept for each effect. A first cause is the effect's own cause, so in a chain it's the effect or the vote before it.
+- The causes that latched an effect are listed in the same order as its first causes. One that calls in that instant counts even if another has just set the latch, but after a reset it belongs to the next episode.
 - A matrix is refused if a name is undeclared or declared twice, an intersection is marked twice, or a delay is negative. A delay of zero is immediate, and a latch that's delayed by zero is a plain latch.
 - A matrix is refused for a mark that blocks the reset of an effect that can't latch only if it has no other fault. A latch further up the chain doesn't count.
 - A matrix is refused, naming the vote, if a vote's name is taken, a member is undeclared or repeated, it needs less than one or more than it has, or it's an intersection's effect.

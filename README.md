@@ -1,6 +1,6 @@
 # interlock
 
-A Stet package that evaluates a cause and effect matrix, with votes, delays, latches, timed bypasses and resets. You give it timestamped changes. It tells you which effects are in force, which causes came first, and what has to clear before a reset can succeed. It has no clock and does no input or output, so it can run live or replay a log.
+A Stet package that evaluates a cause and effect matrix, with votes, delays, latches, timed bypasses and resets. You give it timestamped changes. It tells you which effects are in force, which causes came first, which latched an effect, and what has to clear before a reset can succeed. It has no clock and does no input or output, so it can run live or replay a log.
 
 Add it with `stet add PATH/TO/THIS/FOLDER plant/interlock`, and then:
 
@@ -51,6 +51,8 @@ A cause is an input, a vote or another effect. Inputs start clear. Effects and v
 | `:latched` | Turns the effect on until it's reset with all its unbypassed causes clear, whatever their marks. |
 | `:latched_after(d)` | The same, once it has been on for `d` without a break. It blocks a reset even while that delay is running. |
 | `:blocks_reset` | Never trips the effect, but has to be clear for a reset. The effect needs a mark of its own that latches, with or without a delay, or the matrix is refused with `:nothing_to_reset(intersection)`. |
+
+An episode's `latched` is when its effect latched, which may be later than `started`. Its `latched_by` lists the causes marked `:latched` or `:latched_after` that called for the effect in that instant and that episode, and a vote by its name alone. Read them before a reset, since a hold doesn't list a cause that has cleared. They're none and empty in an episode that hasn't latched.
 
 ## Votes
 This trip is "two of three transmitters, for three seconds, latched":
@@ -134,7 +136,7 @@ fn main() {
 | `in_force()`, `is_in_force(effect)`, `bypasses()`, `now()` | The state at the time of the latest call. |
 | `standing(vote)` | Whether a vote is on, the number needed, the members that count and those bypassed. |
 | `holds()`, `hold(effect)` | For effects that are on: the causes that hold them, the inputs and votes behind those, and the latches to reset first. |
-| `episodes()`, `latest_episode(effect)` | When effects came on and went off, with their first causes. |
+| `episodes()`, `latest_episode(effect)` | When effects came on and went off, with their first causes, and when and by what they latched. |
 | `take_ended_episodes()` | Hands over the finished episodes, so that a long run doesn't keep them all. |
 
 - **Time can't go back.** An earlier timestamp fails with `:out_of_order`, whatever else is wrong with the call, so sort a log first. If your clock can jump, pass the start plus the monotonic time since then.
@@ -156,6 +158,7 @@ These hold for every matrix and every series of calls, both after each call and 
 - **Time.** Extra calls of `advance` make no difference. `next_deadline` is the first time at which a delay or a bypass runs out, and waiting changes nothing but the clock before then.
 - **Episodes.** An episode starts at the instant when its effect comes on, and ends when it goes off. If the effect comes back in the same instant, the episode carries on, unless it was reset in between. An effect's episodes never overlap.
 - **First causes.** They're just the causes that called for the effect in the episode's first instant, and there's at least one. For each vote among them, the episode keeps just the members that counted while the vote called for the effect in that instant.
+- **What latched it.** An episode has a `latched` time exactly when its effect latched in it, and that's the instant when it did. `latched_by` has just the causes marked to latch that called for the effect in that instant and that episode, each once. There's at least one if it latched, and none if it didn't.
 - **What must clear.** A hold's `blockers` are just the effect's own causes that hold it. It lists each vote once, and none that's only reached through another vote.
   - **The list is enough.** Turn off the stated number of each vote's members, whichever you choose. Then clear the inputs, make the listed resets in order, and reset the effect. None of those resets is blocked, and the effect goes off. That's proved only if you do it all in the hold's own instant, since the list can grow when a delay or a bypass runs out.
   - **Nothing on it is needless.** If you leave out one input or one reset, or too few of a vote's listed members are ever off together, the effect stays on, unless you start or amend a bypass.
@@ -176,7 +179,7 @@ Stet's sort of the effects and votes isn't proved to be right, or never to panic
 - Which matrices are refused, and that a sound one is accepted (tests/matrices.tests).
 - Which error a refused call gives, apart from being late or amending an unknown bypass, and the name or the time that an error carries.
 - That any member you choose can be turned off, by following its own hold or standing.
-- The order of the names in an answer, and that none is repeated. For `resets_first` and a vote's members both are proved.
+- The order of the names in an answer, and that none is repeated. For `resets_first` and a vote's members both are proved, and for an episode's causes the second is.
 - Speed, which test/large.stet prints but doesn't judge.
 
 Tests also compare every answer with a plain model that visits every tick, on generated matrices and histories whose ticks last from a microsecond to a year.

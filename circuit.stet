@@ -395,6 +395,14 @@ pub spec fn Circuit.is_called_by(self, effect: Size, cause: Size) -> Bool {
   any link in @matrix.columns[effect] { link.cause == cause and @calls_for(effect, link, @now) }
 }
 
+pub spec fn Circuit.sets_latch(self, effect: Size, link: Link, time: Moment) -> Bool {
+  link.mark is :latched | :latched_after(_) and @calls_for(effect, link, time)
+}
+
+pub spec fn Circuit.is_latched_by(self, effect: Size, cause: Size) -> Bool {
+  any link in @matrix.columns[effect] { link.cause == cause and @sets_latch(effect, link, @now) }
+}
+
 // Whether a member counts in a vote that calls for an effect.
 pub spec fn Circuit.is_voted_by(self, effect: Size, member: Cell) -> Bool {
   @matrix.needed_by(member.effect) is not none

@@ -101,6 +101,7 @@ pub data FirstVote { vote: Text, members: List<Text> }
 pub type Panel { circuit: Circuit, journal: Journal }
   claim @circuit.is_settled() and @journal.is_current(@circuit)
   claim @journal.is_up_to(@circuit.now) and @journal.makes_sense()
+  claim @journal.knows_latches(@circuit)
   claim every grant in @circuit.bypasses.grants {
     every cell in grant.cells { cell.cause < cell.effect < @circuit.signals.size }
   }
@@ -464,6 +465,7 @@ pub fn Panel.take_ended_episodes(edit self) -> List<Episode> {
 fn Panel.describe_episode(self, effect: Size, entry: Entry) -> Episode {
   require effect < @circuit.signals.size
   proved require every cause in entry.first_causes { cause < effect }
+  proved require every cause in entry.latched_by { cause < effect }
   claim @tells_of(result, effect, entry)
 
   Episode {
@@ -472,6 +474,8 @@ fn Panel.describe_episode(self, effect: Size, entry: Entry) -> Episode {
     ended: entry.ended,
     first_causes: @names(entry.first_causes.keys().sorted()),
     first_votes: @describe_first_votes(entry),
+    latched: entry.latched,
+    latched_by: @names(entry.latched_by.keys().sorted()),
   }
 }
 
@@ -648,15 +652,18 @@ spec fn Panel.are_named(self, signals: [Size], names: [Text]) -> Bool {
 
 // Whether an episode gives just what an entry of the journal does.
 spec fn Panel.tells_of(self, episode: Episode, effect: Size, entry: Entry) -> Bool {
-  names = @circuit.matrix.names
-  names.get(effect) == episode.effect
+  @circuit.matrix.names.get(effect) == episode.effect
     and episode.started == entry.started
     and episode.ended == entry.ended
-    and episode.first_causes.size == entry.first_causes.size
-    and (every cause, name in names {
-      episode.first_causes.has(name) == entry.first_causes.has(cause)
-    })
+    and @lists_once(episode.first_causes, entry.first_causes)
     and @tells_of_votes(episode.first_votes, entry)
+    and episode.latched == entry.latched
+    and @lists_once(episode.latched_by, entry.latched_by)
+}
+
+spec fn Panel.lists_once(self, listed: [Text], signals: Set<Size>) -> Bool {
+  listed.size == signals.size
+    and every signal, name in @circuit.matrix.names { listed.has(name) == signals.has(signal) }
 }
 
 spec fn Panel.tells_of_votes(self, votes: [FirstVote], entry: Entry) -> Bool {

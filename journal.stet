@@ -1,4 +1,4 @@
-// Each effect's episodes, and the causes that came first in them.
+// Each effect's episodes, with the causes that came first in them and those that latched it.
 
 part proofs/journal
 
@@ -12,6 +12,8 @@ pub data Entry {
   was_reset: Bool = false,
   first_causes: Set<Size> = Set(),
   first_members: Set<Cell> = Set(),  // The members that counted in the votes among those.
+  latched: Moment? = none,           // It can only latch once, since a reset ends the episode.
+  latched_by: Set<Size> = Set(),
 }
 
 // Each signal has a list of entries, oldest first.
@@ -19,7 +21,9 @@ pub type Journal { pub readonly entries: List<List<Entry>> }
   claim every entries in @entries { is_orderly(entries) }
   claim every effect, entries in @entries {
     every entry in entries {
-      every cause in entry.first_causes { cause < effect }
+      (every cause in entry.first_causes { cause < effect })
+        and (every cause in entry.latched_by { cause < effect })
+        and is_latched_by_firsts(entry)
     }
   }
 
@@ -93,12 +97,15 @@ fn Entry.can_continue(self, now: Moment) -> Bool { not @was_reset and not @is_fi
 
 fn note_on(edit entries: List<Entry>, circuit: Circuit, effect: Size) {
   require effect < circuit.signals.size
+  proved require every entry in entries { is_latched_by_firsts(entry) }
+  claim every entry in entries { is_latched_by_firsts(entry) }
   claim is_open(entries) and has_all_ties(entries, circuit, effect)
   claim is_noted_on(old entries, entries, circuit, effect)
-  claim every link in circuit.matrix.columns[effect] {
-    if entries.size > old entries.size and circuit.calls_for(effect, link, circuit.now) {
-      not entries[entries.size - 1].first_causes.is_empty()
-    }
+  claim if is_orderly(old entries)
+      and are_sensible(old entries)
+      and are_up_to(old entries, circuit.now)
+      and has_causes(old entries, circuit, effect) {
+    are_sensible(entries)
   }
 
   claim only_adds_ties(old entries, entries, circuit, effect)
@@ -111,43 +118,70 @@ fn note_on(edit entries: List<Entry>, circuit: Circuit, effect: Size) {
 
   edit entry = entries[entries.size - 1]
   entry.ended = none
-  if entry.started != now { return }
-  add_callers(edit entry.first_causes, edit entry.first_members, circuit, effect)
+  if circuit.signals[effect].is_latched and entry.latched is none { entry.latched = now }
+  if entry.started == now or entry.latched == now { entry.add_callers(circuit, effect) }
 }
 
-fn add_callers(edit causes: Set<Size>, edit members: Set<Cell>, circuit: Circuit, effect: Size) {
-  require effect < circuit.signals.size
-  claim every cause: Size {
-    causes.has(cause) == ((old causes).has(cause) or circuit.is_called_by(effect, cause))
-  }
-
-  claim every member: Cell {
-    members.has(member) == ((old members).has(member) or circuit.is_voted_by(effect, member))
-  }
-
+// Adds the causes that call for an effect, if its episode started or latched in this instant.
+fn Entry.add_callers(edit self, circuit: Circuit, effect: Size) {
+  spec before = old self
   spec column = circuit.matrix.columns[effect]
+
+  require effect < circuit.signals.size
+  proved require is_latched_by_firsts(self)
+  claim has_added_callers(before, self, circuit, effect) and is_latched_by_firsts(self)
+
+  is_first = @started == circuit.now
+  is_latching = @latched == circuit.now
   for done, link in circuit.matrix.columns[effect] {
-    invariant every cause: Size {
-      causes.has(cause)
-        == ((old causes).has(cause) or any index in 0..done {
-          column[index].cause == cause and circuit.calls_for(effect, column[index], circuit.now)
-        })
+    invariant @started == before.started and @ended == before.ended
+    invariant @latched == before.latched and @was_reset == before.was_reset
+    invariant is_latched_by_firsts(self)
+    invariant if not is_latching { identical(@latched_by, before.latched_by) }
+    invariant if not is_first {
+      identical(@first_causes, before.first_causes)
+        and identical(@first_members, before.first_members)
     }
 
-    invariant every member: Cell {
-      members.has(member)
-        == ((old members).has(member)
-          or (circuit.matrix.needed_by(member.effect) is not none
-            and circuit.is_called_by(member.effect, member.cause)
-            and any index in 0..done {
-              column[index].cause == member.effect
-                and circuit.calls_for(effect, column[index], circuit.now)
-            }))
+    invariant if is_latching {
+      every cause: Size {
+        @latched_by.has(cause)
+          == (before.latched_by.has(cause) or any index in 0..done {
+            column[index].cause == cause and circuit.sets_latch(effect, column[index], circuit.now)
+          })
+      }
+    }
+
+    invariant if is_first {
+      every cause: Size {
+        @first_causes.has(cause)
+          == (before.first_causes.has(cause) or any index in 0..done {
+            column[index].cause == cause and circuit.calls_for(effect, column[index], circuit.now)
+          })
+      }
+    }
+
+    invariant if is_first {
+      every member: Cell {
+        @first_members.has(member)
+          == (before.first_members.has(member)
+            or (circuit.matrix.needed_by(member.effect) is not none
+              and circuit.is_called_by(member.effect, member.cause)
+              and any index in 0..done {
+                column[index].cause == member.effect
+                  and circuit.calls_for(effect, column[index], circuit.now)
+              }))
+      }
     }
 
     if not circuit.acts(effect, link) { continue }
-    causes.add(link.cause)
-    if circuit.matrix.is_vote(link.cause) { add_members(edit members, circuit, link.cause) }
+
+    // A cause that has already latched the effect needn't be looked up again as a first cause.
+    latches = is_latching and link.mark is :latched | :latched_after(_)
+    is_known = latches and not @latched_by.add(link.cause)
+    if not is_first { continue }
+    if not is_known { @first_causes.add(link.cause) }
+    if circuit.matrix.is_vote(link.cause) { add_members(edit @first_members, circuit, link.cause) }
   }
 }
 
@@ -182,6 +216,16 @@ pub spec fn Journal.is_current(self, circuit: Circuit) -> Bool {
     }
 }
 
+// An effect is latched just when its open episode says so, and only a reset ends such an episode.
+pub spec fn Journal.knows_latches(self, circuit: Circuit) -> Bool {
+  @entries.size == circuit.signals.size and every effect, entries in @entries {
+    is_latched = circuit.signals[effect].is_latched
+    (if is_latched { is_open_and_latched(entries) }) and every entry in entries {
+      if entry.latched is not none and not entry.was_reset { is_latched and entry.ended is none }
+    }
+  }
+}
+
 // All that happens to the journal after a change to the circuit.
 pub spec fn Journal.has_observed(
   self,
@@ -214,7 +258,8 @@ pub spec fn Journal.has_waited(self, earlier: Journal, start: Circuit, end: Circ
 }
 
 // An effect that comes on during a wait gets an episode that starts at that instant, and its first
-// causes are just those that called for it then, with the members that counted in them.
+// causes are just those that called for it then, with the members that counted in them. One that
+// latches has that written into its episode, whether it's a new one or not.
 spec fn is_written_up(
   before: [Entry],
   after: [Entry],
@@ -223,13 +268,25 @@ spec fn is_written_up(
   effect: Size,
 ) -> Bool {
   signal = end.signals.get(effect) else return false
-  if not start.matrix.is_effect(effect)
-      or not signal.is_on
-      or timeline.was_on(start, effect, start.now) {
-    return identical(after, before)
+  if not start.matrix.is_effect(effect) or not signal.is_on { return identical(after, before) }
+  if timeline.was_on(start, effect, start.now) {
+    if signal.is_latched == start.signals[effect].is_latched { return identical(after, before) }
+    last = before.last() else return false
+    entry = after.last() else return false
+    return is_latch_written_up(entry, start, end, effect)
+      and identical(after, with_last(before, Entry {
+        ..last,
+        latched: entry.latched,
+        latched_by: entry.latched_by,
+      }))
   }
 
   adds_episode(before, after, signal.on_since)
+    and (if signal.is_latched {
+      is_latch_written_up(after[before.size], start, end, effect)
+    } else {
+      after[before.size].latched is none and after[before.size].latched_by.is_empty()
+    })
     and (every cause: Size {
       after[before.size].first_causes.has(cause)
         == timeline.was_called_by(start, end, effect, cause, signal.on_since)
@@ -240,36 +297,58 @@ spec fn is_written_up(
     }
 }
 
-// An operator is never shown an episode with no first cause, one that ends before it starts, or two
-// of one effect that overlap.
-pub spec fn Journal.makes_sense(self) -> Bool {
-  every entries in @entries {
-    every index, entry in entries {
-      not entry.first_causes.is_empty()
-        and entry.started <= (entry.ended else entry.started)
-        and every earlier in 0..index {
-          entries[earlier].ended is some(end) and end <= entry.started
-        }
+// An entry has the first instant at which a cause that's marked to latch called for its effect, and
+// just those that did so then.
+spec fn is_latch_written_up(entry: Entry, start: Circuit, end: Circuit, effect: Size) -> Bool {
+  entry.latched is some(time)
+    and timeline.latches_at(start, end, effect, time)
+    and every cause: Size {
+      entry.latched_by.has(cause) == timeline.was_latched_by(start, end, effect, cause, time)
     }
+}
+
+// An operator is never shown an episode with no first cause, one that ends before it starts, or two
+// of one effect that overlap. Nor is a latch without a cause, or outside its episode.
+pub spec fn Journal.makes_sense(self) -> Bool {
+  every entries in @entries { are_sensible(entries) }
+}
+
+spec fn are_sensible(entries: [Entry]) -> Bool {
+  every index, entry in entries {
+    not entry.first_causes.is_empty()
+      and entry.started <= (entry.ended else entry.started)
+      and entry.latched_by.is_empty() == (entry.latched is none)
+      and (if entry.latched is some(time) { entry.started <= time <= (entry.ended else time) })
+      and every earlier in 0..index { entries[earlier].ended is some(end) and end <= entry.started }
   }
 }
 
-// Each effect that has come on since the journal was written has a cause that calls for it.
+// Each effect that has come on or latched since the journal was written has a cause for that.
 spec fn Journal.can_explain(self, circuit: Circuit) -> Bool {
   @entries.size == circuit.signals.size
     and every effect in circuit.matrix.input_count..@entries.size {
-      if circuit.matrix.is_effect(effect)
-          and circuit.signals[effect].is_on
-          and not is_open(@entries[effect]) {
-        any link in circuit.matrix.columns[effect] { circuit.calls_for(effect, link, circuit.now) }
+      if circuit.matrix.is_effect(effect) and circuit.signals[effect].is_on {
+        has_causes(@entries[effect], circuit, effect)
       }
+    }
+}
+
+spec fn has_causes(entries: [Entry], circuit: Circuit, effect: Size) -> Bool {
+  column = circuit.matrix.columns[effect]
+  (is_open(entries) or any link in column { circuit.calls_for(effect, link, circuit.now) })
+    and if circuit.signals[effect].is_latched and not is_open_and_latched(entries) {
+      any link in column { circuit.sets_latch(effect, link, circuit.now) }
     }
 }
 
 // Nothing is recorded for a later time.
 pub spec fn Journal.is_up_to(self, now: Moment) -> Bool {
-  every entries in @entries {
-    every entry in entries { entry.started <= now and (entry.ended else now) <= now }
+  every entries in @entries { are_up_to(entries, now) }
+}
+
+spec fn are_up_to(entries: [Entry], now: Moment) -> Bool {
+  every entry in entries {
+    entry.started <= now and (entry.ended else now) <= now and (entry.latched else now) <= now
   }
 }
 
@@ -299,33 +378,65 @@ spec fn is_noted_on(before: [Entry], after: [Entry], circuit: Circuit, effect: S
   if before.last() is some(last)
       and not last.was_reset
       and (last.ended else circuit.now) >= circuit.now {
-    identical(after, with_last(before, Entry {
-      ..last,
-      ended: none,
-      first_causes: entry.first_causes,
-      first_members: entry.first_members,
-    }))
-      and if last.started == circuit.now {
-        (every cause: Size {
-          entry.first_causes.has(cause)
-            == (last.first_causes.has(cause) or circuit.is_called_by(effect, cause))
-        })
-          and every member: Cell {
-            entry.first_members.has(member)
-              == (last.first_members.has(member) or circuit.is_voted_by(effect, member))
-          }
-      } else {
-        identical(entry.first_causes, last.first_causes)
-          and identical(entry.first_members, last.first_members)
-      }
+    identical(after, with_last(before, entry))
+      and has_added_callers(
+        Entry { ..last, ended: none, latched: latch_time(last.latched, circuit, effect) },
+        entry,
+        circuit,
+        effect,
+      )
   } else {
     adds_episode(before, after, circuit.now)
-      and (every cause: Size {
-        entry.first_causes.has(cause) == circuit.is_called_by(effect, cause)
+      and has_added_callers(
+        Entry { started: circuit.now, latched: latch_time(none, circuit, effect) },
+        entry,
+        circuit,
+        effect,
+      )
+  }
+}
+
+// An episode keeps the first time at which its effect was latched.
+spec fn latch_time(known: Moment?, circuit: Circuit, effect: Size) -> Moment? {
+  if known is none and circuit.signals[effect].is_latched { circuit.now } else { known }
+}
+
+// An episode gains first causes and members only in the instant when it starts, and causes that
+// latched it only in the instant when it latches. Nothing else changes.
+spec fn has_added_callers(before: Entry, after: Entry, circuit: Circuit, effect: Size) -> Bool {
+  identical(after, Entry {
+    ..before,
+    first_causes: after.first_causes,
+    first_members: after.first_members,
+    latched_by: after.latched_by,
+  })
+    and (if before.started == circuit.now {
+      (every cause: Size {
+        after.first_causes.has(cause)
+          == (before.first_causes.has(cause) or circuit.is_called_by(effect, cause))
       })
-      and every member: Cell {
-        entry.first_members.has(member) == circuit.is_voted_by(effect, member)
+        and every member: Cell {
+          after.first_members.has(member)
+            == (before.first_members.has(member) or circuit.is_voted_by(effect, member))
+        }
+    } else {
+      identical(after.first_causes, before.first_causes)
+        and identical(after.first_members, before.first_members)
+    })
+    and if before.latched == circuit.now {
+      every cause: Size {
+        after.latched_by.has(cause)
+          == (before.latched_by.has(cause) or circuit.is_latched_by(effect, cause))
       }
+    } else {
+      identical(after.latched_by, before.latched_by)
+    }
+}
+
+// What latches an effect in its episode's first instant is also among the first causes.
+spec fn is_latched_by_firsts(entry: Entry) -> Bool {
+  if (entry.latched else entry.started) == entry.started {
+    every cause in entry.latched_by { entry.first_causes.has(cause) }
   }
 }
 
@@ -357,6 +468,10 @@ spec fn is_orderly(entries: [Entry]) -> Bool {
 }
 
 spec fn is_open(entries: [Entry]) -> Bool { entries.last() is some(last) and last.ended is none }
+
+spec fn is_open_and_latched(entries: [Entry]) -> Bool {
+  entries.last() is some(last) and last.ended is none and last.latched is not none
+}
 
 spec fn keeps_open(before: [Entry], after: [Entry]) -> Bool {
   if is_open(before) { identical(after.last(), before.last()) } else { not is_open(after) }

@@ -48,6 +48,35 @@ pub spec fn was_called_by(
   }
 }
 
+// Whether a cause that's marked to latch called for an effect, at some time during a wait.
+pub spec fn was_latched_by(
+  start: Circuit,
+  end: Circuit,
+  effect: Size,
+  cause: Size,
+  time: Moment,
+) -> Bool {
+  start.matrix.columns.get(effect) is some(column) and any link in column {
+    link.cause == cause
+      and link.mark is :latched | :latched_after(_)
+      and called_for(start, end, effect, link, time)
+  }
+}
+
+// Whether any such cause did.
+pub spec fn was_latching(start: Circuit, end: Circuit, effect: Size, time: Moment) -> Bool {
+  start.matrix.columns.get(effect) is some(column) and any link in column {
+    link.mark is :latched | :latched_after(_) and called_for(start, end, effect, link, time)
+  }
+}
+
+// Whether this is the first time in a wait at which one did.
+pub spec fn latches_at(start: Circuit, end: Circuit, effect: Size, time: Moment) -> Bool {
+  start.now < time <= end.now and was_latching(start, end, effect, time) and every earlier: Moment {
+    if start.now <= earlier < time { not was_latching(start, end, effect, earlier) }
+  }
+}
+
 // Whether a member counted in a vote that called for an effect, at some time during a wait.
 pub spec fn was_voted_by(
   start: Circuit,
@@ -70,10 +99,13 @@ pub spec fn was_driven(start: Circuit, end: Circuit, effect: Size, time: Moment)
   }
 }
 
-// Whether every effect that came on during a wait did so at its very end.
+// Whether every effect that came on or latched during a wait did so at its very end.
 pub spec fn is_one_step(start: Circuit, end: Circuit) -> Bool {
   start.now < end.now and has_waited(start, end) and every number, signal in end.signals {
-    if signal.is_on and not start.signals[number].is_on { signal.on_since == end.now }
+    (if signal.is_on and not start.signals[number].is_on { signal.on_since == end.now })
+      and if signal.is_latched and not start.signals[number].is_latched {
+        latches_at(start, end, number, end.now)
+      }
   }
 }
 

@@ -6,6 +6,7 @@ part of journal
 pub proof fn observing_one_step(before: Journal, after: Journal, start: Circuit, end: Circuit) {
   require timeline.is_one_step(start, end)
   require before.is_current(start) and before.is_up_to(start.now)
+  require before.knows_latches(start) and before.makes_sense()
   require after.has_observed(before, end, released: none)
   claim after.has_waited(before, start, end)
 
@@ -49,8 +50,42 @@ pub proof fn waits_join(
       timeline.same_calls(start, middle, end, member.effect)
     }
 
+    if third.entries[effect].last() is some(last) { latches_join(last, start, middle, end, effect) }
     prove is_written_up(entries, second.entries[effect], start, middle, effect)
     prove is_written_up(second.entries[effect], third.entries[effect], middle, end, effect)
+  }
+}
+
+// A latch that's set in either of two waits is set at the same time, and by the same causes, in
+// both as one.
+proof fn latches_join(entry: Entry, start: Circuit, middle: Circuit, end: Circuit, effect: Size) {
+  require timeline.has_waited(start, middle) and timeline.has_waited(middle, end)
+  require effect < start.signals.size
+  claim if is_latch_written_up(entry, start, middle, effect)
+      or (not middle.signals[effect].is_latched
+        and is_latch_written_up(entry, middle, end, effect)) {
+    is_latch_written_up(entry, start, end, effect)
+  }
+
+  timeline.same_calls(start, middle, end, effect)
+  prove every time: Moment {
+    if time <= middle.now {
+      timeline.was_latching(start, end, effect, time)
+        == timeline.was_latching(start, middle, effect, time)
+    }
+  }
+
+  prove every time: Moment {
+    if time >= middle.now {
+      timeline.was_latching(start, end, effect, time)
+        == timeline.was_latching(middle, end, effect, time)
+    }
+  }
+
+  prove every time: Moment {
+    if time <= middle.now and timeline.was_latching(start, middle, effect, time) {
+      middle.signals[effect].is_latched
+    }
   }
 }
 
@@ -74,6 +109,11 @@ pub proof fn waits_agree(
     if at < entries.size {
       prove entries[at].first_causes == other.entries[effect][at].first_causes
       prove entries[at].first_members == other.entries[effect][at].first_members
+    }
+
+    if entries.last() is some(last) and other.entries[effect].last() is some(other_last) {
+      prove last.latched == other_last.latched
+      prove last.latched_by == other_last.latched_by
     }
   }
 }

@@ -21,7 +21,14 @@ fn p(intersections: [(Text, Text)], until: Moment) -> Bypass {
 }
 
 fn shut_by_door(started: Moment) -> Episode {
-  Episode { effect: "shut", started, ended: none, first_causes: ["door"] }
+  Episode {
+    effect: "shut",
+    started,
+    ended: none,
+    first_causes: ["door"],
+    latched: started,
+    latched_by: ["door"],
+  }
 }
 
 test "an extended bypass has no break, and its old end no longer matters" {
@@ -78,6 +85,7 @@ test "a bypass moves from one member to the next with no state in between" {
     ..shut_by_door(at(20)),
     first_causes: ["door", "high"],
     first_votes: [FirstVote { vote: "high", members: ["A", "B"] }],
+    latched_by: ["door", "high"],
   }
 }
 

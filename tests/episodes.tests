@@ -1,8 +1,22 @@
 import interlock { Episode }
 import ./helpers { at, cell, panel_of, permit }
 
-fn episode(effect: Str, started: Int, ended: Int?, first_causes: [Text]) -> Episode {
-  Episode { effect, started: at(started), ended: ended.map(end => at(end)), first_causes }
+// If it latched, it did so as it started.
+fn episode(
+  effect: Str,
+  started: Int,
+  ended: Int?,
+  first_causes: [Text],
+  latched_by: [Text] = [],
+) -> Episode {
+  Episode {
+    effect,
+    started: at(started),
+    ended: ended.map(end => at(end)),
+    first_causes,
+    latched: if latched_by.is_empty() { none } else { at(started) },
+    latched_by,
+  }
 }
 
 test "causes in one instant are all first, in either order, and a later one isn't" {
@@ -11,7 +25,7 @@ test "causes in one instant are all first, in either order, and a later one isn'
   for input in each(["a", "b"], ["b", "a"]) { panel.set(at(1), input, true) }
   panel.set(at(1) + 1us, "c", true)
   panel.set(at(2), "a", false)
-  expect panel.episodes() == [episode("x", 1, none, ["a", "b"])]
+  expect panel.episodes() == [episode("x", 1, none, ["a", "b"], latched_by: ["a", "b"])]
 }
 
 test "a delay, a bypass's end and a chain can all tie" {
@@ -26,7 +40,7 @@ test "a delay, a bypass's end and a chain can all tie" {
   panel.set(at(0), "a", true)
   panel.set(at(1), "b", true)
   panel.set(at(5), "c", true)
-  expect panel.latest_episode("x") == episode("x", 5, none, ["a", "b", "y"])
+  expect panel.latest_episode("x") == episode("x", 5, none, ["a", "b", "y"], latched_by: ["y"])
 }
 
 test "a cause that's bypassed, or still in its delay, isn't first" {
@@ -62,7 +76,10 @@ test "a trip after a reset has its own first cause, even in the same instant" {
   panel.set(at(2), "a", false)
   expect panel.reset(at(3), "x") == :released
   panel.set(at(3), "b", true)
-  expect panel.episodes() == [episode("x", 1, 3, ["a"]), episode("x", 3, none, ["b"])]
+  expect panel.episodes() == [
+    episode("x", 1, 3, ["a"], latched_by: ["a"]),
+    episode("x", 3, none, ["b"], latched_by: ["b"]),
+  ]
 }
 
 test "the latest episode is the last one, whether or not it has ended" {
@@ -84,5 +101,5 @@ test "an episode is handed over once, when it can no longer change" {
   panel.advance(at(3))
   expect panel.take_ended_episodes() == [episode("x", 1, 2, ["a"])]
   expect panel.take_ended_episodes() == []
-  expect panel.episodes() == [episode("y", 1, none, ["a"])]
+  expect panel.episodes() == [episode("y", 1, none, ["a"], latched_by: ["a"])]
 }

@@ -1,7 +1,7 @@
 import interlock { Episode, FirstVote, Panel, Vote }
 import ./helpers { at, cell, high, permit, voted_panel }
 
-// Checks that shut's latest episode is still open, and that one vote was its only first cause.
+// Checks that shut's latest episode is still open, and that one vote alone started and latched it.
 fn expect_trip(panel: Panel, started: Int, vote: Str, members: [Text]) {
   expect panel.latest_episode("shut") == Episode {
     effect: "shut",
@@ -9,6 +9,8 @@ fn expect_trip(panel: Panel, started: Int, vote: Str, members: [Text]) {
     ended: none,
     first_causes: [vote],
     first_votes: [FirstVote { vote, members }],
+    latched: at(started),
+    latched_by: [vote],
   }
 }
 
