@@ -1,0 +1,51 @@
+// Runs series of calls that are easy to make slow, at full size. Each has to give the right answer
+// within 10 seconds.
+import interlock { Episode, Intersection, Panel, Vote }
+
+fn at(seconds: Int) -> Moment { Moment.epoch() + seconds * 1s }
+
+fn numbered(prefix: Str, count: Size) -> List<Text> { List.filled_by(count, n => "{prefix}{n}") }
+
+fn promptly<E>(title: Str, work: fn() fails E) {
+  start = Clock.monotonic()
+  work()
+  taken = Clock.monotonic() - start
+  Console.print("{title}: {taken}")
+  if taken >= 10s { panic("that took too long") }
+}
+
+fn day_of_polls() {
+  inputs = numbered("in", 1000)
+  effects = numbered("out", 200)
+  votes = [Vote { name: "half", members: inputs, needed: 500 }]
+  var cells =
+    effects.map(effect => Intersection { cause: "half", effect, mark: :latched_after(3s) })
+  cells.push(Intersection { cause: "door", effect: "horn", mark: :immediate })
+  var panel = Panel.new(inputs + ["door"], effects + ["horn"], cells, at(0), votes)
+  for input in inputs { panel.set(at(1), input, true) }
+
+  var taken = List<Episode>()
+  for second in 0..86_400 {
+    if second % 60 == 0 {
+      panel.set(at(10 + second), "door", second % 120 == 0)
+    } else {
+      panel.advance(at(10 + second))
+    }
+
+    taken.append(panel.take_ended_episodes())
+  }
+
+  horns = List.filled_by(720, n => Episode {
+    effect: "horn",
+    started: at(10 + 120 * n),
+    ended: at(70 + 120 * n),
+    first_causes: ["door"],
+  })
+
+  if taken != horns { panic("those aren't horn's episodes") }
+  if panel.in_force() != effects { panic("the trip didn't stand") }
+}
+
+fn main() {
+  promptly("a day of taking ended episodes while a wide trip stands", day_of_polls)
+}
