@@ -142,7 +142,13 @@ fn main() {
 - **Time can't go back.** An earlier timestamp fails with `:out_of_order`, whatever else is wrong with the call, so sort a log first. If your clock can jump, pass the start plus the monotonic time since then.
 - **Within one instant,** delays and bypasses run out first, and then your calls apply in order. So a cause that clears just as its delay or its bypass ends still trips.
 - **Nothing is saved.** To keep latches across a restart, log your calls and replay them.
-- **A change scans the matrix.** With 10,000 intersections that takes about 30 µs, as does each deadline that it passes (test/large.stet). A vote's member costs about as much as an intersection. In the instant when a vote trips, that's for each effect that it trips, since each episode keeps the members. Starting or amending a bypass also scans a vote's members for each one that it names, so naming 5,000 of 10,000 takes up to about 0.1 s. `holds()` traces each effect separately, so a chain of 10,000 effects that are all on takes it about a second.
+
+## What calls cost
+The times are from test/large.stet and test/waits.stet.
+- **A change scans the matrix.** With 10,000 intersections that takes about 30 µs, as does each deadline that it passes. A vote's member costs about as much as an intersection. In the instant when a vote trips, that's for each effect that it trips, since each episode keeps the members.
+- **Starting or amending a bypass** also scans a vote's members for each one that it names, so naming 5,000 of 10,000 takes up to about 0.1 s.
+- **An episode costs what it lists,** and a scan of the members of each vote that came first. `take_ended_episodes` pays that only for those that it hands over, and otherwise costs less than a scan. So a day of one call a second, with the ended episodes taken after each, takes about 0.3 s while a vote of 1,000 holds 200 effects.
+- **`holds()` traces each effect separately,** so a chain of 10,000 effects that are all on takes it about a second.
 
 ## What's proved
 These hold for every matrix and every series of calls, both after each call and at every instant between two calls. A cause *calls for* an effect while it's on, its intersection isn't bypassed, and any delay has run out. One marked `:blocks_reset` never does.
@@ -180,6 +186,6 @@ Stet's sort of the effects and votes isn't proved to be right, or never to panic
 - Which error a refused call gives, apart from being late or amending an unknown bypass, and the name or the time that an error carries.
 - That any member you choose can be turned off, by following its own hold or standing.
 - The order of the names in an answer, and that none is repeated. For `resets_first` and a vote's members both are proved, and for an episode's causes the second is.
-- Speed, which test/large.stet prints but doesn't judge.
+- Speed. tests/costs.tests counts the steps of calls on generated wide matrices, and test/waits.stet gives its long series of calls 10 seconds each. test/large.stet prints its times, but doesn't judge them.
 
 Tests also compare every answer with a plain model that visits every tick, on generated matrices and histories whose ticks last from a microsecond to a year.

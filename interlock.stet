@@ -417,13 +417,7 @@ pub fn Panel.episodes(self) -> List<Episode> {
     }
   }
 
-  var episodes = List<Episode>()
-  for effect, entries in @journal.entries {
-    for entry in entries { episodes.push(@describe_episode(effect, entry)) }
-  }
-
-  episodes.sort_by(episode => episode.started)
-  episodes
+  @describe_episodes(@journal.keys().sorted())
 }
 
 // An effect's present episode, or else the last one that the panel has kept.
@@ -457,9 +451,28 @@ pub fn Panel.take_ended_episodes(edit self) -> List<Episode> {
   claim result
     == (old self).episodes().filter(episode => episode.ended is some(end) and end < @now())
 
-  ended = @episodes().filter(episode => episode.ended is some(end) and end < @now())
+  // An episode can have thousands of members, so only those that are handed over are described.
+  finished = @journal.keys().filter(key => @journal.is_finished(key, @now())).sorted()
+  proof journal.picking_before_sorting(@journal.keys(), key => @journal.is_finished(key, @now()))
+  ended = @describe_episodes(finished)
+  proof picking_before_describing(self, @journal.keys().sorted())
   @journal.drop_finished(@now())
   ended
+}
+
+fn Panel.describe_episodes(self, keys: [journal.Key]) -> List<Episode> {
+  proved require every key in keys { @journal.has(key) }
+  claim every key in keys { @describe_key(key) returns _ }
+  claim result == keys.map(key => @describe_key(key))
+
+  keys.map(key => @describe_key(key))
+}
+
+fn Panel.describe_key(self, key: journal.Key) -> Episode {
+  proved require @journal.has(key)
+
+  (_, effect, index) = key
+  @describe_episode(effect, @journal.entries[effect][index])
 }
 
 fn Panel.describe_episode(self, effect: Size, entry: Entry) -> Episode {

@@ -16,6 +16,10 @@ pub data Entry {
   latched_by: Set<Size> = Set(),
 }
 
+// When an entry started, its effect and its place in that effect's list. Episodes are given in the
+// order of their keys.
+pub type Key = (Moment, Size, Size)
+
 // Each signal has a list of entries, oldest first.
 pub type Journal { pub readonly entries: List<List<Entry>> }
   claim every entries in @entries { is_orderly(entries) }
@@ -79,11 +83,31 @@ pub fn Journal.note_reset(edit self, effect: Size) {
   entries[entries.size - 1].was_reset = true
 }
 
+pub fn Journal.keys(self) -> List<Key> {
+  claim result.size == @entries.sum(entries => entries.size)
+  claim every key in result { @has(key) }
+  claim every effect, entries in @entries {
+    every index, entry in entries { result.has((entry.started, effect, index)) }
+  }
+
+  var keys = List<Key>()
+  for effect, entries in @entries {
+    for index, entry in entries { keys.push((entry.started, effect, index)) }
+  }
+
+  keys
+}
+
+pub fn Journal.is_finished(self, key: Key, now: Moment) -> Bool {
+  @entries.get(key.1)?.get(key.2) is some(entry) and entry.is_finished(now)
+}
+
 // Drops the episodes that can no longer change.
 pub fn Journal.drop_finished(edit self, now: Moment) {
   claim @entries.size == old @entries.size
   claim every effect, before in old @entries { keeps_open(before, @entries[effect]) }
   claim @has_dropped_finished(old self, now)
+  claim if (old self).is_up_to(now) { @is_up_to(now) }
   claim if (old self).makes_sense() { @makes_sense() }
 
   for edit entries in @entries { entries.retain(entry => not entry.is_finished(now)) }
@@ -204,6 +228,13 @@ fn note_off(edit entries: List<Entry>, now: Moment) {
 }
 
 // The claims are written in these terms, which are never compiled.
+
+pub spec fn Journal.has(self, key: Key) -> Bool {
+  (started, effect, index) = key
+  effect < @entries.size
+    and index < @entries[effect].size
+    and @entries[effect][index].started == started
+}
 
 // An effect has an open episode just when it's on, and no first cause is missing from a new one.
 pub spec fn Journal.is_current(self, circuit: Circuit) -> Bool {

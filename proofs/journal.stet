@@ -117,3 +117,28 @@ pub proof fn waits_agree(
     }
   }
 }
+
+// Some keys come in the same order whether they're picked out before the sort or after it.
+pub proof fn picking_before_sorting(keys: [Key], is_picked: fn(Key) -> Bool) {
+  claim keys.filter(is_picked).sorted() == keys.sorted().filter(is_picked)
+
+  permutation_filter(keys.sorted(), keys, is_picked)
+  picking_keeps_order(keys.sorted(), is_picked)
+  permutation_sorted(
+    keys.filter(is_picked).sorted(),
+    keys.sorted().filter(is_picked),
+    (a, b) => a < b,
+  )
+}
+
+proof fn picking_keeps_order(keys: [Key], is_picked: fn(Key) -> Bool) {
+  spec picked = keys.filter(is_picked)
+
+  require every later in 0..keys.size {
+    every earlier in 0..later { keys[earlier] <= keys[later] }
+  }
+
+  claim every later in 0..picked.size {
+    every earlier in 0..later { picked[earlier] <= picked[later] }
+  }
+}

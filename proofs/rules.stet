@@ -434,3 +434,23 @@ proof fn sparing_by_name(panel: Panel, bypass: Bypass, grant: Grant, at: Moment)
     }
   }
 }
+
+// The same episodes are ended whether they're picked out by their keys or once they're described.
+proof fn picking_before_describing(panel: Panel, keys: [journal.Key]) {
+  require every key in keys { panel.journal.has(key) }
+  claim if panel.describe_episodes(keys) returns all
+      and panel.describe_episodes(
+        keys.filter(key => panel.journal.is_finished(key, panel.now()))
+      ) returns picked {
+    picked == all.filter(episode => episode.ended is some(end) and end < panel.now())
+  }
+
+  if every key in keys { panel.describe_key(key) returns _ } {
+    prove keys
+        .map(key => panel.describe_key(key))
+        .filter(episode => episode.ended is some(end) and end < panel.now())
+      == keys
+        .filter(key => panel.journal.is_finished(key, panel.now()))
+        .map(key => panel.describe_key(key))
+  }
+}

@@ -314,6 +314,8 @@ test "taking the ended episodes loses none, and repeats none" (seed: u64) {
   run_scenario(seed, (panel, _) => {
     var kept = copy panel, drained = copy panel
     taken = drained.take_ended_episodes()
+    expect taken
+      == panel.episodes().filter(episode => (episode.ended else panel.now()) < panel.now())
     for input in inputs {
       kept.set(panel.now(), input, true)
       drained.set(panel.now(), input, true)
