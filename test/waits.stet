@@ -1,6 +1,6 @@
 // Runs series of calls that are easy to make slow, at full size. Each has to give the right answer
 // within 10 seconds.
-import interlock { Episode, Intersection, Panel, Vote }
+import interlock { Episode, FirstVote, Intersection, Panel, Vote }
 
 fn at(seconds: Int) -> Moment { Moment.epoch() + seconds * 1s }
 
@@ -46,6 +46,28 @@ fn day_of_polls() {
   if panel.in_force() != effects { panic("the trip didn't stand") }
 }
 
+fn members_together() {
+  inputs = numbered("in", 5000)
+  effects = numbered("out", 500)
+  votes = [Vote { name: "some", members: inputs, needed: 50 }]
+  cells = effects.map(effect => Intersection { cause: "some", effect, mark: :latched })
+  var panel = Panel.new(inputs, effects, cells, at(0), votes)
+  for input in inputs { panel.set(at(1), input, true) }
+
+  trips = effects.map(effect => Episode {
+    effect,
+    started: at(1),
+    ended: none,
+    first_causes: ["some"],
+    first_votes: [FirstVote { vote: "some", members: inputs }],
+    latched: at(1),
+    latched_by: ["some"],
+  })
+
+  if panel.episodes() != trips { panic("those aren't the vote's episodes") }
+}
+
 fn main() {
   promptly("a day of taking ended episodes while a wide trip stands", day_of_polls)
+  promptly("5,000 members in one instant, against 500 effects", members_together)
 }
