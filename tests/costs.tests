@@ -2,11 +2,13 @@
 // enough to show a product where there should be a sum. A test counts steps in place of time, so
 // the verdict is the same on every machine.
 
-import interlock { Mark, Panel, Vote }
+import interlock { Bypass, Mark, Panel, Vote }
 import random
 import tasks
 
 import ./helpers { at, cell, permit }
+
+const rounds = 40
 
 // The vote "wide" is against every effect but horn, and door is immediate against horn.
 data Plant { members: List<Text>, needed: Int, effects: List<Text>, panel: Panel }
@@ -14,7 +16,7 @@ data Plant { members: List<Text>, needed: Int, effects: List<Text>, panel: Panel
 fn random_plant(edit rng: random.Rng, marks: [Mark]) -> Plant {
   members = List.filled_by(150 + rng.below(100), n => "in{n}")
   effects = List.filled_by(150 + rng.below(100), n => "out{n}")
-  needed = members.size / 2 + rng.below(members.size / 4)
+  needed = 50 + rng.below(members.size - 50 - rounds)
   cells = effects.map(effect => cell("wide", effect, marks[rng.below(marks.size)]))
     + [cell("door", "horn", :immediate)]
   votes = [Vote { name: "wide", members, needed }]
@@ -22,7 +24,7 @@ fn random_plant(edit rng: random.Rng, marks: [Mark]) -> Plant {
   Plant { members, needed, effects, panel }
 }
 
-const rounds = 40
+fn Plant.intersections(self) -> List<(Text, Text)> { @effects.map(effect => ("wide", effect)) }
 
 // Makes some rounds of calls on a copy of the panel, and fails the test if that takes more than a
 // scan of the matrix for each call.
@@ -59,5 +61,34 @@ test "no call pays for the episodes that it doesn't return" (seed: u64) {
       5 => _ = (panel.in_force(), panel.next_deadline())
       else => panel.bypass(now, permit("permit {round}", "door", "horn", now + 1ms))
     }
+  })
+}
+
+test "a change in the instant of a wide trip costs a scan, however members come and go" (
+  seed: u64,
+) {
+  var rng = random.new(seed)
+  var plant = random_plant(edit rng, [:immediate, :delayed(1s), :latched, :latched_after(3s)])
+  now = at(3)
+  cover = Bypass { name: "all", intersections: plant.intersections(), until: now }
+  plant.panel.bypass(at(0), cover)
+  rng.shuffle(edit plant.members)
+  for member in plant.members[..plant.needed] { plant.panel.set(at(0), member, true) }
+  plant.panel.advance(now)
+  expect plant.panel.in_force() == plant.effects
+
+  // In each round a new member comes on, with something else going on around that.
+  interruption = each(0..4)
+  plant.expect_scans(3, (edit panel, round) => {
+    earlier = plant.members[round]
+    match interruption {
+      0 => {}
+      1 => panel.set(now, earlier, false)
+      2 => panel.bypass(now, permit("brief", earlier, "wide", at(9)))
+      else => panel.bypass(now, Bypass { ..cover, name: "brief", until: at(9) })
+    }
+
+    panel.set(now, plant.members[plant.needed + round], true)
+    if interruption >= 2 { panel.end_bypass(now, "brief") }
   })
 }
