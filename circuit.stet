@@ -3,11 +3,13 @@
 
 part proofs/circuit
 
+import bitset { BitSet }
 import graph
 
 import ./bypasses { Bypasses, Cell, Grant, with_amended }
 import ./holding
 import ./matrix { Link, Matrix }
+import ./seats { Seat }
 import ./timeline
 
 pub data Signal {
@@ -102,6 +104,19 @@ pub fn Circuit.counting(self, vote: Size) -> List<Size> {
   }
 
   @matrix.columns[vote].filter(link => @is_live(vote, link)).map(link => link.cause)
+}
+
+// The same members, by their places in the vote's column.
+pub fn Circuit.counting_places(self, vote: Size) -> BitSet {
+  require vote < @signals.size
+  claim every place: Size { result.has(place) == @counts(Seat { vote, place }) }
+
+  var places = BitSet.new()
+  for place, link in @matrix.columns[vote] {
+    if @is_live(vote, link) { places.add(place) }
+  }
+
+  places
 }
 
 // The members that are bypassed in a vote, whether or not they're on.
@@ -404,10 +419,15 @@ pub spec fn Circuit.is_latched_by(self, effect: Size, cause: Size) -> Bool {
 }
 
 // Whether a member counts in a vote that calls for an effect.
-pub spec fn Circuit.is_voted_by(self, effect: Size, member: Cell) -> Bool {
-  @matrix.needed_by(member.effect) is not none
-    and @is_called_by(effect, member.effect)
-    and @is_called_by(member.effect, member.cause)
+pub spec fn Circuit.is_voted_by(self, effect: Size, member: Seat) -> Bool {
+  @matrix.needed_by(member.vote) is not none
+    and @is_called_by(effect, member.vote)
+    and @counts(member)
+}
+
+pub spec fn Circuit.counts(self, member: Seat) -> Bool {
+  @matrix.columns.get(member.vote)?.get(member.place) is some(link)
+    and @is_unbypassed(member.vote, link, @now)
 }
 
 // An effect needs a cause that calls for it, and a vote needs its number of members.

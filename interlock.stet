@@ -16,6 +16,7 @@ import ./circuit { Circuit }
 import ./holding
 import ./journal { Entry, Journal }
 import ./matrix { Link, Matrix }
+import ./seats { Seat }
 import ./timeline
 
 pub type Mark = matrix.Mark
@@ -513,9 +514,16 @@ fn Panel.describe_first_vote(self, vote: Size, entry: Entry) -> FirstVote {
   require vote < @circuit.signals.size
   claim @tells_of_vote(result, vote, entry)
 
-  members = @circuit.matrix.columns[vote]
-    .filter(link => entry.first_members.has(Cell { cause: link.cause, effect: vote }))
-    .map(link => link.cause)
+  var members = List<Size>()
+  for place, link in @circuit.matrix.columns[vote] {
+    invariant members
+      == range_list(0, place)
+        .filter(done => entry.first_members.has(Seat { vote, place: done }))
+        .map(done => @circuit.matrix.columns[vote][done].cause)
+
+    if entry.first_members.has(Seat { vote, place }) { members.push(link.cause) }
+  }
+
   FirstVote { vote: @circuit.matrix.names[vote], members: @names(members) }
 }
 
@@ -690,9 +698,9 @@ spec fn Panel.tells_of_votes(self, votes: [FirstVote], entry: Entry) -> Bool {
 
 spec fn Panel.tells_of_vote(self, first: FirstVote, vote: Size, entry: Entry) -> Bool {
   column = @circuit.matrix.columns.get(vote) else return false
-  kept = column.filter(link => entry.first_members.has(Cell { cause: link.cause, effect: vote }))
+  kept = range_list(0, column.size).filter(place => entry.first_members.has(Seat { vote, place }))
   @circuit.matrix.names[vote] == first.vote
-    and @are_named(kept.map(link => link.cause), first.members)
+    and @are_named(kept.map(place => column[place].cause), first.members)
 }
 
 spec fn Panel.is_recorded(self, episode: Episode) -> Bool {

@@ -2,8 +2,10 @@
 
 part proofs/journal
 
-import ./bypasses { Cell }
+import bitset { BitSet }
+
 import ./circuit { Circuit }
+import ./seats { Seat, Seats }
 import ./timeline
 
 pub data Entry {
@@ -11,14 +13,18 @@ pub data Entry {
   ended: Moment? = none,
   was_reset: Bool = false,
   first_causes: Set<Size> = Set(),
-  first_members: Set<Cell> = Set(),  // The members that counted in the votes among those.
-  latched: Moment? = none,           // It can only latch once, since a reset ends the episode.
+  first_members: Seats = Seats.new(),  // The members that counted in the votes among those.
+  latched: Moment? = none,             // It can only latch once, since a reset ends the episode.
   latched_by: Set<Size> = Set(),
 }
 
 // When an entry started, its effect and its place in that effect's list. Episodes are given in the
 // order of their keys.
 pub type Key = (Moment, Size, Size)
+
+// The places of the members that count in some votes. A vote may trip many effects at once, and
+// this saves counting it again for each.
+type Ballots = Map<Size, BitSet>
 
 // Each signal has a list of entries, oldest first.
 pub type Journal { pub readonly entries: List<List<Entry>> }
@@ -51,7 +57,9 @@ pub fn Journal.observe(edit self, circuit: Circuit) {
     only_adds_ties(before, @entries[effect], circuit, effect)
   }
 
+  var ballots: Ballots = Map()
   for effect in circuit.matrix.input_count..circuit.signals.size {
+    invariant are_counted(ballots, circuit)
     invariant if (old self).is_up_to(circuit.now) { @is_up_to(circuit.now) }
     invariant every later in effect..@entries.size {
       identical(@entries[later], (old @entries)[later])
@@ -66,7 +74,7 @@ pub fn Journal.observe(edit self, circuit: Circuit) {
     if circuit.matrix.is_vote(effect) { continue }
     prove circuit.matrix.is_effect(effect)
     if circuit.signals[effect].is_on {
-      note_on(edit @entries[effect], circuit, effect)
+      note_on(edit @entries[effect], edit ballots, circuit, effect)
     } else {
       note_off(edit @entries[effect], circuit.now)
     }
@@ -119,9 +127,11 @@ fn Entry.is_finished(self, now: Moment) -> Bool { @ended is some(ended) and ende
 // If one cause clears and another arrives in one instant, that's one episode in either order.
 fn Entry.can_continue(self, now: Moment) -> Bool { not @was_reset and not @is_finished(now) }
 
-fn note_on(edit entries: List<Entry>, circuit: Circuit, effect: Size) {
+fn note_on(edit entries: List<Entry>, edit ballots: Ballots, circuit: Circuit, effect: Size) {
   require effect < circuit.signals.size
   proved require every entry in entries { is_latched_by_firsts(entry) }
+  proved require are_counted(ballots, circuit)
+  claim are_counted(ballots, circuit)
   claim every entry in entries { is_latched_by_firsts(entry) }
   claim is_open(entries) and has_all_ties(entries, circuit, effect)
   claim is_noted_on(old entries, entries, circuit, effect)
@@ -143,16 +153,19 @@ fn note_on(edit entries: List<Entry>, circuit: Circuit, effect: Size) {
   edit entry = entries[entries.size - 1]
   entry.ended = none
   if circuit.signals[effect].is_latched and entry.latched is none { entry.latched = now }
-  if entry.started == now or entry.latched == now { entry.add_callers(circuit, effect) }
+  if entry.started == now or entry.latched == now {
+    entry.add_callers(edit ballots, circuit, effect)
+  }
 }
 
 // Adds the causes that call for an effect, if its episode started or latched in this instant.
-fn Entry.add_callers(edit self, circuit: Circuit, effect: Size) {
+fn Entry.add_callers(edit self, edit ballots: Ballots, circuit: Circuit, effect: Size) {
   spec before = old self
   spec column = circuit.matrix.columns[effect]
 
   require effect < circuit.signals.size
-  proved require is_latched_by_firsts(self)
+  proved require is_latched_by_firsts(self) and are_counted(ballots, circuit)
+  claim are_counted(ballots, circuit)
   claim has_added_callers(before, self, circuit, effect) and is_latched_by_firsts(self)
 
   is_first = @started == circuit.now
@@ -160,7 +173,7 @@ fn Entry.add_callers(edit self, circuit: Circuit, effect: Size) {
   for done, link in circuit.matrix.columns[effect] {
     invariant @started == before.started and @ended == before.ended
     invariant @latched == before.latched and @was_reset == before.was_reset
-    invariant is_latched_by_firsts(self)
+    invariant is_latched_by_firsts(self) and are_counted(ballots, circuit)
     invariant if not is_latching { identical(@latched_by, before.latched_by) }
     invariant if not is_first {
       identical(@first_causes, before.first_causes)
@@ -186,13 +199,13 @@ fn Entry.add_callers(edit self, circuit: Circuit, effect: Size) {
     }
 
     invariant if is_first {
-      every member: Cell {
+      every member: Seat {
         @first_members.has(member)
           == (before.first_members.has(member)
-            or (circuit.matrix.needed_by(member.effect) is not none
-              and circuit.is_called_by(member.effect, member.cause)
+            or (circuit.matrix.needed_by(member.vote) is not none
+              and circuit.counts(member)
               and any index in 0..done {
-                column[index].cause == member.effect
+                column[index].cause == member.vote
                   and circuit.calls_for(effect, column[index], circuit.now)
               }))
       }
@@ -205,20 +218,22 @@ fn Entry.add_callers(edit self, circuit: Circuit, effect: Size) {
     is_known = latches and not @latched_by.add(link.cause)
     if not is_first { continue }
     if not is_known { @first_causes.add(link.cause) }
-    if circuit.matrix.is_vote(link.cause) { add_members(edit @first_members, circuit, link.cause) }
+    if circuit.matrix.is_vote(link.cause) {
+      add_members(edit @first_members, edit ballots, circuit, link.cause)
+    }
   }
 }
 
-fn add_members(edit members: Set<Cell>, circuit: Circuit, vote: Size) {
+fn add_members(edit members: Seats, edit ballots: Ballots, circuit: Circuit, vote: Size) {
   require vote < circuit.signals.size
-  proved require circuit.matrix.needed_by(vote) is not none
-  claim every member: Cell {
+  proved require are_counted(ballots, circuit)
+  claim are_counted(ballots, circuit)
+  claim every member: Seat {
     members.has(member)
-      == ((old members).has(member)
-        or (member.effect == vote and circuit.is_called_by(vote, member.cause)))
+      == ((old members).has(member) or (member.vote == vote and circuit.counts(member)))
   }
 
-  for member in circuit.counting(vote) { members.add(Cell { cause: member, effect: vote }) }
+  members.add_all(vote, ballots.get_or_insert_by(vote, () => circuit.counting_places(vote)))
 }
 
 fn note_off(edit entries: List<Entry>, now: Moment) {
@@ -322,7 +337,7 @@ spec fn is_written_up(
       after[before.size].first_causes.has(cause)
         == timeline.was_called_by(start, end, effect, cause, signal.on_since)
     })
-    and every member: Cell {
+    and every member: Seat {
       after[before.size].first_members.has(member)
         == timeline.was_voted_by(start, end, effect, member, signal.on_since)
     }
@@ -446,7 +461,7 @@ spec fn has_added_callers(before: Entry, after: Entry, circuit: Circuit, effect:
         after.first_causes.has(cause)
           == (before.first_causes.has(cause) or circuit.is_called_by(effect, cause))
       })
-        and every member: Cell {
+        and every member: Seat {
           after.first_members.has(member)
             == (before.first_members.has(member) or circuit.is_voted_by(effect, member))
         }
@@ -468,6 +483,12 @@ spec fn has_added_callers(before: Entry, after: Entry, circuit: Circuit, effect:
 spec fn is_latched_by_firsts(entry: Entry) -> Bool {
   if (entry.latched else entry.started) == entry.started {
     every cause in entry.latched_by { entry.first_causes.has(cause) }
+  }
+}
+
+spec fn are_counted(ballots: Ballots, circuit: Circuit) -> Bool {
+  every vote, places in ballots {
+    every place: Size { places.has(place) == circuit.counts(Seat { vote, place }) }
   }
 }
 

@@ -10,6 +10,7 @@ part proofs/timeline
 import ./bypasses { Cell, Grant }
 import ./circuit { Circuit }
 import ./matrix { Link }
+import ./seats { Seat }
 
 // Whether a signal was on at some time during the wait that led to `end`.
 pub spec fn was_on(end: Circuit, number: Size, time: Moment) -> Bool {
@@ -82,12 +83,13 @@ pub spec fn was_voted_by(
   start: Circuit,
   end: Circuit,
   effect: Size,
-  member: Cell,
+  member: Seat,
   time: Moment,
 ) -> Bool {
-  start.matrix.needed_by(member.effect) is not none
-    and was_called_by(start, end, effect, member.effect, time)
-    and was_called_by(start, end, member.effect, member.cause, time)
+  start.matrix.needed_by(member.vote) is not none
+    and was_called_by(start, end, effect, member.vote, time)
+    and start.matrix.columns[member.vote].get(member.place) is some(link)
+    and called_for(start, end, member.vote, link, time)
 }
 
 // Whether a cause called for an effect, or enough members counted in a vote.

@@ -37,8 +37,8 @@ pub proof fn waits_join(
   } by {
     timeline.same_calls(start, middle, end, effect)
     time = end.signals[effect].on_since
-    prove every member: Cell {
-      if start.matrix.needed_by(member.effect) is not none {
+    prove every member: Seat {
+      if start.matrix.needed_by(member.vote) is not none {
         timeline.was_voted_by(start, end, effect, member, time)
           == if time <= middle.now {
             timeline.was_voted_by(start, middle, effect, member, time)
@@ -47,7 +47,7 @@ pub proof fn waits_join(
           }
       }
     } by {
-      timeline.same_calls(start, middle, end, member.effect)
+      timeline.same_calls(start, middle, end, member.vote)
     }
 
     if third.entries[effect].last() is some(last) { latches_join(last, start, middle, end, effect) }
