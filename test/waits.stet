@@ -1,6 +1,6 @@
 // Runs series of calls that are easy to make slow, at full size. Each has to give the right answer
 // within 10 seconds.
-import interlock { Episode, FirstVote, Intersection, Panel, Vote }
+import interlock { Bypass, Episode, FirstVote, Intersection, Panel, Vote }
 
 fn at(seconds: Int) -> Moment { Moment.epoch() + seconds * 1s }
 
@@ -67,7 +67,39 @@ fn members_together() {
   if panel.episodes() != trips { panic("those aren't the vote's episodes") }
 }
 
+// One permit starts each second, and covers all of freeze's intersections for 2,000 seconds.
+fn frozen_under_permits() -> Panel {
+  effects = numbered("out", 10_000)
+  cells = effects.map(effect => Intersection { cause: "freeze", effect, mark: :immediate })
+  intersections: List<(Text, Text)> = effects.map(effect => ("freeze", effect))
+  var panel = Panel.new(["freeze"], effects, cells, at(0))
+  panel.set(at(0), "freeze", true)
+  var permit = Bypass { name: "", intersections, until: at(0) }
+  for second in 0..2000 {
+    permit.name = "permit {second}"
+    permit.until = at(second + 2000)
+    panel.bypass(at(second), permit)
+  }
+
+  panel
+}
+
+fn past_the_permits(edit panel: Panel) {
+  panel.advance(at(6000))
+  effects = panel.in_force()
+  if effects.size != 10_000 or not panel.bypasses().is_empty() { panic("a permit didn't end") }
+  for effect in effects {
+    trip = Episode { effect, started: at(3999), ended: none, first_causes: ["freeze"] }
+    if panel.latest_episode(effect) != trip { panic("the cover didn't end with the last permit") }
+  }
+}
+
 fn main() {
   promptly("a day of taking ended episodes while a wide trip stands", day_of_polls)
   promptly("5,000 members in one instant, against 500 effects", members_together)
+  var frozen = frozen_under_permits()
+  promptly(
+    "one advance past 2,000 bypasses of 10,000 intersections",
+    () => past_the_permits(edit frozen),
+  )
 }
