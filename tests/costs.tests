@@ -92,3 +92,38 @@ test "a change in the instant of a wide trip costs a scan, however members come 
     if interruption >= 2 { panel.end_bypass(now, "brief") }
   })
 }
+
+test "no call pays for the bypasses that it leaves alone" (seed: u64) {
+  var rng = random.new(seed)
+  var plant = random_plant(edit rng, [:immediate, :delayed(1s), :latched, :latched_after(3s)])
+  for member in plant.members[..plant.needed] { plant.panel.set(at(0), member, true) }
+
+  // A list may name a pair many times, which is a cheap way to have a great many in force.
+  pairs = plant.intersections().filter(_ => rng.below(4) > 0)
+  standing = List.filled(60, pairs).join([])
+  for number in 0..20 {
+    plant.panel.bypass(at(0), Bypass {
+      name: "long {number}",
+      intersections: standing,
+      until: at(999),
+    })
+  }
+
+  for round in 0..rounds {
+    plant.panel.bypass(at(0), Bypass {
+      name: "{round}",
+      intersections: pairs,
+      until: at(10 + round),
+    })
+  }
+
+  call = each(0..4)
+  member = (plant.members[rng.below(plant.members.size)], "wide")
+  intersections = if each(false, true) { pairs + [member] } else { pairs }
+  plant.expect_scans(1, (edit panel, round) => match call {
+    0 => panel.advance(at(10 + round))
+    1 => panel.end_bypass(at(1), "{round}")
+    2 => panel.amend_bypass(at(1), Bypass { name: "{round}", intersections, until: at(99) })
+    else => panel.bypass(at(1), Bypass { name: "new {round}", intersections, until: at(99) })
+  })
+}
