@@ -5,17 +5,20 @@ pub data Cell { cause: Size, effect: Size }
 
 pub data Grant { name: Text, cells: List<Cell>, until: Moment }
 
-pub type Bypasses { pub readonly grants: List<Grant>, covered: Set<Cell> }
+// Several grants may cover a cell. The index counts them, so that one can end or change without a
+// look at what the others name.
+pub type Bypasses { pub readonly grants: List<Grant>, cover: Cover }
+  claim every cell: Cell { @cover.times(cell) == times_named(@grants, cell) }
   claim every cell: Cell {
-    @covered.has(cell) == @grants.any(grant => grant.cells.has(cell))
+    @cover.has(cell) == @grants.any(grant => grant.cells.has(cell))
   }
 
-pub fn Bypasses.new() -> Bypasses { Bypasses { grants: [], covered: Set() } }
+pub fn Bypasses.new() -> Bypasses { Bypasses { grants: [], cover: Cover { counts: Map() } } }
 
-pub fn Bypasses.covers(self, cell: Cell) -> Bool { @covered.has(cell) }
+pub fn Bypasses.covers(self, cell: Cell) -> Bool { @cover.has(cell) }
 
 pub fn Bypasses.add(edit self, take grant: Grant) {
-  @covered.extend(grant.cells)
+  @cover.add(grant.cells)
   @grants.push(grant)
 }
 
@@ -23,39 +26,102 @@ pub fn Bypasses.add(edit self, take grant: Grant) {
 pub fn Bypasses.amend(edit self, amended: Grant) {
   claim @grants == with_amended(old @grants, amended)
 
-  for edit grant in @grants {
-    if grant.name == amended.name { grant = amended }
-  }
+  for place in 0..@grants.size {
+    invariant every cell: Cell { @cover.times(cell) == times_named(@grants, cell) }
 
-  @covered = cells_of(@grants)
+    if @grants[place].name != amended.name { continue }
+    @cover.add(amended.cells)
+    @cover.remove(@grants[place].cells)
+    @grants[place] = amended
+  }
 }
 
 pub fn Bypasses.cancel(edit self, name: Str) {
   claim @grants == (old @grants).filter(grant => grant.name != name)
 
-  if @grants.all(grant => grant.name != name) { return }
+  @cover.keep_only(@grants, grant => grant.name != name)
   @grants.retain(grant => grant.name != name)
-  @covered = cells_of(@grants)
 }
 
 pub fn Bypasses.expire(edit self, now: Moment) {
-  if @grants.all(grant => now < grant.until) { return }
+  claim @grants == (old @grants).filter(grant => now < grant.until)
+
+  @cover.keep_only(@grants, grant => now < grant.until)
   @grants.retain(grant => now < grant.until)
-  @covered = cells_of(@grants)
 }
 
-// The index is rebuilt when a bypass ends or changes, since another may cover the same cells.
-fn cells_of(grants: [Grant]) -> Set<Cell> {
+// What would be covered at a later time, with this grant in the place of any that has its name.
+pub fn Bypasses.cover_with(self, planned: Grant, at: Moment) -> Cover {
   claim every cell: Cell {
-    result.has(cell) == grants.any(grant => grant.cells.has(cell))
+    result.has(cell)
+      == (planned.cells.has(cell)
+        or @grants.any(
+          grant => at < grant.until and grant.name != planned.name and grant.cells.has(cell)
+        ))
   }
 
-  var cells = Set<Cell>()
-  for grant in grants { cells.extend(grant.cells) }
-  cells
+  var cover = copy @cover
+  cover.keep_only(@grants, grant => at < grant.until and grant.name != planned.name)
+  cover.add(planned.cells)
+  cover
 }
 
-// The claims are written in this term, which is never compiled.
+// How many times some grants name each cell that they cover.
+pub type Cover { counts: Map<Cell, Int> }
+  claim every _, count in @counts { count > 0 }
+
+pub fn Cover.has(self, cell: Cell) -> Bool { @counts.has(cell) }
+
+fn Cover.add(edit self, cells: [Cell]) {
+  claim every cell: Cell {
+    @times(cell) == (old self).times(cell) + cells.count_of(cell)
+  }
+
+  for cell in cells { @counts.get_or_insert(cell, 0) += 1 }
+}
+
+fn Cover.remove(edit self, cells: [Cell]) {
+  proved require every cell: Cell { @times(cell) >= cells.count_of(cell) }
+  claim every cell: Cell {
+    @times(cell) == (old self).times(cell) - cells.count_of(cell)
+  }
+
+  for done, cell in cells {
+    invariant every other: Cell {
+      @times(other) == (old self).times(other) - cells[..done].count_of(other)
+    }
+
+    edit count = @counts[cell]
+    count -= 1
+    if count == 0 { @counts.swap_remove(cell) }
+  }
+}
+
+// Takes the grants that aren't kept out of their cover.
+fn Cover.keep_only(edit self, grants: [Grant], is_kept: pure fn(Grant) -> Bool) {
+  proved require every cell: Cell { @times(cell) == times_named(grants, cell) }
+  claim every cell: Cell { @times(cell) == times_named(grants.filter(is_kept), cell) }
+
+  for done, grant in grants {
+    invariant every cell: Cell {
+      @times(cell)
+        == times_named(grants[..done].filter(is_kept), cell) + times_named(grants[done..], cell)
+    }
+
+    if not is_kept(grant) { @remove(grant.cells) }
+  }
+}
+
+// The claims are written in these terms, which are never compiled.
+
 pub spec fn with_amended(grants: [Grant], amended: Grant) -> [Grant] {
   grants.map(grant => if grant.name == amended.name { amended } else { grant })
+}
+
+spec fn Cover.times(self, cell: Cell) -> Int { @counts.get(cell) else 0 }
+
+spec fn times_named(grants: [Grant], cell: Cell) -> Int {
+  claim result >= 0 and (result > 0) == grants.any(grant => grant.cells.has(cell))
+
+  grants.sum(grant => grant.cells.count_of(cell))
 }

@@ -272,20 +272,16 @@ pub fn Circuit.vote_left_short(self, grant: Grant, at: Moment) -> Size? {
 
   if votes.is_empty() { return none }
 
-  var planned = copy @bypasses
-  planned.expire(at)
-  planned.cancel(grant.name)
-  planned.add(grant)
-  prove planned.grants == grants
+  planned = @bypasses.cover_with(grant, at)
   for vote in votes {
     invariant every done in votes {
       if not _rest.has(done) { leaves_enough_in(@matrix, grants, done) }
     }
 
     members = @matrix.columns[vote]
-    left = members.count(link => not planned.covers(Cell { cause: link.cause, effect: vote }))
+    left = members.count(link => not planned.has(Cell { cause: link.cause, effect: vote }))
     prove every link in members {
-      planned.covers(Cell { cause: link.cause, effect: vote }) == is_named(grants, vote, link)
+      planned.has(Cell { cause: link.cause, effect: vote }) == is_named(grants, vote, link)
     }
 
     prove left == members.count(link => not is_named(grants, vote, link))

@@ -117,13 +117,16 @@ test "no call pays for the bypasses that it leaves alone" (seed: u64) {
     })
   }
 
-  call = each(0..4)
   member = (plant.members[rng.below(plant.members.size)], "wide")
-  intersections = if each(false, true) { pairs + [member] } else { pairs }
-  plant.expect_scans(1, (edit panel, round) => match call {
-    0 => panel.advance(at(10 + round))
-    1 => panel.end_bypass(at(1), "{round}")
-    2 => panel.amend_bypass(at(1), Bypass { name: "{round}", intersections, until: at(99) })
-    else => panel.bypass(at(1), Bypass { name: "new {round}", intersections, until: at(99) })
-  })
+  plant.expect_scans(1, (edit panel, round) => panel.advance(at(10 + round)))
+  plant.expect_scans(1, (edit panel, round) => panel.end_bypass(at(1), "{round}"))
+  for intersections in [pairs, pairs + [member]] {
+    plant.expect_scans(1, (edit panel, round) => {
+      panel.amend_bypass(at(1), Bypass { name: "{round}", intersections, until: at(99) })
+    })
+
+    plant.expect_scans(1, (edit panel, round) => {
+      panel.bypass(at(1), Bypass { name: "new {round}", intersections, until: at(99) })
+    })
+  }
 }
