@@ -209,10 +209,12 @@ fn Circuit.delay_end(self, link: Link) -> Moment? {
   Moment.checked_from_micros(cause.on_since.micros() + delay.micros())
 }
 
-// Moves the clock to the target, or to the next deadline if that comes first.
-pub fn Circuit.step_toward(edit self, target: Moment) {
+// Moves the clock to the target, or to the next deadline if that comes first. Says whether anything
+// fell due.
+pub fn Circuit.step_toward(edit self, target: Moment) -> Bool {
   require target > @now
   claim old @now < @now <= target
+  claim if not result { @signals == old @signals }
 
   claim if (old self).is_settled() { timeline.is_one_step(old self, self) } by {
     timeline.one_step_waits(old self, self)
@@ -233,8 +235,10 @@ pub fn Circuit.step_toward(edit self, target: Moment) {
     @bypasses.expire(due)
     proof fewer_bypasses_leave_more(@matrix, @bypasses.grants, old @bypasses.grants)
     @settle(from: @matrix.input_count)
+    true
   } else {
     @now = target
+    false
   }
 }
 

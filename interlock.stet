@@ -168,9 +168,11 @@ pub fn Panel.advance(edit self, to: Moment) fails PanelError {
     decreases to.micros() - @circuit.now.micros()
 
     spec before = self
-    @circuit.step_toward(to)
-    @journal.observe(@circuit)
-    proof journal.observing_one_step(before.journal, @journal, before.circuit, @circuit)
+    if @circuit.step_toward(to) {
+      @journal.observe(@circuit)
+      proof journal.observing_one_step(before.journal, @journal, before.circuit, @circuit)
+    }
+
     proof waits_join(old self, before, self)
   }
 }
