@@ -488,10 +488,10 @@ fn Panel.describe_episode(self, effect: Size, entry: Entry) -> Episode {
     effect: @circuit.matrix.names[effect],
     started: entry.started,
     ended: entry.ended,
-    first_causes: @names(entry.first_causes.keys().sorted()),
+    first_causes: @sorted_names(entry.first_causes),
     first_votes: @describe_first_votes(entry),
     latched: entry.latched,
-    latched_by: @names(entry.latched_by.keys().sorted()),
+    latched_by: @sorted_names(entry.latched_by),
   }
 }
 
@@ -503,10 +503,6 @@ fn Panel.describe_first_votes(self, entry: Entry) -> List<FirstVote> {
   described = votes.map(vote => @describe_first_vote(vote, entry))
   prove every vote in 0..@circuit.signals.size {
     votes.has(vote) == (entry.first_causes.has(vote) and @circuit.matrix.needs[vote] is not none)
-  }
-
-  prove every vote, name in @circuit.matrix.names {
-    described.any(first => first.vote == name) == votes.has(vote)
   }
 
   described
@@ -634,6 +630,13 @@ fn Panel.names(self, signals: [Size]) -> List<Text> {
   claim @are_named(signals, result)
 
   signals.map(signal => @circuit.matrix.names[signal])
+}
+
+fn Panel.sorted_names(self, signals: Set<Size>) -> List<Text> {
+  proved require every signal in signals { signal < @circuit.signals.size }
+  claim @lists_once(result, signals)
+
+  @names(signals.keys().sorted())
 }
 
 // The panel at a later time, if no call comes first. Only claims use it.

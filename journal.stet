@@ -91,6 +91,7 @@ pub fn Journal.note_reset(edit self, effect: Size) {
   entries[entries.size - 1].was_reset = true
 }
 
+// The key of every entry, by effect.
 pub fn Journal.keys(self) -> List<Key> {
   claim result.size == @entries.sum(entries => entries.size)
   claim every key in result { @has(key) }
@@ -155,6 +156,16 @@ fn note_on(edit entries: List<Entry>, edit ballots: Ballots, circuit: Circuit, e
   if circuit.signals[effect].is_latched and entry.latched is none { entry.latched = now }
   if entry.started == now or entry.latched == now {
     entry.add_callers(edit ballots, circuit, effect)
+  }
+
+  // Any one cause is enough to show that neither list is empty.
+  prove every link in circuit.matrix.columns[effect] {
+    (if entry.started == now and circuit.calls_for(effect, link, now) {
+      entry.first_causes.has(link.cause)
+    })
+      and if entry.latched == now and circuit.sets_latch(effect, link, now) {
+        entry.latched_by.has(link.cause)
+      }
   }
 }
 

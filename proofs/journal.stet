@@ -122,6 +122,7 @@ pub proof fn waits_agree(
 pub proof fn picking_before_sorting(keys: [Key], is_picked: fn(Key) -> Bool) {
   claim keys.filter(is_picked).sorted() == keys.sorted().filter(is_picked)
 
+  // Both lists have the same keys, and both are in order.
   permutation_filter(keys.sorted(), keys, is_picked)
   picking_keeps_order(keys.sorted(), is_picked)
   permutation_sorted(

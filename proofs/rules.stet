@@ -327,11 +327,6 @@ proof fn amended_list_is_covered(panel: Panel, before: [Grant], bypass: Bypass) 
       if panel.is_listed(cell, bypass) { grant.cells.has(cell) }
     }
   }
-
-  if before.find_where(grant => grant.name == bypass.name) is some(place) {
-    grant = panel.circuit.bypasses.grants[place]
-    prove panel.is_granted(grant, bypass)
-  }
 }
 
 // An amendment that drops nothing, such as a plain extension, turns on no effect and no vote, and
