@@ -149,7 +149,7 @@ The times are from test/large.stet and test/waits.stet.
 - **In the instant when a vote trips,** a change also adds its members to each new episode, 64 at a time, in whatever order they come and go. Turning on 5,000 members in one instant against 500 effects takes about 0.4 s in all, with reading the episodes.
 - **A bypass costs what it names,** as it starts, changes or ends. Another that's in force adds about as much to a scan as an intersection does, however much it names. With 10,000 intersections all bypassed, the end of one such bypass takes about 200 µs, so one `advance` past 2,000 of them takes about 0.4 s.
 - **Starting or amending a bypass** also scans a vote's members, or an effect's causes, for each one that it names. So naming 5,000 of one vote's 10,000 takes up to about 0.1 s.
-- **An episode costs what it lists,** and a scan of the members of each vote that came first. `take_ended_episodes` pays that only for those that it hands over, and otherwise costs less than a scan. So a day of one call a second, with the ended episodes taken after each, takes about 0.3 s while a vote of 1,000 holds 200 effects.
+- **An episode costs what it lists,** and a scan of the members of each vote that came first. `take_ended_episodes` pays that only for those that it hands over, and otherwise costs a scan at most. So a day of one call a second, with the ended episodes taken after each, takes about 0.4 s while a vote of 1,000 holds 200 effects.
 - **`holds()` traces each effect separately,** so a chain of 10,000 effects that are all on takes it about a second.
 
 ## What's proved
@@ -176,7 +176,7 @@ These hold for every matrix and every series of calls, both after each call and 
   - It fails with `:out_of_order` exactly when it's late. Otherwise an amendment fails with `:unknown_bypass` exactly when no bypass of that name is in force at its time.
 - **Panics.** No index in this package can be out of range, and none of its `require`s can fail.
 
-These rules are about calls that return, and it isn't proved that every call does. Only `Panel.new` calls `panic`, in the checks below, but the proofs don't rule out a panic in Stet's libraries, or running out of memory. Holds are traced by Stet's `graph.reachable`, whose claims are taken as given, and which isn't proved to end.
+These rules are about calls that return, and it isn't proved that every call does. Only `Panel.new` calls `panic`, in the checks below, but the proofs don't rule out a panic in Stet's libraries, running out of memory, or 2^63 namings of one intersection by the bypasses in force. An episode's members are kept in Stet's `bitset`, whose claims are taken as given. Holds are traced by Stet's `graph.reachable`, whose claims are too, and which isn't proved to end.
 
 The claims are in interlock.stet, and those about a series of calls are in proofs/rules.stet.
 
