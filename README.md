@@ -144,8 +144,8 @@ fn main() {
 - **Nothing is saved.** To keep latches across a restart, log your calls and replay them.
 
 ## What calls cost
-The times are from test/large.stet and test/waits.stet.
-- **A change scans the matrix.** With 10,000 intersections that takes about 30 µs, as does each deadline that it passes. A vote's member costs about as much as an intersection.
+test/large.stet and test/waits.stet time most of these.
+- **A change scans the matrix.** With 10,000 intersections against 500 effects that takes about 30 µs, or about 120 µs against 10,000 effects that are all on. So does each deadline that it passes. A vote's member costs about as much as an intersection.
 - **In the instant when a vote trips,** a change also adds its members to each new episode, 64 at a time, in whatever order they come and go. Turning on 5,000 members in one instant against 500 effects takes about 0.4 s in all, with reading the episodes.
 - **A bypass costs what it names,** as it starts, changes or ends. Another that's in force adds about as much to a scan as an intersection does, however much it names. With 10,000 intersections all bypassed, the end of one such bypass takes about 200 µs, so one `advance` past 2,000 of them takes about 0.4 s.
 - **Starting or amending a bypass** also scans a vote's members, or an effect's causes, for each one that it names. So naming 5,000 of one vote's 10,000 takes up to about 0.1 s.
