@@ -578,7 +578,7 @@ fn Panel.describe_hold(self, effect: Size) -> Hold {
   }
 
   prove @explains_votes(votes_to_clear, effect)
-  Hold {
+  hold = Hold {
     effect: @circuit.matrix.names[effect],
     is_latched: @circuit.signals[effect].is_latched,
     blockers: @names(@circuit.blockers(effect)),
@@ -586,6 +586,27 @@ fn Panel.describe_hold(self, effect: Size) -> Hold {
     resets_first: @names(upstream.filter(signal => @circuit.signals[signal].is_latched)),
     votes_to_clear,
   }
+
+  // Each list is proved on its own, since all three at once is too long a search.
+  spec matrix = @circuit.matrix
+  prove every name: Text {
+    hold.blockers.has(name) == holding.blocks(@circuit, matrix.number_of(name), effect)
+  }
+
+  // The inputs among the signals that are upstream.
+  prove every name: Text {
+    hold.inputs_to_clear.has(name)
+      == (upstream.has(matrix.number_of(name)) and matrix.number_of(name) < matrix.input_count)
+  }
+
+  // And the latches among them.
+  prove every name: Text {
+    hold.resets_first.has(name)
+      == (upstream.has(matrix.number_of(name))
+        and @circuit.signals[matrix.number_of(name)].is_latched)
+  }
+
+  hold
 }
 
 fn Panel.describe_vote_to_clear(self, vote: Size) -> VoteToClear {
@@ -628,6 +649,9 @@ fn Panel.find_cell(self, cause_name: Str, effect_name: Str) -> Cell {
 fn Panel.names(self, signals: [Size]) -> List<Text> {
   proved require every signal in signals { signal < @circuit.signals.size }
   claim @are_named(signals, result)
+  claim every name: Text {
+    result.has(name) == signals.has(@circuit.matrix.number_of(name))
+  }
 
   signals.map(signal => @circuit.matrix.names[signal])
 }
