@@ -1,5 +1,5 @@
-import interlock { Bypass, Episode, FirstVote, Panel, Standing }
-import ./helpers { at, cell, high, permit }
+import interlock { Bypass, Panel, Standing }
+import ./helpers { at, cell, episode, first_vote, high, permit }
 
 // At 1, the bypass p starts to cover door against shut, and anything else that's given, until 10.
 // Door comes on at 2.
@@ -20,17 +20,6 @@ fn p(intersections: [(Text, Text)], until: Moment) -> Bypass {
   Bypass { name: "p", intersections, until }
 }
 
-fn shut_by_door(started: Moment) -> Episode {
-  Episode {
-    effect: "shut",
-    started,
-    ended: none,
-    first_causes: ["door"],
-    latched: started,
-    latched_by: ["door"],
-  }
-}
-
 test "an extended bypass has no break, and its old end no longer matters" {
   var panel = door_open_under_p()
   panel.amend_bypass(at(5), p([("door", "shut")], until: at(20)))
@@ -38,7 +27,8 @@ test "an extended bypass has no break, and its old end no longer matters" {
   panel.advance(at(19))
   expect panel.in_force() == ["horn"]
   panel.advance(at(30))
-  expect panel.episodes().filter(episode => episode.effect == "shut") == [shut_by_door(at(20))]
+  expect panel.episodes().filter(each => each.effect == "shut")
+    == [episode("shut", 20, none, ["door"], latched_by: ["door"])]
 }
 
 test "a shortened bypass keeps its place, and ends at its new end" {
@@ -48,14 +38,14 @@ test "a shortened bypass keeps its place, and ends at its new end" {
   panel.amend_bypass(at(5), p([("door", "shut")], until: at(7)))
   expect panel.bypasses() == [p([("door", "shut")], until: at(7)), q]
   panel.advance(at(9))
-  expect panel.latest_episode("shut") == shut_by_door(at(7))
+  expect panel.latest_episode("shut") == episode("shut", 7, none, ["door"], latched_by: ["door"])
 }
 
 test "an amendment adds and drops at once, and releases no latch" {
   var panel = door_open_under_p()
   panel.amend_bypass(at(5), p([("door", "horn")], until: at(10)))
   expect panel.latest_episode("horn")?.ended == at(5)
-  expect panel.latest_episode("shut") == shut_by_door(at(5))
+  expect panel.latest_episode("shut") == episode("shut", 5, none, ["door"], latched_by: ["door"])
   expect panel.reset(at(6), "shut") is :blocked(_)
   panel.amend_bypass(at(7), p([("door", "shut"), ("door", "horn")], until: at(10)))
   expect panel.in_force() == ["shut"]
@@ -69,7 +59,7 @@ test "what an amendment drops stays covered by another bypass" {
   panel.amend_bypass(at(5), p([("door", "horn")], until: at(20)))
   expect panel.in_force() == []
   panel.advance(at(9))
-  expect panel.latest_episode("shut") == shut_by_door(at(8))
+  expect panel.latest_episode("shut") == episode("shut", 8, none, ["door"], latched_by: ["door"])
 }
 
 test "a bypass moves from one member to the next with no state in between" {
@@ -81,12 +71,9 @@ test "a bypass moves from one member to the next with no state in between" {
   expect panel.standing("high")
     == Standing { is_on: false, needed: 2, counting: ["A"], bypassed: ["B"] }
   panel.advance(at(30))
-  expect panel.latest_episode("shut") == Episode {
-    ..shut_by_door(at(20)),
-    first_causes: ["door", "high"],
-    first_votes: [FirstVote { vote: "high", members: ["A", "B"] }],
-    latched_by: ["door", "high"],
-  }
+  both: List<Text> = ["door", "high"]
+  expect panel.latest_episode("shut")
+    == episode("shut", 20, none, both, [first_vote("high", ["A", "B"])], latched_by: both)
 }
 
 test "an amendment with any fault is refused whole" {

@@ -1,23 +1,4 @@
-import interlock { Episode }
-import ./helpers { at, cell, panel_of, permit }
-
-// If it latched, it did so as it started.
-fn episode(
-  effect: Str,
-  started: Int,
-  ended: Int?,
-  first_causes: [Text],
-  latched_by: [Text] = [],
-) -> Episode {
-  Episode {
-    effect,
-    started: at(started),
-    ended: ended.map(end => at(end)),
-    first_causes,
-    latched: if latched_by.is_empty() { none } else { at(started) },
-    latched_by,
-  }
-}
+import ./helpers { at, cell, episode, panel_of, permit }
 
 test "causes in one instant are all first, in either order, and a later one isn't" {
   var panel = panel_of(["a", "b", "c"].map(input => cell(input, "x", :latched)))

@@ -1,7 +1,7 @@
 // What an episode says about the latching of its effect.
 
 import interlock { Episode, Panel }
-import ./helpers { at, cell, high, permit }
+import ./helpers { at, cell, episode, high, permit }
 
 // Test is immediate against shut, gas and fire are latched, and high is latched after 3 seconds.
 fn plant() -> Panel {
@@ -15,18 +15,14 @@ fn plant() -> Panel {
   Panel.new(["test", "gas", "fire", "A", "B", "C"], ["shut"], cells, at(0), [high()])
 }
 
-fn unlatched(started: Int, first_causes: [Text]) -> Episode {
-  Episode { effect: "shut", started: at(started), ended: none, first_causes }
-}
-
 test "an episode says what latched its effect, though another cause came first" {
   var panel = plant()
   panel.set(at(1), "test", true)
-  expect panel.latest_episode("shut") == unlatched(1, ["test"])
+  expect panel.latest_episode("shut") == episode("shut", 1, none, ["test"])
   panel.set(at(2), "gas", true)
   panel.set(at(3), "gas", false)
   panel.set(at(4), "test", false)
-  by_gas = Episode { ..unlatched(1, ["test"]), latched: at(2), latched_by: ["gas"] }
+  by_gas = episode("shut", 1, none, ["test"], latched_by: ["gas"], latched: 2)
   expect panel.latest_episode("shut") == by_gas
   panel.set(at(5), "fire", true)
   panel.set(at(6), "fire", false)
@@ -44,7 +40,7 @@ test "a bypass's end and a vote's delay can latch together, between two calls" {
   for input in ["gas", "fire"] { panel.set(at(3), input, true) }
   panel.advance(at(10))
   expect panel.episodes()
-    == [Episode { ..unlatched(1, ["test"]), latched: at(5), latched_by: ["gas", "high"] }]
+    == [episode("shut", 1, none, ["test"], latched_by: ["gas", "high"], latched: 5)]
 }
 
 test "two episodes of one instant each keep what latched them" {
@@ -56,8 +52,8 @@ test "two episodes of one instant each keep what latched them" {
   expect panel.reset(at(1), "shut") == :released
   panel.set(at(1), "fire", true)
   expect panel.episodes() == [
-    Episode { ..unlatched(1, ["test", "gas"]), ended: at(1), latched: at(1), latched_by: ["gas"] },
-    Episode { ..unlatched(1, ["fire"]), latched: at(1), latched_by: ["fire"] },
+    episode("shut", 1, 1, ["test", "gas"], latched_by: ["gas"]),
+    episode("shut", 1, none, ["fire"], latched_by: ["fire"]),
   ]
 }
 
@@ -68,5 +64,6 @@ test "each cause that calls in the latch's instant is listed once, and no later 
   lateness = each(0us, 1us)
   panel.set(at(2) + lateness, "gas", true)
   latched_by: List<Text> = if lateness == 0us { ["gas", "fire"] } else { ["fire"] }
-  expect panel.episodes() == [Episode { ..unlatched(1, ["test"]), latched: at(2), latched_by }]
+  expect panel.episodes()
+    == [episode("shut", 1, none, ["test"], latched_by: latched_by, latched: 2)]
 }
