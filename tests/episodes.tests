@@ -84,3 +84,14 @@ test "an episode is handed over once, when it can no longer change" {
   expect panel.take_ended_episodes() == []
   expect panel.episodes() == [episode("y", 1, none, ["a"], latched_by: ["a"])]
 }
+
+test "ended episodes are handed over in the order in which they started" {
+  var panel = panel_of([cell("a", "y", :immediate), cell("b", "x", :immediate)])
+  panel.set(at(1), "a", true)
+  panel.set(at(2), "b", true)
+  panel.set(at(3), "b", false)
+  panel.set(at(4), "a", false)
+  panel.advance(at(5))
+  expect panel.take_ended_episodes() == [episode("y", 1, 4, ["a"]), episode("x", 2, 3, ["b"])]
+  expect panel.latest_episode("x") is none and panel.latest_episode("y") is none
+}

@@ -77,3 +77,16 @@ test "moving a bypass between members restarts the delay only if the vote is off
   panel.advance(at(20))
   expect panel.latest_episode("shut")?.started == at(latches)
 }
+
+test "a refusal about a vote says what's wrong, by name" {
+  var panel = voted_panel()
+  two = Bypass { name: "p", intersections: [("A", "high"), ("B", "high")], until: at(9) }
+  (bypass, message) = each(
+    (two, "the bypass would leave high fewer members than it needs"),
+    (permit("p", "A", "shut", at(9)), "A isn't marked against shut"),
+    (permit("p", "shut", "high", at(9)), "shut isn't a member of high"),
+  )
+
+  expect panel.bypass(at(1), bypass) fails error and "{error}" == message
+  expect panel.standing("A") fails error and "{error}" == "A isn't a declared vote"
+}

@@ -1,4 +1,4 @@
-import interlock { Vote }
+import interlock { Panel, Vote }
 import ./helpers { at, cell, episode, first_vote, high, permit, shut_by_vote, voted_panel }
 
 test "an episode keeps the members that counted in its first instant, and no later one" {
@@ -65,4 +65,15 @@ test "votes that tie each keep their own members" {
   first_votes = [first_vote("high", ["A", "B"]), first_vote("other", ["B"])]
   expect panel.latest_episode("shut")
     == episode("shut", 1, none, causes, first_votes, latched_by: causes)
+}
+
+test "a wide vote's first members are kept as it declares them, however they come and go" {
+  members = List.filled_by(130, n => "m{n + 1}")
+  votes = [Vote { name: "some", members, needed: 3 }]
+  var panel = Panel.new(members, ["shut"], [cell("some", "shut", :latched)], at(0), votes)
+  for member in ["m130", "m65", "m64"] { panel.set(at(1), member, true) }
+  panel.set(at(1), "m65", false)
+  panel.set(at(1), "m1", true)
+  panel.set(at(2), "m129", true)
+  expect panel.episodes() == [shut_by_vote(1, "some", ["m1", "m64", "m65", "m130"])]
 }
