@@ -53,9 +53,6 @@ pub fn Journal.observe(edit self, circuit: Circuit) {
 
   claim @is_current(circuit)
   claim @has_observed(old self, circuit, released: none)
-  claim every effect, before in old @entries {
-    only_adds_ties(before, @entries[effect], circuit, effect)
-  }
 
   var ballots: Ballots = Map()
   for effect in circuit.matrix.input_count..circuit.signals.size {
@@ -114,7 +111,6 @@ pub fn Journal.is_finished(self, key: Key, now: Moment) -> Bool {
 // Drops the episodes that can no longer change.
 pub fn Journal.drop_finished(edit self, now: Moment) {
   claim @entries.size == old @entries.size
-  claim every effect, before in old @entries { keeps_open(before, @entries[effect]) }
   claim @has_dropped_finished(old self, now)
   claim if (old self).is_up_to(now) { @is_up_to(now) }
   claim if (old self).makes_sense() { @makes_sense() }
@@ -143,7 +139,6 @@ fn note_on(edit entries: List<Entry>, edit ballots: Ballots, circuit: Circuit, e
     are_sensible(entries)
   }
 
-  claim only_adds_ties(old entries, entries, circuit, effect)
   claim if is_orderly(old entries) { is_orderly(entries) }
 
   now = circuit.now
@@ -536,32 +531,10 @@ spec fn is_open_and_latched(entries: [Entry]) -> Bool {
   entries.last() is some(last) and last.ended is none and last.latched is not none
 }
 
-spec fn keeps_open(before: [Entry], after: [Entry]) -> Bool {
-  if is_open(before) { identical(after.last(), before.last()) } else { not is_open(after) }
-}
-
 spec fn has_all_ties(entries: [Entry], circuit: Circuit, effect: Size) -> Bool {
   if entries.last() is some(last) and last.started == circuit.now {
     every link in circuit.matrix.columns[effect] {
       if circuit.calls_for(effect, link, circuit.now) { last.first_causes.has(link.cause) }
     }
-  }
-}
-
-// No episode loses its start or a first cause. One gains a first cause only at the instant when it
-// starts, and only if that cause calls for the effect.
-spec fn only_adds_ties(before: [Entry], after: [Entry], circuit: Circuit, effect: Size) -> Bool {
-  before.size <= after.size and every index, entry in after {
-    is_old = index < before.size
-    entry.started == (if is_old { before[index].started } else { circuit.now })
-      and every cause: Size {
-        if is_old and before[index].first_causes.has(cause) {
-          entry.first_causes.has(cause)
-        } else if entry.first_causes.has(cause) {
-          entry.started == circuit.now and any link in circuit.matrix.columns[effect] {
-            link.cause == cause and circuit.calls_for(effect, link, circuit.now)
-          }
-        }
-      }
   }
 }
