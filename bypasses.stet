@@ -70,7 +70,8 @@ pub fn Bypasses.cover_with(self, planned: Grant, at: Moment) -> Cover {
 pub type Cover { counts: Map<Cell, Int> }
   claim every _, count in @counts { count > 0 }
 
-pub fn Cover.has(self, cell: Cell) -> Bool { @counts.has(cell) }
+// A scan asks this of every cause that's on, so it's worth saving the lookup.
+pub fn Cover.has(self, cell: Cell) -> Bool { not @counts.is_empty() and @counts.has(cell) }
 
 fn Cover.add(edit self, cells: [Cell]) {
   claim every cell: Cell {

@@ -36,7 +36,7 @@ pub type Circuit {
   claim @signals.size == @matrix.names.size
   claim every grant in @bypasses.grants { @now < grant.until }
   claim every number, signal in @signals {
-    if signal.is_latched { @matrix.is_effect(number) }
+    if signal.is_latched { signal.is_on and @matrix.is_effect(number) }
   }
   claim leaves_enough(@matrix, @bypasses.grants)
   claim every signal in @signals {
@@ -355,7 +355,10 @@ fn Circuit.settle(edit self, from: Size) {
     // An effect that has been worked out stays right.
     invariant every done in from..effect { @is_right(done, @now) }
 
-    var callers = 0, is_latched = @signals[effect].is_latched
+    // A latched effect stays on whatever its causes do.
+    if @signals[effect].is_latched { continue }
+
+    var callers = 0, is_latched = false
     for seen, link in @matrix.columns[effect] {
       invariant callers
         == @matrix.columns[effect][..seen].count(each => @calls_for(effect, each, @now))
