@@ -100,7 +100,9 @@ pub fn Circuit.counting(self, vote: Size) -> List<Size> {
   require vote < @signals.size
   claim result == @counted(vote)
   claim if @matrix.needs[vote] is not none {
-    every member: Size { result.has(member) == @is_called_by(vote, member) }
+    every member: Size {
+      result.has(member) == @is_called_by(vote, member, @matrix.columns[vote])
+    }
   }
 
   @matrix.columns[vote].filter(link => @is_live(vote, link)).map(link => link.cause)
@@ -409,22 +411,23 @@ pub spec fn Circuit.calls_for(self, effect: Size, link: Link, time: Moment) -> B
   }
 }
 
-pub spec fn Circuit.is_called_by(self, effect: Size, cause: Size) -> Bool {
-  any link in @matrix.columns[effect] { link.cause == cause and @calls_for(effect, link, @now) }
+// Whether a cause calls for an effect by one of these links, which are from the effect's column.
+pub spec fn Circuit.is_called_by(self, effect: Size, cause: Size, links: [Link]) -> Bool {
+  any link in links { link.cause == cause and @calls_for(effect, link, @now) }
 }
 
 pub spec fn Circuit.sets_latch(self, effect: Size, link: Link, time: Moment) -> Bool {
   link.mark is :latched | :latched_after(_) and @calls_for(effect, link, time)
 }
 
-pub spec fn Circuit.is_latched_by(self, effect: Size, cause: Size) -> Bool {
-  any link in @matrix.columns[effect] { link.cause == cause and @sets_latch(effect, link, @now) }
+pub spec fn Circuit.is_latched_by(self, effect: Size, cause: Size, links: [Link]) -> Bool {
+  any link in links { link.cause == cause and @sets_latch(effect, link, @now) }
 }
 
 // Whether a member counts in a vote that calls for an effect.
-pub spec fn Circuit.is_voted_by(self, effect: Size, member: Seat) -> Bool {
+pub spec fn Circuit.is_voted_by(self, effect: Size, member: Seat, links: [Link]) -> Bool {
   @matrix.needed_by(member.vote) is not none
-    and @is_called_by(effect, member.vote)
+    and @is_called_by(effect, member.vote, links)
     and @counts(member)
 }
 

@@ -5,6 +5,7 @@ part proofs/journal
 import bitset { BitSet }
 
 import ./circuit { Circuit }
+import ./matrix { Link }
 import ./seats { Seat, Seats }
 import ./timeline
 
@@ -33,7 +34,6 @@ pub type Journal { pub readonly entries: List<List<Entry>> }
     every entry in entries {
       (every cause in entry.first_causes { cause < effect })
         and (every cause in entry.latched_by { cause < effect })
-        and is_latched_by_firsts(entry)
     }
   }
 
@@ -126,20 +126,17 @@ fn Entry.can_continue(self, now: Moment) -> Bool { not @was_reset and not @is_fi
 
 fn note_on(edit entries: List<Entry>, edit ballots: Ballots, circuit: Circuit, effect: Size) {
   require effect < circuit.signals.size
-  proved require every entry in entries { is_latched_by_firsts(entry) }
   proved require are_counted(ballots, circuit)
   claim are_counted(ballots, circuit)
-  claim every entry in entries { is_latched_by_firsts(entry) }
   claim is_open(entries) and has_all_ties(entries, circuit, effect)
   claim is_noted_on(old entries, entries, circuit, effect)
+  claim if is_orderly(old entries) { is_orderly(entries) }
   claim if is_orderly(old entries)
       and are_sensible(old entries)
       and are_up_to(old entries, circuit.now)
       and has_causes(old entries, circuit, effect) {
     are_sensible(entries)
   }
-
-  claim if is_orderly(old entries) { is_orderly(entries) }
 
   now = circuit.now
   if not (entries.last() is some(last) and last.can_continue(now)) {
@@ -164,68 +161,32 @@ fn note_on(edit entries: List<Entry>, edit ballots: Ballots, circuit: Circuit, e
   }
 }
 
-// Adds the causes that call for an effect, if its episode started or latched in this instant.
+// Every change in the instant of a trip comes through here, so the two rules share one scan.
 fn Entry.add_callers(edit self, edit ballots: Ballots, circuit: Circuit, effect: Size) {
-  spec before = old self
   spec column = circuit.matrix.columns[effect]
 
   require effect < circuit.signals.size
-  proved require is_latched_by_firsts(self) and are_counted(ballots, circuit)
+  proved require are_counted(ballots, circuit)
   claim are_counted(ballots, circuit)
-  claim has_added_callers(before, self, circuit, effect) and is_latched_by_firsts(self)
+  claim has_added_callers(old self, self, circuit, effect, column)
 
-  is_first = @started == circuit.now
-  is_latching = @latched == circuit.now
   for done, link in circuit.matrix.columns[effect] {
-    invariant @started == before.started and @ended == before.ended
-    invariant @latched == before.latched and @was_reset == before.was_reset
-    invariant is_latched_by_firsts(self) and are_counted(ballots, circuit)
-    invariant if not is_latching { identical(@latched_by, before.latched_by) }
-    invariant if not is_first {
-      identical(@first_causes, before.first_causes)
-        and identical(@first_members, before.first_members)
-    }
-
-    invariant if is_latching {
-      every cause: Size {
-        @latched_by.has(cause)
-          == (before.latched_by.has(cause) or any index in 0..done {
-            column[index].cause == cause and circuit.sets_latch(effect, column[index], circuit.now)
-          })
-      }
-    }
-
-    invariant if is_first {
-      every cause: Size {
-        @first_causes.has(cause)
-          == (before.first_causes.has(cause) or any index in 0..done {
-            column[index].cause == cause and circuit.calls_for(effect, column[index], circuit.now)
-          })
-      }
-    }
-
-    invariant if is_first {
-      every member: Seat {
-        @first_members.has(member)
-          == (before.first_members.has(member)
-            or (circuit.matrix.needed_by(member.vote) is not none
-              and circuit.counts(member)
-              and any index in 0..done {
-                column[index].cause == member.vote
-                  and circuit.calls_for(effect, column[index], circuit.now)
-              }))
-      }
-    }
+    invariant are_counted(ballots, circuit)
+    invariant has_added_callers(old self, self, circuit, effect, column[..done])
 
     if not circuit.acts(effect, link) { continue }
 
-    // A cause that has already latched the effect needn't be looked up again as a first cause.
-    latches = is_latching and link.mark is :latched | :latched_after(_)
-    is_known = latches and not @latched_by.add(link.cause)
-    if not is_first { continue }
-    if not is_known { @first_causes.add(link.cause) }
-    if circuit.matrix.is_vote(link.cause) {
-      add_members(edit @first_members, edit ballots, circuit, link.cause)
+    // What calls in an episode's first instant is a first cause, and a vote brings its members.
+    if @started == circuit.now {
+      @first_causes.add(link.cause)
+      if circuit.matrix.is_vote(link.cause) {
+        add_members(edit @first_members, edit ballots, circuit, link.cause)
+      }
+    }
+
+    // What calls in the latch's instant, and is marked to latch, has latched it.
+    if @latched == circuit.now and link.mark is :latched | :latched_after(_) {
+      @latched_by.add(link.cause)
     }
   }
 }
@@ -427,24 +388,17 @@ pub spec fn Journal.has_dropped_finished(self, earlier: Journal, now: Moment) ->
 // a reset. Otherwise it starts a new one.
 spec fn is_noted_on(before: [Entry], after: [Entry], circuit: Circuit, effect: Size) -> Bool {
   entry = after.last() else return false
+  column = circuit.matrix.columns[effect]
   if before.last() is some(last)
       and not last.was_reset
       and (last.ended else circuit.now) >= circuit.now {
+    reopened = Entry { ..last, ended: none, latched: latch_time(last.latched, circuit, effect) }
     identical(after, with_last(before, entry))
-      and has_added_callers(
-        Entry { ..last, ended: none, latched: latch_time(last.latched, circuit, effect) },
-        entry,
-        circuit,
-        effect,
-      )
+      and has_added_callers(reopened, entry, circuit, effect, column)
   } else {
+    fresh = Entry { started: circuit.now, latched: latch_time(none, circuit, effect) }
     adds_episode(before, after, circuit.now)
-      and has_added_callers(
-        Entry { started: circuit.now, latched: latch_time(none, circuit, effect) },
-        entry,
-        circuit,
-        effect,
-      )
+      and has_added_callers(fresh, entry, circuit, effect, column)
   }
 }
 
@@ -453,42 +407,59 @@ spec fn latch_time(known: Moment?, circuit: Circuit, effect: Size) -> Moment? {
   if known is none and circuit.signals[effect].is_latched { circuit.now } else { known }
 }
 
-// An episode gains first causes and members only in the instant when it starts, and causes that
-// latched it only in the instant when it latches. Nothing else changes.
-spec fn has_added_callers(before: Entry, after: Entry, circuit: Circuit, effect: Size) -> Bool {
+// An entry has gained the callers among some of its effect's links, and nothing else has changed.
+spec fn has_added_callers(
+  before: Entry,
+  after: Entry,
+  circuit: Circuit,
+  effect: Size,
+  links: [Link],
+) -> Bool {
   identical(after, Entry {
     ..before,
     first_causes: after.first_causes,
     first_members: after.first_members,
     latched_by: after.latched_by,
   })
-    and (if before.started == circuit.now {
-      (every cause: Size {
-        after.first_causes.has(cause)
-          == (before.first_causes.has(cause) or circuit.is_called_by(effect, cause))
-      })
-        and every member: Seat {
-          after.first_members.has(member)
-            == (before.first_members.has(member) or circuit.is_voted_by(effect, member))
-        }
-    } else {
-      identical(after.first_causes, before.first_causes)
-        and identical(after.first_members, before.first_members)
-    })
-    and if before.latched == circuit.now {
-      every cause: Size {
-        after.latched_by.has(cause)
-          == (before.latched_by.has(cause) or circuit.is_latched_by(effect, cause))
-      }
-    } else {
-      identical(after.latched_by, before.latched_by)
+    and has_added_first_causes(before, after, circuit, effect, links)
+    and has_added_latched_by(before, after, circuit, effect, links)
+}
+
+// An episode gains first causes, and their members, only in the instant when it starts.
+spec fn has_added_first_causes(
+  before: Entry,
+  after: Entry,
+  circuit: Circuit,
+  effect: Size,
+  links: [Link],
+) -> Bool {
+  if before.started != circuit.now {
+    return identical(after.first_causes, before.first_causes)
+      and identical(after.first_members, before.first_members)
+  }
+
+  (every cause: Size {
+    after.first_causes.has(cause)
+      == (before.first_causes.has(cause) or circuit.is_called_by(effect, cause, links))
+  })
+    and every member: Seat {
+      after.first_members.has(member)
+        == (before.first_members.has(member) or circuit.is_voted_by(effect, member, links))
     }
 }
 
-// What latches an effect in its episode's first instant is also among the first causes.
-spec fn is_latched_by_firsts(entry: Entry) -> Bool {
-  if (entry.latched else entry.started) == entry.started {
-    every cause in entry.latched_by { entry.first_causes.has(cause) }
+// It gains causes that latched it only in the instant when it latches.
+spec fn has_added_latched_by(
+  before: Entry,
+  after: Entry,
+  circuit: Circuit,
+  effect: Size,
+  links: [Link],
+) -> Bool {
+  if before.latched != circuit.now { return identical(after.latched_by, before.latched_by) }
+  every cause: Size {
+    after.latched_by.has(cause)
+      == (before.latched_by.has(cause) or circuit.is_latched_by(effect, cause, links))
   }
 }
 
