@@ -2,8 +2,6 @@
 
 part proofs/journal
 
-import bitset { BitSet }
-
 import ./circuit { Circuit }
 import ./matrix { Link }
 import ./seats { Seat, Seats }
@@ -23,19 +21,10 @@ pub data Entry {
 // order of their keys.
 pub type Key = (Moment, Size, Size)
 
-// The places of the members that count in some votes. A vote may trip many effects at once, and
-// this saves counting it again for each.
-type Ballots = Map<Size, BitSet>
-
 // Each signal has a list of entries, oldest first.
 pub type Journal { pub readonly entries: List<List<Entry>> }
   claim every entries in @entries { is_orderly(entries) }
-  claim every effect, entries in @entries {
-    every entry in entries {
-      (every cause in entry.first_causes { cause < effect })
-        and (every cause in entry.latched_by { cause < effect })
-    }
-  }
+  claim every effect, entries in @entries { have_earlier_causes(entries, effect) }
 
 pub fn Journal.new(signal_count: Size) -> Journal {
   Journal { entries: List.filled(signal_count, List<Entry>()) }
@@ -43,35 +32,30 @@ pub fn Journal.new(signal_count: Size) -> Journal {
 
 // Has to be called after every change to the circuit, or a short episode would be missed.
 pub fn Journal.observe(edit self, circuit: Circuit) {
+  spec is_explained = (old self).is_up_to(circuit.now)
+    and (old self).makes_sense()
+    and (old self).can_explain(circuit)
+
   require @entries.size == circuit.signals.size
   claim if (old self).is_up_to(circuit.now) { @is_up_to(circuit.now) }
-  claim if (old self).is_up_to(circuit.now)
-      and (old self).makes_sense()
-      and (old self).can_explain(circuit) {
-    @makes_sense()
-  }
-
+  claim if is_explained { @makes_sense() }
   claim @is_current(circuit)
   claim @has_observed(old self, circuit, released: none)
 
-  var ballots: Ballots = Map()
+  // A vote may trip many effects at once, so its members are counted once and kept here.
+  var counted = Seats.new()
   for effect in circuit.matrix.input_count..circuit.signals.size {
-    invariant are_counted(ballots, circuit)
+    invariant are_counted(counted, circuit)
     invariant if (old self).is_up_to(circuit.now) { @is_up_to(circuit.now) }
+    invariant if is_explained { @makes_sense() }
     invariant every later in effect..@entries.size {
       identical(@entries[later], (old @entries)[later])
-    }
-
-    invariant if (old self).is_up_to(circuit.now)
-        and (old self).makes_sense()
-        and (old self).can_explain(circuit) {
-      @makes_sense()
     }
 
     if circuit.matrix.is_vote(effect) { continue }
     prove circuit.matrix.is_effect(effect)
     if circuit.signals[effect].is_on {
-      note_on(edit @entries[effect], edit ballots, circuit, effect)
+      note_on(edit @entries[effect], edit counted, circuit, effect)
     } else {
       note_off(edit @entries[effect], circuit.now)
     }
@@ -124,13 +108,14 @@ fn Entry.is_finished(self, now: Moment) -> Bool { @ended is some(ended) and ende
 // If one cause clears and another arrives in one instant, that's one episode in either order.
 fn Entry.can_continue(self, now: Moment) -> Bool { not @was_reset and not @is_finished(now) }
 
-fn note_on(edit entries: List<Entry>, edit ballots: Ballots, circuit: Circuit, effect: Size) {
+fn note_on(edit entries: List<Entry>, edit counted: Seats, circuit: Circuit, effect: Size) {
   require effect < circuit.signals.size
-  proved require are_counted(ballots, circuit)
-  claim are_counted(ballots, circuit)
+  proved require are_counted(counted, circuit)
+  claim are_counted(counted, circuit)
   claim is_open(entries) and has_all_ties(entries, circuit, effect)
   claim is_noted_on(old entries, entries, circuit, effect)
   claim if is_orderly(old entries) { is_orderly(entries) }
+  claim if have_earlier_causes(old entries, effect) { have_earlier_causes(entries, effect) }
   claim if is_orderly(old entries)
       and are_sensible(old entries)
       and are_up_to(old entries, circuit.now)
@@ -147,7 +132,7 @@ fn note_on(edit entries: List<Entry>, edit ballots: Ballots, circuit: Circuit, e
   entry.ended = none
   if circuit.signals[effect].is_latched and entry.latched is none { entry.latched = now }
   if entry.started == now or entry.latched == now {
-    entry.add_callers(edit ballots, circuit, effect)
+    entry.add_callers(edit counted, circuit, effect)
   }
 
   // Any one cause is enough to show that neither list is empty.
@@ -162,16 +147,16 @@ fn note_on(edit entries: List<Entry>, edit ballots: Ballots, circuit: Circuit, e
 }
 
 // Every change in the instant of a trip comes through here, so the two rules share one scan.
-fn Entry.add_callers(edit self, edit ballots: Ballots, circuit: Circuit, effect: Size) {
+fn Entry.add_callers(edit self, edit counted: Seats, circuit: Circuit, effect: Size) {
   spec column = circuit.matrix.columns[effect]
 
   require effect < circuit.signals.size
-  proved require are_counted(ballots, circuit)
-  claim are_counted(ballots, circuit)
+  proved require are_counted(counted, circuit)
+  claim are_counted(counted, circuit)
   claim has_added_callers(old self, self, circuit, effect, column)
 
   for done, link in circuit.matrix.columns[effect] {
-    invariant are_counted(ballots, circuit)
+    invariant are_counted(counted, circuit)
     invariant has_added_callers(old self, self, circuit, effect, column[..done])
 
     if not circuit.acts(effect, link) { continue }
@@ -180,7 +165,9 @@ fn Entry.add_callers(edit self, edit ballots: Ballots, circuit: Circuit, effect:
     if @started == circuit.now {
       @first_causes.add(link.cause)
       if circuit.matrix.is_vote(link.cause) {
-        add_members(edit @first_members, edit ballots, circuit, link.cause)
+        vote = link.cause
+        if not counted.has_vote(vote) { counted.put(vote, circuit.counting_places(vote)) }
+        @first_members.add_from(counted, vote)
       }
     }
 
@@ -189,18 +176,6 @@ fn Entry.add_callers(edit self, edit ballots: Ballots, circuit: Circuit, effect:
       @latched_by.add(link.cause)
     }
   }
-}
-
-fn add_members(edit members: Seats, edit ballots: Ballots, circuit: Circuit, vote: Size) {
-  require vote < circuit.signals.size
-  proved require are_counted(ballots, circuit)
-  claim are_counted(ballots, circuit)
-  claim every member: Seat {
-    members.has(member)
-      == ((old members).has(member) or (member.vote == vote and circuit.counts(member)))
-  }
-
-  members.add_all(vote, ballots.get_or_insert_by(vote, () => circuit.counting_places(vote)))
 }
 
 fn note_off(edit entries: List<Entry>, now: Moment) {
@@ -463,9 +438,10 @@ spec fn has_added_latched_by(
   }
 }
 
-spec fn are_counted(ballots: Ballots, circuit: Circuit) -> Bool {
-  every vote, places in ballots {
-    every place: Size { places.has(place) == circuit.counts(Seat { vote, place }) }
+// Of each vote that's there at all, these are just the members that count.
+spec fn are_counted(seats: Seats, circuit: Circuit) -> Bool {
+  every seat: Seat {
+    if seats.has_vote(seat.vote) { seats.has(seat) == circuit.counts(seat) }
   }
 }
 
@@ -493,6 +469,14 @@ spec fn with_last(entries: [Entry], last: Entry) -> [Entry] {
 spec fn is_orderly(entries: [Entry]) -> Bool {
   every index, entry in entries {
     if entry.ended is none { index == entries.size - 1 and not entry.was_reset }
+  }
+}
+
+// Every cause that's recorded has a lower number than its effect.
+spec fn have_earlier_causes(entries: [Entry], effect: Size) -> Bool {
+  every entry in entries {
+    (every cause in entry.first_causes { cause < effect })
+      and every cause in entry.latched_by { cause < effect }
   }
 }
 

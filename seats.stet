@@ -28,11 +28,18 @@ pub fn Seats.has(self, seat: Seat) -> Bool {
   @places.get(seat.vote) is some(places) and places.has(seat.place)
 }
 
-pub fn Seats.add_all(edit self, vote: Size, places: BitSet) {
+pub fn Seats.has_vote(self, vote: Size) -> Bool { @places.has(vote) }
+
+// Makes these the places that it has in a vote.
+pub fn Seats.put(edit self, vote: Size, take places: BitSet) { @places[vote] = places }
+
+// Adds the seats that another set has in one vote.
+pub fn Seats.add_from(edit self, other: Seats, vote: Size) {
   claim every seat: Seat {
-    @has(seat) == ((old self).has(seat) or (seat.vote == vote and places.has(seat.place)))
+    @has(seat) == ((old self).has(seat) or (seat.vote == vote and other.has(seat)))
   }
 
+  places = other.places.get(vote) else return
   @places.get_or_insert(vote, BitSet.new()).add_all(places)
 }
 
