@@ -3,13 +3,16 @@
 // A Panel has no clock of its own. Each call that changes it says when it happens, and the panel
 // first works through all that falls due up to and including that time. Its answers describe the
 // time of the latest call. A call that fails changes nothing.
+//
+// This file has the types and the calls. The parts in panel/ check a bypass, put answers into
+// names, and define the terms of the claims.
 
 pub module
 
 // The claims are about calls that return, and a panic would leave a plant with no answer.
 must only panic explicitly
 
-part proofs/rules
+part panel/answers, panel/granting, panel/terms, proofs/rules
 
 import ./bypasses { Cell, Grant, with_amended }
 import ./circuit { Circuit }
@@ -463,163 +466,9 @@ pub fn Panel.take_ended_episodes(edit self) -> List<Episode> {
   ended
 }
 
-fn Panel.describe_episodes(self, keys: [journal.Key]) -> List<Episode> {
-  proved require every key in keys { @journal.has(key) }
-  claim every key in keys { @describe_key(key) returns _ }
-  claim result == keys.map(key => @describe_key(key))
-
-  keys.map(key => @describe_key(key))
-}
-
-fn Panel.describe_key(self, key: journal.Key) -> Episode {
-  proved require @journal.has(key)
-
-  (_, effect, index) = key
-  @describe_episode(effect, @journal.entries[effect][index])
-}
-
-fn Panel.describe_episode(self, effect: Size, entry: Entry) -> Episode {
-  require effect < @circuit.signals.size
-  proved require every cause in entry.first_causes { cause < effect }
-  proved require every cause in entry.latched_by { cause < effect }
-  claim @tells_of(result, effect, entry)
-
-  Episode {
-    effect: @circuit.matrix.names[effect],
-    started: entry.started,
-    ended: entry.ended,
-    first_causes: @sorted_names(entry.first_causes),
-    first_votes: @describe_first_votes(entry),
-    latched: entry.latched,
-    latched_by: @sorted_names(entry.latched_by),
-  }
-}
-
-fn Panel.describe_first_votes(self, entry: Entry) -> List<FirstVote> {
-  proved require every cause in entry.first_causes { cause < @circuit.signals.size }
-  claim @tells_of_votes(result, entry)
-
-  votes = entry.first_causes.keys().filter(cause => @circuit.matrix.is_vote(cause)).sorted()
-  described = votes.map(vote => @describe_first_vote(vote, entry))
-  prove every vote in 0..@circuit.signals.size {
-    votes.has(vote) == (entry.first_causes.has(vote) and @circuit.matrix.needs[vote] is not none)
-  }
-
-  described
-}
-
-fn Panel.describe_first_vote(self, vote: Size, entry: Entry) -> FirstVote {
-  require vote < @circuit.signals.size
-  claim @tells_of_vote(result, vote, entry)
-
-  var members = List<Size>()
-  for place, link in @circuit.matrix.columns[vote] {
-    invariant members
-      == range_list(0, place)
-        .filter(done => entry.first_members.has(Seat { vote, place: done }))
-        .map(done => @circuit.matrix.columns[vote][done].cause)
-
-    if entry.first_members.has(Seat { vote, place }) { members.push(link.cause) }
-  }
-
-  FirstVote { vote: @circuit.matrix.names[vote], members: @names(members) }
-}
-
 // This comes before any other check, since the panel no longer knows how things stood back then.
 fn Panel.check_time(self, at: Moment) {
   if at < @now() { fail PanelError.out_of_order(@now()) }
-}
-
-fn Panel.has_bypass(self, name: Str, at: Moment) -> Bool {
-  @circuit.bypasses.grants.any(grant => grant.name == name and at < grant.until)
-}
-
-fn check_extent(bypass: Bypass, at: Moment) {
-  // Whoever gives an empty list may mean "all of them", and would think that they were covered.
-  if bypass.intersections.is_empty() { fail PanelError.empty_bypass(bypass.name) }
-  if bypass.until <= at { fail PanelError.bypass_already_over(bypass.name) }
-}
-
-// Looks up what a bypass names, and checks that each vote can spare those members.
-fn Panel.grant_for(self, bypass: Bypass, at: Moment) -> Grant {
-  claim succeeds
-    == ((every pair in bypass.intersections { @is_marked(pair) }) and @can_spare(bypass, at))
-  claim not (fails PanelError.out_of_order(_)) and not (fails PanelError.unknown_bypass(_))
-  claim if succeeds {
-    @is_granted(result, bypass)
-      and (every cell in result.cells { cell.cause < cell.effect < @circuit.signals.size })
-      and circuit.leaves_enough(@circuit.matrix, @circuit.others_at(at, result.name) + [result])
-  }
-
-  cells = bypass.intersections.map(((cause, effect)) => @find_cell(cause, effect))
-  grant = Grant { name: bypass.name, cells, until: bypass.until }
-  proof sparing_by_name(self, bypass, grant, at)
-  if @circuit.vote_left_short(grant, at) is some(vote) {
-    fail PanelError.too_few_members(@circuit.matrix.names[vote])
-  }
-
-  grant
-}
-
-fn Panel.describe_hold(self, effect: Size) -> Hold {
-  require effect < @circuit.signals.size
-  claim @explains(result, effect)
-
-  upstream = @circuit.all_blockers(effect)
-  votes = upstream.filter(signal => @circuit.matrix.is_vote(signal))
-  votes_to_clear = votes.map(vote => @describe_vote_to_clear(vote))
-  prove every at, vote in votes { @circuit.matrix.number_of(votes_to_clear[at].vote) == vote }
-  prove every later, vote in votes {
-    every earlier in 0..later { votes[earlier] < vote }
-  }
-
-  prove every vote, name in @circuit.matrix.names {
-    votes_to_clear.any(listed => listed.vote == name) == votes.has(vote)
-  }
-
-  prove @explains_votes(votes_to_clear, effect)
-  hold = Hold {
-    effect: @circuit.matrix.names[effect],
-    is_latched: @circuit.signals[effect].is_latched,
-    blockers: @names(@circuit.blockers(effect)),
-    inputs_to_clear: @names(upstream.filter(signal => signal < @circuit.matrix.input_count)),
-    resets_first: @names(upstream.filter(signal => @circuit.signals[signal].is_latched)),
-    votes_to_clear,
-  }
-
-  // Each list is proved on its own, since all three at once is too long a search.
-  spec matrix = @circuit.matrix
-  prove every name: Text {
-    hold.blockers.has(name) == holding.blocks(@circuit, matrix.number_of(name), effect)
-  }
-
-  // The inputs among the signals that are upstream.
-  prove every name: Text {
-    hold.inputs_to_clear.has(name)
-      == (upstream.has(matrix.number_of(name)) and matrix.number_of(name) < matrix.input_count)
-  }
-
-  // And the latches among them.
-  prove every name: Text {
-    hold.resets_first.has(name)
-      == (upstream.has(matrix.number_of(name))
-        and @circuit.signals[matrix.number_of(name)].is_latched)
-  }
-
-  hold
-}
-
-fn Panel.describe_vote_to_clear(self, vote: Size) -> VoteToClear {
-  require vote < @circuit.signals.size
-  proved require @circuit.matrix.needed_by(vote) is not none
-  claim @explains_vote(result, vote)
-
-  members = @circuit.counting(vote)
-  VoteToClear {
-    vote: @circuit.matrix.names[vote],
-    members: @names(members),
-    must_go_off: members.size - @circuit.matrix.needed(vote) + 1,
-  }
 }
 
 fn Panel.find_input(self, name: Str) -> Size {
@@ -628,207 +477,4 @@ fn Panel.find_input(self, name: Str) -> Size {
 
 fn Panel.find_effect(self, name: Str) -> Size {
   @circuit.matrix.find_effect(name) else fail PanelError.unknown_effect(name)
-}
-
-fn Panel.find_cell(self, cause_name: Str, effect_name: Str) -> Cell {
-  claim succeeds == @is_marked((cause_name, effect_name))
-  claim if succeeds { @is_called(result, (cause_name, effect_name)) }
-
-  vote = @circuit.matrix.find_vote(effect_name)
-  effect = vote else @find_effect(effect_name)
-  link = @circuit.matrix.columns[effect].first_where(link => {
-    @circuit.matrix.names[link.cause] == cause_name
-  }) else {
-    if vote is not none { fail PanelError.not_a_member(cause_name, effect_name) }
-    fail PanelError.unmarked(cause_name, effect_name)
-  }
-
-  Cell { cause: link.cause, effect }
-}
-
-fn Panel.names(self, signals: [Size]) -> List<Text> {
-  proved require every signal in signals { signal < @circuit.signals.size }
-  claim @are_named(signals, result)
-  claim every name: Text {
-    result.has(name) == signals.has(@circuit.matrix.number_of(name))
-  }
-
-  signals.map(signal => @circuit.matrix.names[signal])
-}
-
-fn Panel.sorted_names(self, signals: Set<Size>) -> List<Text> {
-  proved require every signal in signals { signal < @circuit.signals.size }
-  claim @lists_once(result, signals)
-
-  @names(signals.keys().sorted())
-}
-
-// The panel at a later time, if no call comes first. Only claims use it.
-fn Panel.advanced(self, to: Moment) -> Panel {
-  require to >= @now()
-  claim result.now() == to and result.has_waited(self)
-  claim if to == @now() { identical(result, self) }
-
-  var later = copy self
-  later.advance(to) catch _ { never }
-  later
-}
-
-// Whether this is what an earlier panel has become, with no call in between.
-spec fn Panel.has_waited(self, earlier: Panel) -> Bool {
-  timeline.has_waited(earlier.circuit, @circuit)
-    and @journal.has_waited(earlier.journal, earlier.circuit, @circuit)
-}
-
-// Whether this is an earlier panel after one change, which may be the release of one latch.
-spec fn Panel.follows(self, earlier: Panel, released: Size?) -> Bool {
-  @circuit.now == earlier.circuit.now
-    and @circuit.follows(earlier.circuit, released)
-    and @journal.has_observed(earlier.journal, @circuit, released)
-}
-
-spec fn Panel.is_effect_on(self, name: Str) -> Bool {
-  any effect in @circuit.matrix.input_count..@circuit.signals.size {
-    @circuit.matrix.is_effect(effect)
-      and @circuit.matrix.names[effect] == name
-      and @circuit.signals[effect].is_on
-  }
-}
-
-spec fn Panel.are_named(self, signals: [Size], names: [Text]) -> Bool {
-  names.size == signals.size
-    and every index, signal in signals { @circuit.matrix.names.get(signal) == names[index] }
-}
-
-// Whether an episode gives just what an entry of the journal does.
-spec fn Panel.tells_of(self, episode: Episode, effect: Size, entry: Entry) -> Bool {
-  @circuit.matrix.names.get(effect) == episode.effect
-    and episode.started == entry.started
-    and episode.ended == entry.ended
-    and @lists_once(episode.first_causes, entry.first_causes)
-    and @tells_of_votes(episode.first_votes, entry)
-    and episode.latched == entry.latched
-    and @lists_once(episode.latched_by, entry.latched_by)
-}
-
-spec fn Panel.lists_once(self, listed: [Text], signals: Set<Size>) -> Bool {
-  listed.size == signals.size
-    and every signal, name in @circuit.matrix.names { listed.has(name) == signals.has(signal) }
-}
-
-spec fn Panel.tells_of_votes(self, votes: [FirstVote], entry: Entry) -> Bool {
-  opaque
-  matrix = @circuit.matrix
-  (every vote, name in matrix.names {
-    votes.any(first => first.vote == name)
-      == (entry.first_causes.has(vote) and matrix.needs[vote] is not none)
-  }) and every first in votes { @tells_of_vote(first, matrix.number_of(first.vote), entry) }
-}
-
-spec fn Panel.tells_of_vote(self, first: FirstVote, vote: Size, entry: Entry) -> Bool {
-  column = @circuit.matrix.columns.get(vote) else return false
-  kept = range_list(0, column.size).filter(place => entry.first_members.has(Seat { vote, place }))
-  @circuit.matrix.names[vote] == first.vote
-    and @are_named(kept.map(place => column[place].cause), first.members)
-}
-
-spec fn Panel.is_recorded(self, episode: Episode) -> Bool {
-  any effect, entries in @journal.entries {
-    any entry in entries { @tells_of(episode, effect, entry) }
-  }
-}
-
-// Whether a hold lists all that's behind an effect and nothing else, with causes before effects.
-spec fn Panel.explains(self, hold: Hold, effect: Size) -> Bool {
-  matrix = @circuit.matrix
-  matrix.names.get(effect) == hold.effect
-    and hold.is_latched == @circuit.signals[effect].is_latched
-    and (every name: Text {
-      signal = matrix.number_of(name)
-      is_behind = holding.is_behind(@circuit, signal, effect)
-      hold.blockers.has(name) == holding.blocks(@circuit, signal, effect)
-        and hold.inputs_to_clear.has(name) == (is_behind and signal < matrix.input_count)
-        and hold.resets_first.has(name) == (is_behind and @circuit.signals[signal].is_latched)
-    })
-    and @explains_votes(hold.votes_to_clear, effect)
-    and every later, name in hold.resets_first {
-      every earlier in 0..later {
-        matrix.number_of(hold.resets_first[earlier]) < matrix.number_of(name)
-      }
-    }
-}
-
-// Whether a hold lists each vote that's behind an effect once, and no other.
-spec fn Panel.explains_votes(self, votes: [VoteToClear], effect: Size) -> Bool {
-  opaque
-  matrix = @circuit.matrix
-  (every vote, name in matrix.names {
-    votes.any(listed => listed.vote == name)
-      == (holding.is_behind(@circuit, vote, effect) and matrix.needs[vote] is not none)
-  })
-    and every later, listed in votes {
-      @explains_vote(listed, matrix.number_of(listed.vote))
-        and every earlier in 0..later { votes[earlier].vote != listed.vote }
-    }
-}
-
-spec fn Panel.explains_vote(self, listed: VoteToClear, vote: Size) -> Bool {
-  @circuit.matrix.needed_by(vote) is some(needed)
-    and @circuit.matrix.names[vote] == listed.vote
-    and @are_named(@circuit.counted(vote), listed.members)
-    and listed.members.size - listed.must_go_off == needed - 1
-}
-
-// Whether a bypass, with the others in force at its time, leaves each vote the members it needs.
-spec fn Panel.can_spare(self, bypass: Bypass, at: Moment) -> Bool {
-  opaque
-  matrix = @circuit.matrix
-  every vote, column in matrix.columns {
-    if matrix.needs[vote] is some(needed) {
-      column.count(link => @is_left_in(bypass, at, vote, link)) >= needed
-    }
-  }
-}
-
-spec fn Panel.is_left_in(self, bypass: Bypass, at: Moment, vote: Size, link: Link) -> Bool {
-  not circuit.is_named(@circuit.others_at(at, bypass.name), vote, link)
-    and every pair in bypass.intersections {
-      not @is_called(Cell { cause: link.cause, effect: vote }, pair)
-    }
-}
-
-spec fn Panel.is_granted(self, grant: Grant, bypass: Bypass) -> Bool {
-  grant.name == bypass.name
-    and grant.until == bypass.until
-    and grant.cells.size == bypass.intersections.size
-    and every index, cell in grant.cells { @is_called(cell, bypass.intersections[index]) }
-}
-
-// Whether the bypass of this name is now just as given, in its old place, and no other has changed.
-spec fn Panel.has_amended(self, before: [Grant], bypass: Bypass) -> Bool {
-  grants = @circuit.bypasses.grants
-  grants.size == before.size and every place, grant in before {
-    if grant.name == bypass.name {
-      @is_granted(grants[place], bypass)
-    } else {
-      grants[place] == grant
-    }
-  }
-}
-
-spec fn Panel.is_marked(self, pair: (Text, Text)) -> Bool {
-  any effect, column in @circuit.matrix.columns {
-    any link in column { @is_called(Cell { cause: link.cause, effect }, pair) }
-  }
-}
-
-spec fn Panel.grants_at(self, time: Moment) -> [Grant] {
-  @circuit.bypasses.grants.filter(grant => time < grant.until)
-}
-
-spec fn Panel.is_called(self, cell: Cell, pair: (Text, Text)) -> Bool {
-  names = @circuit.matrix.names
-  cell.cause < names.size
-    and cell.effect < names.size
-    and (names[cell.cause], names[cell.effect]) == pair
 }
