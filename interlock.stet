@@ -12,7 +12,8 @@ pub module
 // The claims are about calls that return, and a panic would leave a plant with no answer.
 must only panic explicitly
 
-part panel/answers, panel/granting, panel/terms, proofs/rules
+part panel/answers, panel/granting, panel/terms
+part proofs/interlock, proofs/rules, proofs/rule_helpers
 
 import ./bypasses { Cell, Grant, with_amended }
 import ./circuit { Circuit }
