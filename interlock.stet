@@ -447,8 +447,7 @@ pub fn Panel.latest_episode(self, effect: Str) -> Episode? fails PanelError {
     }
   }
 
-  number = @find_effect(effect)
-  @describe_episode(number, try @journal.entries[number].last())
+  @describe_episode(try @journal.latest_key(@find_effect(effect)))
 }
 
 // Removes and returns the episodes that ended before the present instant. A program that runs for
@@ -456,13 +455,12 @@ pub fn Panel.latest_episode(self, effect: Str) -> Episode? fails PanelError {
 pub fn Panel.take_ended_episodes(edit self) -> List<Episode> {
   claim identical(@circuit, old @circuit) and @journal.has_dropped_finished(old @journal, @now())
   claim result
-    == (old self).episodes().filter(episode => episode.ended is some(end) and end < @now())
+      == (old self).episodes().filter(episode => episode.ended is some(end) and end < @now()) by {
+    picking_before_describing(old self, (old self).journal.keys().sorted())
+  }
 
   // An episode can have thousands of members, so only those that are handed over are described.
-  finished = @journal.keys().filter(key => @journal.is_finished(key, @now())).sorted()
-  proof journal.picking_before_sorting(@journal.keys(), key => @journal.is_finished(key, @now()))
-  ended = @describe_episodes(finished)
-  proof picking_before_describing(self, @journal.keys().sorted())
+  ended = @describe_episodes(@journal.finished_keys(@now()))
   @journal.drop_finished(@now())
   ended
 }

@@ -88,6 +88,22 @@ pub fn Journal.keys(self) -> List<Key> {
   keys
 }
 
+pub fn Journal.latest_key(self, effect: Size) -> Key? {
+  require effect < @entries.size
+
+  entries = @entries[effect]
+  ((try entries.last()).started, effect, entries.size - 1)
+}
+
+// The keys of the episodes that can no longer change, in order. Only those are sorted.
+pub fn Journal.finished_keys(self, now: Moment) -> List<Key> {
+  claim result == @keys().sorted().filter(key => @is_finished(key, now)) by {
+    picking_before_sorting(@keys(), key => @is_finished(key, now))
+  }
+
+  @keys().filter(key => @is_finished(key, now)).sorted()
+}
+
 pub fn Journal.is_finished(self, key: Key, now: Moment) -> Bool {
   @entries.get(key.1)?.get(key.2) is some(entry) and entry.is_finished(now)
 }

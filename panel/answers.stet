@@ -2,27 +2,21 @@
 
 part of interlock
 
+// The calls that list episodes share this, so that the prover can compare their answers.
 fn Panel.describe_episodes(self, keys: [journal.Key]) -> List<Episode> {
   proved require every key in keys { @journal.has(key) }
-  claim every key in keys { @describe_key(key) returns _ }
-  claim result == keys.map(key => @describe_key(key))
+  claim every key in keys { @describe_episode(key) returns _ }
+  claim result == keys.map(key => @describe_episode(key))
 
-  keys.map(key => @describe_key(key))
+  keys.map(key => @describe_episode(key))
 }
 
-fn Panel.describe_key(self, key: journal.Key) -> Episode {
+fn Panel.describe_episode(self, key: journal.Key) -> Episode {
   proved require @journal.has(key)
+  claim @tells_of(result, key.1, @journal.entries[key.1][key.2])
 
   (_, effect, index) = key
-  @describe_episode(effect, @journal.entries[effect][index])
-}
-
-fn Panel.describe_episode(self, effect: Size, entry: Entry) -> Episode {
-  require effect < @circuit.signals.size
-  proved require every cause in entry.first_causes { cause < effect }
-  proved require every cause in entry.latched_by { cause < effect }
-  claim @tells_of(result, effect, entry)
-
+  entry = @journal.entries[effect][index]
   Episode {
     effect: @circuit.matrix.names[effect],
     started: entry.started,
@@ -69,47 +63,54 @@ fn Panel.describe_hold(self, effect: Size) -> Hold {
   claim @explains(result, effect)
 
   upstream = @circuit.all_blockers(effect)
-  votes = upstream.filter(signal => @circuit.matrix.is_vote(signal))
-  votes_to_clear = votes.map(vote => @describe_vote_to_clear(vote))
-  prove every at, vote in votes { @circuit.matrix.number_of(votes_to_clear[at].vote) == vote }
-  prove every later, vote in votes {
-    every earlier in 0..later { votes[earlier] < vote }
-  }
-
-  prove every vote, name in @circuit.matrix.names {
-    votes_to_clear.any(listed => listed.vote == name) == votes.has(vote)
-  }
-
-  prove @explains_votes(votes_to_clear, effect)
-  hold = Hold {
+  Hold {
     effect: @circuit.matrix.names[effect],
     is_latched: @circuit.signals[effect].is_latched,
     blockers: @names(@circuit.blockers(effect)),
-    inputs_to_clear: @names(upstream.filter(signal => signal < @circuit.matrix.input_count)),
-    resets_first: @names(upstream.filter(signal => @circuit.signals[signal].is_latched)),
-    votes_to_clear,
+    inputs_to_clear: @inputs_among(upstream),
+    resets_first: @latches_among(upstream),
+    votes_to_clear: @votes_among(upstream),
   }
+}
 
-  // Each list is proved on its own, since all three at once is too long a search.
+fn Panel.inputs_among(self, signals: [Size]) -> List<Text> {
   spec matrix = @circuit.matrix
-  prove every name: Text {
-    hold.blockers.has(name) == holding.blocks(@circuit, matrix.number_of(name), effect)
+
+  claim every name: Text {
+    result.has(name)
+      == (signals.has(matrix.number_of(name)) and matrix.number_of(name) < matrix.input_count)
   }
 
-  // The inputs among the signals that are upstream.
-  prove every name: Text {
-    hold.inputs_to_clear.has(name)
-      == (upstream.has(matrix.number_of(name)) and matrix.number_of(name) < matrix.input_count)
-  }
+  @names(signals.filter(signal => signal < @circuit.matrix.input_count))
+}
 
-  // And the latches among them.
-  prove every name: Text {
-    hold.resets_first.has(name)
-      == (upstream.has(matrix.number_of(name))
+fn Panel.latches_among(self, signals: [Size]) -> List<Text> {
+  spec matrix = @circuit.matrix
+
+  proved require @are_in_order(signals)
+  claim @are_named_in_order(result)
+  claim every name: Text {
+    result.has(name)
+      == (signals.has(matrix.number_of(name))
         and @circuit.signals[matrix.number_of(name)].is_latched)
   }
 
-  hold
+  @names(signals.filter(signal => @circuit.signals[signal].is_latched))
+}
+
+fn Panel.votes_among(self, signals: [Size]) -> List<VoteToClear> {
+  spec matrix = @circuit.matrix
+
+  proved require @are_in_order(signals)
+  claim @explains_each_once(result)
+  claim every vote, name in matrix.names {
+    result.any(listed => listed.vote == name)
+      == (signals.has(vote) and matrix.needs[vote] is not none)
+  }
+
+  signals
+    .filter(signal => @circuit.matrix.is_vote(signal))
+    .map(vote => @describe_vote_to_clear(vote))
 }
 
 fn Panel.describe_vote_to_clear(self, vote: Size) -> VoteToClear {

@@ -90,11 +90,21 @@ spec fn Panel.explains(self, hold: Hold, effect: Size) -> Bool {
         and hold.resets_first.has(name) == (is_behind and @circuit.signals[signal].is_latched)
     })
     and @explains_votes(hold.votes_to_clear, effect)
-    and every later, name in hold.resets_first {
-      every earlier in 0..later {
-        matrix.number_of(hold.resets_first[earlier]) < matrix.number_of(name)
-      }
-    }
+    and @are_named_in_order(hold.resets_first)
+}
+
+// Whether these are signals' numbers, each once, with causes before their effects.
+spec fn Panel.are_in_order(self, signals: [Size]) -> Bool {
+  every later, signal in signals {
+    signal < @circuit.signals.size and every earlier in 0..later { signals[earlier] < signal }
+  }
+}
+
+spec fn Panel.are_named_in_order(self, names: [Text]) -> Bool {
+  matrix = @circuit.matrix
+  every later, name in names {
+    every earlier in 0..later { matrix.number_of(names[earlier]) < matrix.number_of(name) }
+  }
 }
 
 // Whether a hold lists each vote that's behind an effect once, and no other.
@@ -104,11 +114,14 @@ spec fn Panel.explains_votes(self, votes: [VoteToClear], effect: Size) -> Bool {
   (every vote, name in matrix.names {
     votes.any(listed => listed.vote == name)
       == (holding.is_behind(@circuit, vote, effect) and matrix.needs[vote] is not none)
-  })
-    and every later, listed in votes {
-      @explains_vote(listed, matrix.number_of(listed.vote))
-        and every earlier in 0..later { votes[earlier].vote != listed.vote }
-    }
+  }) and @explains_each_once(votes)
+}
+
+spec fn Panel.explains_each_once(self, votes: [VoteToClear]) -> Bool {
+  every later, listed in votes {
+    @explains_vote(listed, @circuit.matrix.number_of(listed.vote))
+      and every earlier in 0..later { votes[earlier].vote != listed.vote }
+  }
 }
 
 spec fn Panel.explains_vote(self, listed: VoteToClear, vote: Size) -> Bool {

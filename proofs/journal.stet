@@ -119,7 +119,7 @@ pub proof fn waits_agree(
 }
 
 // Some keys come in the same order whether they're picked out before the sort or after it.
-pub proof fn picking_before_sorting(keys: [Key], is_picked: fn(Key) -> Bool) {
+proof fn picking_before_sorting(keys: [Key], is_picked: fn(Key) -> Bool) {
   claim keys.filter(is_picked).sorted() == keys.sorted().filter(is_picked)
 
   // Both lists have the same keys, and both are in order.
