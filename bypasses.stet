@@ -1,14 +1,16 @@
 // The bypasses that are in force, with an index of the intersections that they cover.
 
-// An intersection, or a member and its vote, by the numbers of its signals.
-pub data Cell { cause: Size, effect: Size }
+// An intersection, or a member and its vote, by the numbers of its signals. A bypass names both in
+// the same way, so it has one type for them. An episode knows a member by its Seat instead.
+pub data Cell { cause: Size, target: Size }
 
+// A user's Bypass once it has been checked and accepted, with its names turned into cells.
 pub data Grant { name: Text, cells: List<Cell>, until: Moment }
 
 // Several grants may cover a cell. The index counts them, so that one can end or change without a
 // look at what the others name.
 pub type Bypasses { pub readonly grants: List<Grant>, cover: Cover }
-  claim every cell: Cell { @cover.times(cell) == times_named(@grants, cell) }
+  claim every cell: Cell { @cover.times(cell) == times_covered(@grants, cell) }
   claim every cell: Cell {
     @cover.has(cell) == @grants.any(grant => grant.cells.has(cell))
   }
@@ -27,7 +29,7 @@ pub fn Bypasses.amend(edit self, amended: Grant) {
   claim @grants == with_amended(old @grants, amended)
 
   for place in 0..@grants.size {
-    invariant every cell: Cell { @cover.times(cell) == times_named(@grants, cell) }
+    invariant every cell: Cell { @cover.times(cell) == times_covered(@grants, cell) }
 
     if @grants[place].name != amended.name { continue }
     @cover.add(amended.cells)
@@ -100,13 +102,13 @@ fn Cover.remove(edit self, cells: [Cell]) {
 
 // Takes the grants that aren't kept out of their cover.
 fn Cover.keep_only(edit self, grants: [Grant], is_kept: pure fn(Grant) -> Bool) {
-  proved require every cell: Cell { @times(cell) == times_named(grants, cell) }
-  claim every cell: Cell { @times(cell) == times_named(grants.filter(is_kept), cell) }
+  proved require every cell: Cell { @times(cell) == times_covered(grants, cell) }
+  claim every cell: Cell { @times(cell) == times_covered(grants.filter(is_kept), cell) }
 
   for done, grant in grants {
     invariant every cell: Cell {
       @times(cell)
-        == times_named(grants[..done].filter(is_kept), cell) + times_named(grants[done..], cell)
+        == times_covered(grants[..done].filter(is_kept), cell) + times_covered(grants[done..], cell)
     }
 
     if not is_kept(grant) { @remove(grant.cells) }
@@ -121,7 +123,7 @@ pub spec fn with_amended(grants: [Grant], amended: Grant) -> [Grant] {
 
 spec fn Cover.times(self, cell: Cell) -> Int { @counts.get(cell) else 0 }
 
-spec fn times_named(grants: [Grant], cell: Cell) -> Int {
+spec fn times_covered(grants: [Grant], cell: Cell) -> Int {
   claim result >= 0 and (result > 0) == grants.any(grant => grant.cells.has(cell))
 
   grants.sum(grant => grant.cells.count_of(cell))

@@ -1,5 +1,5 @@
 // The state of every signal at one instant, and the rules that decide it. It knows signals only by
-// their numbers.
+// their numbers. A *target* is an effect or a vote, as in matrix.stet.
 
 part proofs/circuit
 
@@ -61,20 +61,20 @@ pub fn Circuit.new(take matrix: Matrix, now: Moment) -> Circuit {
   Circuit { matrix, now, signals, bypasses: Bypasses.new() }
 }
 
-// Whether an intersection's cause is on and isn't bypassed.
-fn Circuit.is_live(self, effect: Size, link: Link) -> Bool {
+// Whether a link's cause is on and isn't bypassed.
+fn Circuit.is_live(self, target: Size, link: Link) -> Bool {
   require link.cause < @signals.size
 
-  @signals[link.cause].is_on and not @bypasses.covers(Cell { cause: link.cause, effect })
+  @signals[link.cause].is_on and not @bypasses.covers(Cell { cause: link.cause, target })
 }
 
-// Whether an intersection is driving its effect. A delay runs even during a bypass, so that the
-// bypass can't hold the effect off past its own end.
-pub fn Circuit.acts(self, effect: Size, link: Link) -> Bool {
+// Whether a link calls for its target. A delay runs even during a bypass, so that the bypass can't
+// hold an effect off past its own end.
+pub fn Circuit.acts(self, target: Size, link: Link) -> Bool {
   require link.cause < @signals.size
-  claim result == @calls_for(effect, link, @now)
+  claim result == @calls_for(target, link, @now)
 
-  @is_live(effect, link) and match link.mark {
+  @is_live(target, link) and match link.mark {
     :immediate | :latched => true
     :delayed(delay) | :latched_after(delay) => @now - @signals[link.cause].on_since >= delay
     :blocks_reset => false
@@ -88,8 +88,8 @@ pub fn Circuit.effects_on(self) -> List<Size> {
   }
 
   var effects = List<Size>()
-  for effect in @matrix.input_count..@signals.size {
-    if @signals[effect].is_on and not @matrix.is_vote(effect) { effects.push(effect) }
+  for target in @matrix.input_count..@signals.size {
+    if @signals[target].is_on and not @matrix.is_vote(target) { effects.push(target) }
   }
 
   effects
@@ -127,20 +127,20 @@ pub fn Circuit.bypassed(self, vote: Size) -> List<Size> {
   claim result == @left_out(vote)
 
   @matrix.columns[vote]
-    .filter(link => @bypasses.covers(Cell { cause: link.cause, effect: vote }))
+    .filter(link => @bypasses.covers(Cell { cause: link.cause, target: vote }))
     .map(link => link.cause)
 }
 
 // The causes that have to clear before an effect can go off. A latch waits for all that are live,
 // even one whose delay is still running. A vote has none, since no one member has to clear.
-pub fn Circuit.blockers(self, effect: Size) -> List<Size> {
-  require effect < @signals.size
-  claim every cause: Size { result.has(cause) == holding.blocks(self, cause, effect) }
+pub fn Circuit.blockers(self, target: Size) -> List<Size> {
+  require target < @signals.size
+  claim every cause: Size { result.has(cause) == holding.blocks(self, cause, target) }
 
-  if @matrix.is_vote(effect) { return [] }
-  is_latched = @signals[effect].is_latched
-  @matrix.columns[effect]
-    .filter(link => if is_latched { @is_live(effect, link) } else { @acts(effect, link) })
+  if @matrix.is_vote(target) { return [] }
+  is_latched = @signals[target].is_latched
+  @matrix.columns[target]
+    .filter(link => if is_latched { @is_live(target, link) } else { @acts(target, link) })
     .map(link => link.cause)
 }
 
@@ -211,35 +211,35 @@ fn Circuit.delay_end(self, link: Link) -> Moment? {
   Moment.checked_from_micros(cause.on_since.micros() + delay.micros())
 }
 
-// Moves the clock to the target, or to the next deadline if that comes first. Says whether anything
-// fell due.
-pub fn Circuit.step_toward(edit self, target: Moment) -> Bool {
-  require target > @now
-  claim old @now < @now <= target
+// Moves the clock to a later time, or to the next deadline if that comes first. Says whether
+// anything fell due.
+pub fn Circuit.step_toward(edit self, to: Moment) -> Bool {
+  require to > @now
+  claim old @now < @now <= to
   claim if not result { @signals == old @signals }
 
   claim if (old self).is_settled() { timeline.is_one_step(old self, self) } by {
     timeline.one_step_waits(old self, self)
   }
 
-  // No effect should have changed at any instant that was skipped.
+  // No target should have changed at any instant that was skipped.
   claim every time: Moment {
     if (old self).is_settled() and old @now <= time < @now {
-      every effect in @matrix.input_count..@signals.size { (old self).is_right(effect, time) }
+      every target in @matrix.input_count..@signals.size { (old self).is_right(target, time) }
     }
   }
 
   // Every bypass lasts until its end, and no longer.
   claim @bypasses.grants == (old @bypasses.grants).filter(grant => @now < grant.until)
 
-  if @next_deadline() is some(due) and due <= target {
+  if @next_deadline() is some(due) and due <= to {
     @now = due
     @bypasses.expire(due)
     proof fewer_bypasses_leave_more(@matrix, @bypasses.grants, old @bypasses.grants)
     @settle(from: @matrix.input_count)
     true
   } else {
-    @now = target
+    @now = to
     false
   }
 }
@@ -257,21 +257,21 @@ pub fn Circuit.set(edit self, input: Size, is_on: Bool) {
 // A vote that a bypass would leave with too few members, given the others in force at its time. One
 // of the same name is left out, since this would take its place.
 pub fn Circuit.vote_left_short(self, grant: Grant, at: Moment) -> Size? {
-  proved require every cell in grant.cells { cell.effect < @signals.size }
+  proved require every cell in grant.cells { cell.target < @signals.size }
   claim (result is none) == leaves_enough(@matrix, @others_at(at, grant.name) + [grant])
   claim if result is some(vote) { vote < @signals.size }
 
   spec others = @others_at(at, grant.name)
   spec grants = others + [grant]
   proof fewer_bypasses_leave_more(@matrix, others, @bypasses.grants)
-  votes = Set.of(grant.cells.map(cell => cell.effect).filter(effect => @matrix.is_vote(effect)))
+  votes = Set.of(grant.cells.map(cell => cell.target).filter(target => @matrix.is_vote(target)))
   prove every vote in 0..@signals.size {
     if not votes.has(vote) { leaves_enough_in(@matrix, grants, vote) }
   } by {
     prove leaves_enough_in(@matrix, others, vote)
     if @matrix.needs[vote] is not none {
       prove every link in @matrix.columns[vote] {
-        is_named(grants, vote, link) == is_named(others, vote, link)
+        is_bypassed(grants, vote, link) == is_bypassed(others, vote, link)
       }
     }
   }
@@ -285,12 +285,12 @@ pub fn Circuit.vote_left_short(self, grant: Grant, at: Moment) -> Size? {
     }
 
     members = @matrix.columns[vote]
-    left = members.count(link => not planned.has(Cell { cause: link.cause, effect: vote }))
+    left = members.count(link => not planned.has(Cell { cause: link.cause, target: vote }))
     prove every link in members {
-      planned.has(Cell { cause: link.cause, effect: vote }) == is_named(grants, vote, link)
+      planned.has(Cell { cause: link.cause, target: vote }) == is_bypassed(grants, vote, link)
     }
 
-    prove left == members.count(link => not is_named(grants, vote, link))
+    prove left == members.count(link => not is_bypassed(grants, vote, link))
     if left < @matrix.needed(vote) { return vote }
   }
 
@@ -347,63 +347,63 @@ fn Circuit.settle(edit self, from: Size) {
   claim @latched_with_cause(old @signals)
   claim every number, before in old @signals { keeps_time(before, @signals[number], @now) }
   claim identical(self, Circuit { ..old self, signals: @signals })
-  claim every effect in from..@signals.size { @is_right(effect, @now) }
+  claim every target in from..@signals.size { @is_right(target, @now) }
 
-  claim every effect, signal in old @signals {
-    if signal.is_latched { @signals[effect].is_latched }
+  claim every target, signal in old @signals {
+    if signal.is_latched { @signals[target].is_latched }
   }
 
-  for effect in from..@signals.size {
-    // An effect that has been worked out stays right.
-    invariant every done in from..effect { @is_right(done, @now) }
+  for target in from..@signals.size {
+    // A target that has been worked out stays right.
+    invariant every done in from..target { @is_right(done, @now) }
 
     // A latched effect stays on whatever its causes do.
-    if @signals[effect].is_latched { continue }
+    if @signals[target].is_latched { continue }
 
     var callers = 0, is_latched = false
-    for seen, link in @matrix.columns[effect] {
+    for seen, link in @matrix.columns[target] {
       invariant callers
-        == @matrix.columns[effect][..seen].count(each => @calls_for(effect, each, @now))
+        == @matrix.columns[target][..seen].count(each => @calls_for(target, each, @now))
 
-      if not @acts(effect, link) { continue }
+      if not @acts(target, link) { continue }
       callers += 1
       if link.mark is :latched | :latched_after(_) { is_latched = true }
     }
 
-    is_driven = callers >= @matrix.needed(effect)
+    is_driven = callers >= @matrix.needed(target)
     spec before = self
-    @signals[effect].is_latched = is_latched
-    @signals[effect].switch(is_driven or is_latched, @now)
+    @signals[target].is_latched = is_latched
+    @signals[target].switch(is_driven or is_latched, @now)
 
-    // No effect so far has this one as a cause.
-    prove every done in from..=effect {
+    // No target so far has this one as a cause.
+    prove every done in from..=target {
       every link in @matrix.columns[done] {
         @calls_for(done, link, @now) == before.calls_for(done, link, @now)
       }
     }
 
-    prove every done in from..effect { @is_right(done, @now) } by {
+    prove every done in from..target { @is_right(done, @now) } by {
       prove before.is_right(done, @now) and @signals[done] == before.signals[done]
       same_calls_drive_alike(before, self, done, @now, @now)
     }
 
-    prove is_driven == before.is_driven(effect, @now)
-    proof same_calls_drive_alike(before, self, effect, @now, @now)
-    prove @is_right(effect, @now)
+    prove is_driven == before.is_driven(target, @now)
+    proof same_calls_drive_alike(before, self, target, @now, @now)
+    prove @is_right(target, @now)
   }
 }
 
 // The claims are written in these terms, which are never compiled and share nothing with the code.
 
 // Whether a cause is on, with no bypass that names its intersection and is still running.
-pub spec fn Circuit.is_unbypassed(self, effect: Size, link: Link, time: Moment) -> Bool {
+pub spec fn Circuit.is_unbypassed(self, target: Size, link: Link, time: Moment) -> Bool {
   link.cause < @signals.size and @signals[link.cause].is_on and every grant in @bypasses.grants {
-    time >= grant.until or not grant.cells.has(Cell { cause: link.cause, effect })
+    time >= grant.until or not grant.cells.has(Cell { cause: link.cause, target })
   }
 }
 
-pub spec fn Circuit.calls_for(self, effect: Size, link: Link, time: Moment) -> Bool {
-  @is_unbypassed(effect, link, time) and match link.mark {
+pub spec fn Circuit.calls_for(self, target: Size, link: Link, time: Moment) -> Bool {
+  @is_unbypassed(target, link, time) and match link.mark {
     :immediate | :latched => true
     :delayed(delay) | :latched_after(delay) =>
       time.micros() >= @signals[link.cause].on_since.micros() + delay.micros()
@@ -411,9 +411,9 @@ pub spec fn Circuit.calls_for(self, effect: Size, link: Link, time: Moment) -> B
   }
 }
 
-// Whether a cause calls for an effect by one of these links, which are from the effect's column.
-pub spec fn Circuit.is_called_by(self, effect: Size, cause: Size, links: [Link]) -> Bool {
-  any link in links { link.cause == cause and @calls_for(effect, link, @now) }
+// Whether a cause calls for a target by one of these links, which are from the target's column.
+pub spec fn Circuit.is_called_by(self, target: Size, cause: Size, links: [Link]) -> Bool {
+  any link in links { link.cause == cause and @calls_for(target, link, @now) }
 }
 
 pub spec fn Circuit.sets_latch(self, effect: Size, link: Link, time: Moment) -> Bool {
@@ -437,11 +437,11 @@ pub spec fn Circuit.counts(self, member: Seat) -> Bool {
 }
 
 // An effect needs a cause that calls for it, and a vote needs its number of members.
-pub spec fn Circuit.is_driven(self, effect: Size, time: Moment) -> Bool {
-  column = @matrix.columns[effect]
-  match @matrix.needs[effect] {
-    none => any link in column { @calls_for(effect, link, time) }
-    some(needed) => column.count(link => @calls_for(effect, link, time)) >= needed
+pub spec fn Circuit.is_driven(self, target: Size, time: Moment) -> Bool {
+  column = @matrix.columns[target]
+  match @matrix.needs[target] {
+    none => any link in column { @calls_for(target, link, time) }
+    some(needed) => column.count(link => @calls_for(target, link, time)) >= needed
   }
 }
 
@@ -452,7 +452,7 @@ pub spec fn Circuit.counted(self, vote: Size) -> [Size] {
 
 pub spec fn Circuit.left_out(self, vote: Size) -> [Size] {
   @matrix.columns[vote]
-    .filter(link => is_named(@bypasses.grants, vote, link))
+    .filter(link => is_bypassed(@bypasses.grants, vote, link))
     .map(link => link.cause)
 }
 
@@ -461,8 +461,8 @@ pub spec fn Circuit.others_at(self, time: Moment, name: Str) -> [Grant] {
   @bypasses.grants.filter(grant => time < grant.until).filter(grant => grant.name != name)
 }
 
-pub spec fn is_named(grants: [Grant], effect: Size, link: Link) -> Bool {
-  any grant in grants { grant.cells.has(Cell { cause: link.cause, effect }) }
+pub spec fn is_bypassed(grants: [Grant], target: Size, link: Link) -> Bool {
+  any grant in grants { grant.cells.has(Cell { cause: link.cause, target }) }
 }
 
 // Whether some bypasses leave every vote as many members as it needs.
@@ -472,23 +472,23 @@ pub spec fn leaves_enough(matrix: Matrix, grants: [Grant]) -> Bool {
 
 pub spec fn leaves_enough_in(matrix: Matrix, grants: [Grant], vote: Size) -> Bool {
   if matrix.needed_by(vote) is some(needed) {
-    matrix.columns[vote].count(link => not is_named(grants, vote, link)) >= needed
+    matrix.columns[vote].count(link => not is_bypassed(grants, vote, link)) >= needed
   }
 }
 
-// A signal is on just when it's latched or driven, and no latch has been missed.
-pub spec fn Circuit.is_right(self, effect: Size, time: Moment) -> Bool {
-  signal = @signals[effect]
-  column = @matrix.columns[effect]
-  signal.is_on == (signal.is_latched or @is_driven(effect, time)) and every link in column {
-    if link.mark is :latched | :latched_after(_) and @calls_for(effect, link, time) {
+// A target is on just when it's latched or driven, and no latch has been missed.
+pub spec fn Circuit.is_right(self, target: Size, time: Moment) -> Bool {
+  signal = @signals[target]
+  column = @matrix.columns[target]
+  signal.is_on == (signal.is_latched or @is_driven(target, time)) and every link in column {
+    if link.mark is :latched | :latched_after(_) and @calls_for(target, link, time) {
       signal.is_latched
     }
   }
 }
 
 pub spec fn Circuit.is_settled(self) -> Bool {
-  every effect in @matrix.input_count..@signals.size { @is_right(effect, @now) }
+  every target in @matrix.input_count..@signals.size { @is_right(target, @now) }
 }
 
 // A signal's delays count from when it comes on, and only a break that takes time restarts them.

@@ -108,7 +108,7 @@ pub type Panel { circuit: Circuit, journal: Journal }
   claim @journal.is_up_to(@circuit.now) and @journal.makes_sense()
   claim @journal.knows_latches(@circuit)
   claim every grant in @circuit.bypasses.grants {
-    every cell in grant.cells { cell.cause < cell.effect < @circuit.signals.size }
+    every cell in grant.cells { cell.cause < cell.target < @circuit.signals.size }
   }
   claim every pub method {
     if fails { identical(self, old self) }
@@ -408,7 +408,7 @@ pub fn Panel.bypasses(self) -> List<Bypass> {
   names = @circuit.matrix.names
   @circuit.bypasses.grants.map(grant => Bypass {
     name: grant.name,
-    intersections: grant.cells.map(cell => (names[cell.cause], names[cell.effect])),
+    intersections: grant.cells.map(cell => (names[cell.cause], names[cell.target])),
     until: grant.until,
   })
 }

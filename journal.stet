@@ -44,20 +44,20 @@ pub fn Journal.observe(edit self, circuit: Circuit) {
 
   // A vote may trip many effects at once, so its members are counted once and kept here.
   var counted = Seats.new()
-  for effect in circuit.matrix.input_count..circuit.signals.size {
+  for target in circuit.matrix.input_count..circuit.signals.size {
     invariant are_counted(counted, circuit)
     invariant if (old self).is_up_to(circuit.now) { @is_up_to(circuit.now) }
     invariant if is_explained { @makes_sense() }
-    invariant every later in effect..@entries.size {
+    invariant every later in target..@entries.size {
       identical(@entries[later], (old @entries)[later])
     }
 
-    if circuit.matrix.is_vote(effect) { continue }
-    prove circuit.matrix.is_effect(effect)
-    if circuit.signals[effect].is_on {
-      note_on(edit @entries[effect], edit counted, circuit, effect)
+    if circuit.matrix.is_vote(target) { continue }
+    prove circuit.matrix.is_effect(target)
+    if circuit.signals[target].is_on {
+      note_on(edit @entries[target], edit counted, circuit, target)
     } else {
-      note_off(edit @entries[effect], circuit.now)
+      note_off(edit @entries[target], circuit.now)
     }
   }
 }
@@ -128,7 +128,7 @@ fn note_on(edit entries: List<Entry>, edit counted: Seats, circuit: Circuit, eff
   require effect < circuit.signals.size
   proved require are_counted(counted, circuit)
   claim are_counted(counted, circuit)
-  claim is_open(entries) and has_all_ties(entries, circuit, effect)
+  claim is_open(entries) and has_all_first_causes(entries, circuit, effect)
   claim is_noted_on(old entries, entries, circuit, effect)
   claim if is_orderly(old entries) { is_orderly(entries) }
   claim if have_earlier_causes(old entries, effect) { have_earlier_causes(entries, effect) }
@@ -212,10 +212,12 @@ pub spec fn Journal.has(self, key: Key) -> Bool {
 // An effect has an open episode just when it's on, and no first cause is missing from a new one.
 pub spec fn Journal.is_current(self, circuit: Circuit) -> Bool {
   @entries.size == circuit.signals.size
-    and every effect in circuit.matrix.input_count..@entries.size {
-      if circuit.matrix.is_effect(effect) {
-        is_open(@entries[effect]) == circuit.signals[effect].is_on
-          and if circuit.signals[effect].is_on { has_all_ties(@entries[effect], circuit, effect) }
+    and every target in circuit.matrix.input_count..@entries.size {
+      if circuit.matrix.is_effect(target) {
+        is_open(@entries[target]) == circuit.signals[target].is_on
+          and if circuit.signals[target].is_on {
+            has_all_first_causes(@entries[target], circuit, target)
+          }
       }
     }
 }
@@ -330,9 +332,9 @@ spec fn are_sensible(entries: [Entry]) -> Bool {
 // Each effect that has come on or latched since the journal was written has a cause for that.
 spec fn Journal.can_explain(self, circuit: Circuit) -> Bool {
   @entries.size == circuit.signals.size
-    and every effect in circuit.matrix.input_count..@entries.size {
-      if circuit.matrix.is_effect(effect) and circuit.signals[effect].is_on {
-        has_causes(@entries[effect], circuit, effect)
+    and every target in circuit.matrix.input_count..@entries.size {
+      if circuit.matrix.is_effect(target) and circuit.signals[target].is_on {
+        has_causes(@entries[target], circuit, target)
       }
     }
 }
@@ -502,7 +504,7 @@ spec fn is_open_and_latched(entries: [Entry]) -> Bool {
   entries.last() is some(last) and last.ended is none and last.latched is not none
 }
 
-spec fn has_all_ties(entries: [Entry], circuit: Circuit, effect: Size) -> Bool {
+spec fn has_all_first_causes(entries: [Entry], circuit: Circuit, effect: Size) -> Bool {
   if entries.last() is some(last) and last.started == circuit.now {
     every link in circuit.matrix.columns[effect] {
       if circuit.calls_for(effect, link, circuit.now) { last.first_causes.has(link.cause) }

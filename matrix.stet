@@ -1,8 +1,8 @@
 // The grid of causes and effects, checked and put in the order in which it's evaluated.
 //
-// Inputs, effects and votes are all *signals*, and each has a number. The inputs come first, and
-// every other signal comes after all of its causes. A vote has a column as an effect does, in which
-// its members are immediate causes.
+// Inputs, effects and votes are all *signals*, and each has a number. Effects and votes are also
+// *targets*, since other signals drive them. The inputs come first, and each target comes after all
+// of its causes. A vote has a column as an effect does, in which its members are immediate causes.
 
 import graph
 
@@ -41,7 +41,7 @@ pub MatrixError is Shown {
       :unknown_effect(name) => "{name} isn't a declared effect"
       :marked_twice(cell) => "{cell.cause} is marked twice against {cell.effect}"
       :negative_delay(cell) => "the delay from {cell.cause} to {cell.effect} is negative"
-      :feedback(effects) => "these effects cause each other in a loop: {effects.join(", ")}"
+      :feedback(names) => "these effects cause each other in a loop: {names.join(", ")}"
       :unknown_member(member, vote) => "{member}, a member of {vote}, isn't declared"
       :repeated_member(member, vote) => "{member} is a member of {vote} twice"
       :needed_out_of_range(vote) =>
@@ -62,14 +62,14 @@ pub type Matrix {
   pub readonly needs: List<Size?>,  // The number that a vote needs, and none for other signals.
   numbers: Map<Text, Size>,
 } where input_count <= names.size and columns.size == names.size and needs.size == names.size
-  claim every effect, column in @columns {
-    every link in column { link.cause < effect }
+  claim every target, column in @columns {
+    every link in column { link.cause < target }
   }
   claim every name, number in @numbers { number < @names.size and @names[number] == name }
   claim every number, name in @names { @numbers.get(name) == number }
   claim every input in 0..@input_count { @columns[input].is_empty() and @needs[input] is none }
   claim every vote, column in @columns {
-    if @needs[vote] is some(needed) { is_ballot(column, needed) }
+    if @needs[vote] is some(needed) { is_sound_vote(column, needed) }
   }
   // Every mark that blocks a reset is against an effect that can latch.
   claim every column in @columns { has_latch_to_block(column) }
@@ -83,17 +83,17 @@ pub fn Matrix.new(
   claim if succeeds { result.is_made_of(inputs, effects, intersections, votes) }
 
   spec vote_names = votes.map(vote => vote.name)
-  derived = effects + votes.map(vote => vote.name)
-  check_names(inputs + derived)
-  declared = Set.of(inputs + derived)
+  targets = effects + votes.map(vote => vote.name)
+  check_names(inputs + targets)
+  declared = Set.of(inputs + targets)
   check_intersections(declared, Set.of(effects), intersections)
   for vote in votes { check_vote(declared, vote) }
 
-  proof parts_differ(inputs, derived)
+  proof parts_differ(inputs, targets)
   proof parts_differ(effects, vote_names)
-  prove every cell in intersections { derived.has(cell.effect) and not inputs.has(cell.effect) }
+  prove every cell in intersections { targets.has(cell.effect) and not inputs.has(cell.effect) }
 
-  order = causes_first(derived, intersections, votes)
+  order = causes_first(targets, intersections, votes)
   names = inputs + order
   var numbers = Map<Text, Size>()
   for number, name in names { numbers[name] = number }
@@ -115,8 +115,8 @@ pub fn Matrix.new(
 
   // The sort comes with no proof, so its answer is checked.
   is_numbered = every number, name in names { numbers.get(name) == number }
-  is_sorted = every effect, column in columns { column.all(link => link.cause < effect) }
-  if not is_numbered or not is_sorted or Set.of(order) != Set.of(derived) {
+  is_sorted = every target, column in columns { column.all(link => link.cause < target) }
+  if not is_numbered or not is_sorted or Set.of(order) != Set.of(targets) {
     panic("the sort gives each effect and vote once, after its causes")
   }
 
@@ -124,8 +124,8 @@ pub fn Matrix.new(
   check_reset_marks(names, columns)
 
   prove names[inputs.size..] == order
-  prove every name in order { derived.has(name) }
-  prove every name in derived { order.has(name) }
+  prove every name in order { targets.has(name) }
+  prove every name in targets { order.has(name) }
   prove every number, name in names {
     if number >= inputs.size { effects.has(name) == (needs[number] is none) }
   } by {
@@ -168,7 +168,8 @@ fn add_votes(
   claim every number, name in names {
     match needs[number] {
       none => columns[number] == (old columns)[number]
-      some(needed) => is_ballot(columns[number], needed) and any vote in votes { vote.name == name }
+      some(needed) => is_sound_vote(columns[number], needed)
+        and any vote in votes { vote.name == name }
     }
   }
 
@@ -276,8 +277,8 @@ fn check_vote(declared: Set<Text>, vote: Vote) {
 // nothing.
 fn check_reset_marks(names: [Text], columns: [List<Link>]) {
   proved require columns.size == names.size
-  proved require every effect, column in columns {
-    every link in column { link.cause < effect }
+  proved require every target, column in columns {
+    every link in column { link.cause < target }
   }
 
   claim succeeds == every column in columns { has_latch_to_block(column) }
@@ -291,11 +292,11 @@ fn check_reset_marks(names: [Text], columns: [List<Link>]) {
 }
 
 // A loop is refused because it would hold itself on, and could block its own reset for good.
-fn causes_first(derived: [Text], intersections: [Intersection], votes: [Vote]) -> List<Text> {
+fn causes_first(targets: [Text], intersections: [Intersection], votes: [Vote]) -> List<Text> {
   edges = intersections.map(cell => (cell.effect, cell.cause))
     + votes.flat_map(vote => vote.members.map(member => (vote.name, member)))
-  sortable = Set.of(derived)
-  match graph.dependency_order(derived, edges.filter(((_, cause)) => sortable.has(cause))) {
+  sortable = Set.of(targets)
+  match graph.dependency_order(targets, edges.filter(((_, cause)) => sortable.has(cause))) {
     :sorted(order) => order
     :cycle(members) => fail MatrixError.feedback(members)
   }
@@ -347,7 +348,7 @@ spec fn are_distinct(names: [Text]) -> Bool {
 }
 
 // A vote has enough members, and each counts as soon as it's on.
-spec fn is_ballot(column: [Link], needed: Size) -> Bool {
+spec fn is_sound_vote(column: [Link], needed: Size) -> Bool {
   1 <= needed <= column.size and every link in column { link.mark is :immediate }
 }
 

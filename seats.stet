@@ -2,7 +2,8 @@
 
 import bitset { BitSet }
 
-// A member, by the number of its vote and its place in that vote's column.
+// A member, by the number of its vote and its place in that vote's column. A Cell would know it by
+// its signal's number, but a vote's places run from 0 with no gaps, so they pack into bits.
 pub data Seat { vote: Size, place: Size }
 
 pub type Seats { places: Map<Size, BitSet> }

@@ -17,17 +17,17 @@ pub spec fn was_on(end: Circuit, number: Size, time: Moment) -> Bool {
   end.signals.get(number) is some(signal) and signal.is_on and signal.on_since <= time
 }
 
-// Whether an intersection called for its effect at some time during a wait.
+// Whether a link called for its target at some time during a wait.
 pub spec fn called_for(
   start: Circuit,
   end: Circuit,
-  effect: Size,
+  target: Size,
   link: Link,
   time: Moment,
 ) -> Bool {
   was_on(end, link.cause, time)
     and (every grant in start.bypasses.grants {
-      time >= grant.until or not grant.cells.has(Cell { cause: link.cause, effect })
+      time >= grant.until or not grant.cells.has(Cell { cause: link.cause, target })
     })
     and match link.mark {
       :immediate | :latched => true
@@ -93,11 +93,11 @@ pub spec fn was_voted_by(
 }
 
 // Whether a cause called for an effect, or enough members counted in a vote.
-pub spec fn was_driven(start: Circuit, end: Circuit, effect: Size, time: Moment) -> Bool {
-  column = start.matrix.columns.get(effect) else return false
-  match start.matrix.needs[effect] {
-    none => any link in column { called_for(start, end, effect, link, time) }
-    some(needed) => column.count(link => called_for(start, end, effect, link, time)) >= needed
+pub spec fn was_driven(start: Circuit, end: Circuit, target: Size, time: Moment) -> Bool {
+  column = start.matrix.columns.get(target) else return false
+  match start.matrix.needs[target] {
+    none => any link in column { called_for(start, end, target, link, time) }
+    some(needed) => column.count(link => called_for(start, end, target, link, time)) >= needed
   }
 }
 
@@ -117,25 +117,25 @@ pub spec fn has_waited(start: Circuit, end: Circuit) -> Bool {
     and start.now <= end.now
     and end.bypasses.grants == start.bypasses.grants.filter(grant => end.now < grant.until)
     and (every input in 0..start.matrix.input_count { end.signals[input] == start.signals[input] })
-    and every effect in start.matrix.input_count..start.signals.size {
-      has_kept_watch(start, end, effect)
+    and every target in start.matrix.input_count..start.signals.size {
+      has_kept_watch(start, end, target)
     }
 }
 
 // At every instant of a wait, an effect or a vote is on just when it was latched or is driven.
-spec fn has_kept_watch(start: Circuit, end: Circuit, effect: Size) -> Bool {
-  before = start.signals.get(effect) else return false
-  after = end.signals.get(effect) else return false
-  column = start.matrix.columns[effect]
+spec fn has_kept_watch(start: Circuit, end: Circuit, target: Size) -> Bool {
+  before = start.signals.get(target) else return false
+  after = end.signals.get(target) else return false
+  column = start.matrix.columns[target]
 
   (every time: Moment {
     if start.now <= time <= end.now {
-      was_on(end, effect, time) == (before.is_latched or was_driven(start, end, effect, time))
+      was_on(end, target, time) == (before.is_latched or was_driven(start, end, target, time))
     }
   })
     and after.is_latched
       == (before.is_latched or any link in column {
-        link.mark is :latched | :latched_after(_) and called_for(start, end, effect, link, end.now)
+        link.mark is :latched | :latched_after(_) and called_for(start, end, target, link, end.now)
       })
     and after.last_dropped == before.last_dropped
     and if after.is_on and not before.is_on {

@@ -19,11 +19,11 @@ fn Panel.grant_for(self, bypass: Bypass, at: Moment) -> Grant {
   claim not (fails PanelError.out_of_order(_)) and not (fails PanelError.unknown_bypass(_))
   claim if succeeds {
     @is_granted(result, bypass)
-      and (every cell in result.cells { cell.cause < cell.effect < @circuit.signals.size })
+      and (every cell in result.cells { cell.cause < cell.target < @circuit.signals.size })
       and circuit.leaves_enough(@circuit.matrix, @circuit.others_at(at, result.name) + [result])
   }
 
-  cells = bypass.intersections.map(((cause, effect)) => @find_cell(cause, effect))
+  cells = bypass.intersections.map(((cause, target)) => @find_cell(cause, target))
   grant = Grant { name: bypass.name, cells, until: bypass.until }
   proof sparing_by_name(self, bypass, grant, at)
   if @circuit.vote_left_short(grant, at) is some(vote) {
@@ -33,18 +33,18 @@ fn Panel.grant_for(self, bypass: Bypass, at: Moment) -> Grant {
   grant
 }
 
-fn Panel.find_cell(self, cause_name: Str, effect_name: Str) -> Cell {
-  claim succeeds == @is_marked((cause_name, effect_name))
-  claim if succeeds { @is_called(result, (cause_name, effect_name)) }
+fn Panel.find_cell(self, cause_name: Str, target_name: Str) -> Cell {
+  claim succeeds == @is_marked((cause_name, target_name))
+  claim if succeeds { @has_names(result, (cause_name, target_name)) }
 
-  vote = @circuit.matrix.find_vote(effect_name)
-  effect = vote else @find_effect(effect_name)
-  link = @circuit.matrix.columns[effect].first_where(link => {
+  vote = @circuit.matrix.find_vote(target_name)
+  target = vote else @find_effect(target_name)
+  link = @circuit.matrix.columns[target].first_where(link => {
     @circuit.matrix.names[link.cause] == cause_name
   }) else {
-    if vote is not none { fail PanelError.not_a_member(cause_name, effect_name) }
-    fail PanelError.unmarked(cause_name, effect_name)
+    if vote is not none { fail PanelError.not_a_member(cause_name, target_name) }
+    fail PanelError.unmarked(cause_name, target_name)
   }
 
-  Cell { cause: link.cause, effect }
+  Cell { cause: link.cause, target }
 }

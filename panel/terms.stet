@@ -143,9 +143,9 @@ spec fn Panel.can_spare(self, bypass: Bypass, at: Moment) -> Bool {
 }
 
 spec fn Panel.is_left_in(self, bypass: Bypass, at: Moment, vote: Size, link: Link) -> Bool {
-  not circuit.is_named(@circuit.others_at(at, bypass.name), vote, link)
+  not circuit.is_bypassed(@circuit.others_at(at, bypass.name), vote, link)
     and every pair in bypass.intersections {
-      not @is_called(Cell { cause: link.cause, effect: vote }, pair)
+      not @has_names(Cell { cause: link.cause, target: vote }, pair)
     }
 }
 
@@ -153,7 +153,7 @@ spec fn Panel.is_granted(self, grant: Grant, bypass: Bypass) -> Bool {
   grant.name == bypass.name
     and grant.until == bypass.until
     and grant.cells.size == bypass.intersections.size
-    and every index, cell in grant.cells { @is_called(cell, bypass.intersections[index]) }
+    and every index, cell in grant.cells { @has_names(cell, bypass.intersections[index]) }
 }
 
 // Whether the bypass of this name is now just as given, in its old place, and no other has changed.
@@ -169,8 +169,8 @@ spec fn Panel.has_amended(self, before: [Grant], bypass: Bypass) -> Bool {
 }
 
 spec fn Panel.is_marked(self, pair: (Text, Text)) -> Bool {
-  any effect, column in @circuit.matrix.columns {
-    any link in column { @is_called(Cell { cause: link.cause, effect }, pair) }
+  any target, column in @circuit.matrix.columns {
+    any link in column { @has_names(Cell { cause: link.cause, target }, pair) }
   }
 }
 
@@ -178,9 +178,9 @@ spec fn Panel.grants_at(self, time: Moment) -> [Grant] {
   @circuit.bypasses.grants.filter(grant => time < grant.until)
 }
 
-spec fn Panel.is_called(self, cell: Cell, pair: (Text, Text)) -> Bool {
+spec fn Panel.has_names(self, cell: Cell, pair: (Text, Text)) -> Bool {
   names = @circuit.matrix.names
   cell.cause < names.size
-    and cell.effect < names.size
-    and (names[cell.cause], names[cell.effect]) == pair
+    and cell.target < names.size
+    and (names[cell.cause], names[cell.target]) == pair
 }

@@ -5,16 +5,16 @@ part of circuit
 pub proof fn same_calls_drive_alike(
   one: Circuit,
   other: Circuit,
-  effect: Size,
+  target: Size,
   earlier: Moment,
   later: Moment,
 ) {
-  require identical(one.matrix, other.matrix) and effect < one.signals.size
-  require every link in one.matrix.columns[effect] {
-    one.calls_for(effect, link, earlier) == other.calls_for(effect, link, later)
+  require identical(one.matrix, other.matrix) and target < one.signals.size
+  require every link in one.matrix.columns[target] {
+    one.calls_for(target, link, earlier) == other.calls_for(target, link, later)
   }
 
-  claim one.is_driven(effect, earlier) == other.is_driven(effect, later)
+  claim one.is_driven(target, earlier) == other.is_driven(target, later)
 }
 
 pub proof fn fewer_bypasses_leave_more(matrix: Matrix, fewer: [Grant], more: [Grant]) {
@@ -34,5 +34,5 @@ pub proof fn tally(circuit: Circuit, vote: Size) {
   prove circuit.is_right(vote, circuit.now) and leaves_enough_in(circuit.matrix, grants, vote)
   prove circuit.counted(vote).size
     == column.count(link => circuit.is_unbypassed(vote, link, circuit.now))
-  prove circuit.left_out(vote).size == column.count(link => is_named(grants, vote, link))
+  prove circuit.left_out(vote).size == column.count(link => is_bypassed(grants, vote, link))
 }

@@ -24,10 +24,10 @@ proof fn sparing_by_name(panel: Panel, bypass: Bypass, grant: Grant, at: Moment)
   grants = panel.circuit.others_at(at, grant.name) + [grant]
   prove every vote, column in matrix.columns {
     column.count(link => panel.is_left_in(bypass, at, vote, link))
-      == column.count(link => not circuit.is_named(grants, vote, link))
+      == column.count(link => not circuit.is_bypassed(grants, vote, link))
   } by {
     prove every link in column {
-      panel.is_left_in(bypass, at, vote, link) == not circuit.is_named(grants, vote, link)
+      panel.is_left_in(bypass, at, vote, link) == not circuit.is_bypassed(grants, vote, link)
     }
   }
 }

@@ -10,9 +10,9 @@ pub proof fn observing_one_step(before: Journal, after: Journal, start: Circuit,
   require after.has_observed(before, end, released: none)
   claim after.has_waited(before, start, end)
 
-  prove every effect, column in end.matrix.columns {
+  prove every target, column in end.matrix.columns {
     every link in column {
-      timeline.called_for(start, end, effect, link, end.now) == end.calls_for(effect, link, end.now)
+      timeline.called_for(start, end, target, link, end.now) == end.calls_for(target, link, end.now)
     }
   }
 }

@@ -37,7 +37,7 @@ spec fn Panel.is_off(self, name: Str) -> Bool {
 fn clear_listed(edit panel: Panel, held: Panel, hold: Hold) -> Bool {
   spec start = held.circuit
   spec matrix = start.matrix
-  spec target = matrix.number_of(hold.effect)
+  spec goal = matrix.number_of(hold.effect)
   spec entry = old panel.circuit
 
   proved require held.explains(hold, held.circuit.matrix.number_of(hold.effect))
@@ -51,7 +51,7 @@ fn clear_listed(edit panel: Panel, held: Panel, hold: Hold) -> Bool {
 
   claim succeeds and result and holding.has_eased(start, panel.circuit)
   claim every number, signal in panel.circuit.signals {
-    if holding.is_behind(start, number, target) {
+    if holding.is_behind(start, number, goal) {
       not signal.is_latched and if not matrix.is_effect(number) { not signal.is_on }
     } else {
       signal.is_latched == entry.signals[number].is_latched
@@ -73,14 +73,14 @@ fn clear_listed(edit panel: Panel, held: Panel, hold: Hold) -> Bool {
 
   prove every number, signal in start.signals {
     hold.resets_first.has(matrix.names[number])
-      == (signal.is_latched and holding.is_behind(start, number, target))
+      == (signal.is_latched and holding.is_behind(start, number, goal))
   }
 
   for done, latch in hold.resets_first {
     // Nothing has come on, so what held an effect at the start is all that can hold it now.
     invariant holding.has_eased(start, panel.circuit)
     invariant every number, signal in panel.circuit.signals {
-      if holding.is_behind(start, number, target) and not matrix.is_effect(number) {
+      if holding.is_behind(start, number, goal) and not matrix.is_effect(number) {
         not signal.is_on
       }
     }
@@ -95,10 +95,10 @@ fn clear_listed(edit panel: Panel, held: Panel, hold: Hold) -> Bool {
     prove hold.resets_first.has(latch)
     prove every other, signal in panel.circuit.signals {
       if holding.is_behind(start, other, number) {
-        holding.is_behind(start, other, target) and not signal.is_latched
+        holding.is_behind(start, other, goal) and not signal.is_latched
       }
     } by {
-      holding.chains_join(start, other, number, target)
+      holding.chains_join(start, other, number, goal)
     }
 
     proof holding.nothing_left_behind(start, panel.circuit, number)
@@ -109,19 +109,19 @@ fn clear_listed(edit panel: Panel, held: Panel, hold: Hold) -> Bool {
 }
 
 fn release(edit panel: Panel, effect: Str) -> Bool {
-  spec target = (old panel.circuit.matrix).number_of(effect)
+  spec goal = (old panel.circuit.matrix).number_of(effect)
 
   proved require panel.circuit.signals.get(panel.circuit.matrix.number_of(effect))?.is_latched
     == true
   proved require panel.circuit.is_clear(panel.circuit.matrix.number_of(effect))
-  claim succeeds and result and not panel.circuit.signals[target].is_on
+  claim succeeds and result and not panel.circuit.signals[goal].is_on
   claim holding.has_eased(old panel.circuit, panel.circuit)
   claim every number, signal in old panel.circuit.signals {
-    panel.circuit.signals[number].is_latched == (signal.is_latched and number != target)
+    panel.circuit.signals[number].is_latched == (signal.is_latched and number != goal)
   }
 
   answer = panel.reset(panel.now(), effect)
-  proof holding.clearing_eases(old panel.circuit, panel.circuit, target)
+  proof holding.clearing_eases(old panel.circuit, panel.circuit, goal)
   answer is :released
 }
 
@@ -145,7 +145,7 @@ fn make_attempt(edit panel: Panel, attempt: Attempt, spared: Str) {
 }
 
 spec fn Panel.is_listed(self, cell: Cell, bypass: Bypass) -> Bool {
-  any pair in bypass.intersections { @is_called(cell, pair) }
+  any pair in bypass.intersections { @has_names(cell, pair) }
 }
 
 // The listed members that are still on are those that counted then and are on now.

@@ -15,8 +15,8 @@ fn doing_all_releases(take panel: Panel, effect: Str, steps: [Clearing]) -> Bool
   claim succeeds and result
 
   spec start = panel.circuit
-  spec target = start.matrix.number_of(effect)
-  prove start.matrix.find_effect(effect) == target
+  spec goal = start.matrix.number_of(effect)
+  prove start.matrix.find_effect(effect) == goal
   hold = panel.hold(effect) else return false
   held = copy panel
   for step in steps {
@@ -38,7 +38,7 @@ fn doing_all_releases(take panel: Panel, effect: Str, steps: [Clearing]) -> Bool
   is_latched = panel.is_latched(effect)
   if not clear_listed(edit panel, held, hold) { return false }
 
-  proof holding.nothing_left_behind(start, panel.circuit, target)
+  proof holding.nothing_left_behind(start, panel.circuit, goal)
   if is_latched and not release(edit panel, effect) { return false }
   not panel.is_in_force(effect)
 }
@@ -53,20 +53,20 @@ fn sparing_one_holds(take panel: Panel, effect: Str, spared: Str, attempts: [Att
   claim succeeds and result
 
   spec matrix = panel.circuit.matrix
-  spec target = matrix.number_of(effect)
+  spec goal = matrix.number_of(effect)
   spec source = matrix.number_of(spared)
-  prove matrix.find_effect(effect) == target
+  prove matrix.find_effect(effect) == goal
   hold = panel.hold(effect) else return false
   if not hold.inputs_to_clear.has(spared) and not hold.resets_first.has(spared) { return true }
 
   for attempt in attempts {
     // The chain from what's spared to the effect is never broken.
-    invariant holding.is_behind(panel.circuit, source, target)
+    invariant holding.is_behind(panel.circuit, source, goal)
     invariant source < matrix.input_count or panel.circuit.signals[source].is_latched
 
     spec before = panel.circuit
     make_attempt(edit panel, attempt, spared) catch _ {}
-    proof holding.stays_behind(before, panel.circuit, source, target)
+    proof holding.stays_behind(before, panel.circuit, source, goal)
   }
 
   panel.is_in_force(effect)
@@ -80,14 +80,14 @@ fn too_few_off_holds(take panel: Panel, effect: Str, index: Size, attempts: [Att
 
   spec held = panel
   spec matrix = panel.circuit.matrix
-  spec target = matrix.number_of(effect)
+  spec goal = matrix.number_of(effect)
   hold = panel.hold(effect) else return false
   listed = hold.votes_to_clear.get(index) else return true
   spec vote = matrix.number_of(listed.vote)
 
   for attempt in attempts {
     // The chain from the vote to the effect is never broken.
-    invariant holding.is_behind(panel.circuit, vote, target)
+    invariant holding.is_behind(panel.circuit, vote, goal)
     invariant panel.circuit.bypasses.grants.all(grant => held.circuit.bypasses.grants.has(grant))
 
     spec before = panel.circuit
@@ -96,7 +96,7 @@ fn too_few_off_holds(take panel: Panel, effect: Str, index: Size, attempts: [Att
     proof members_left(held, panel, listed, vote)
     proof holding.those_left_count(held.circuit, panel.circuit, vote)
     proof circuit.tally(panel.circuit, vote)
-    proof holding.stays_behind(before, panel.circuit, vote, target)
+    proof holding.stays_behind(before, panel.circuit, vote, goal)
   }
 
   panel.is_in_force(effect)
@@ -121,10 +121,10 @@ fn amended_cover_holds(edit panel: Panel, at: Moment, bypass: Bypass, time: Mome
 
   proved require panel.now() <= at <= time < bypass.until
   claim if succeeds {
-    every effect, column in before.matrix.columns {
+    every target, column in before.matrix.columns {
       every link in column {
-        if panel.is_listed(Cell { cause: link.cause, effect }, bypass) {
-          not panel.circuit.is_unbypassed(effect, link, time)
+        if panel.is_listed(Cell { cause: link.cause, target }, bypass) {
+          not panel.circuit.is_unbypassed(target, link, time)
         }
       }
     }
@@ -136,7 +136,7 @@ fn amended_cover_holds(edit panel: Panel, at: Moment, bypass: Bypass, time: Mome
         any link in before.matrix.columns[effect] {
           link.mark is :latched | :latched_after(_)
             and panel.circuit.calls_for(effect, link, time)
-            and not panel.is_listed(Cell { cause: link.cause, effect }, bypass)
+            and not panel.is_listed(Cell { cause: link.cause, target: effect }, bypass)
         }
       }
     }

@@ -10,32 +10,32 @@ pub proof fn one_step_waits(start: Circuit, end: Circuit) {
   require every input in 0..start.matrix.input_count { end.signals[input] == start.signals[input] }
   require every time: Moment {
     if start.now <= time < end.now {
-      every effect in start.matrix.input_count..start.signals.size { start.is_right(effect, time) }
+      every target in start.matrix.input_count..start.signals.size { start.is_right(target, time) }
     }
   }
 
   claim is_one_step(start, end)
 
   more_causes_more_effects(start, end, start.signals.size)
-  prove every effect in start.matrix.input_count..start.signals.size {
-    has_kept_watch(start, end, effect)
+  prove every target in start.matrix.input_count..start.signals.size {
+    has_kept_watch(start, end, target)
   } by {
-    prove every link in start.matrix.columns[effect] {
-      called_for(start, end, effect, link, end.now) == end.calls_for(effect, link, end.now)
+    prove every link in start.matrix.columns[target] {
+      called_for(start, end, target, link, end.now) == end.calls_for(target, link, end.now)
     }
 
     prove every time: Moment {
       if start.now <= time < end.now {
-        was_driven(start, end, effect, time) == start.is_driven(effect, time)
+        was_driven(start, end, target, time) == start.is_driven(target, time)
       }
     } by {
-      driven_as_in(start, end, start, effect, time, time)
+      driven_as_in(start, end, start, target, time, time)
     }
   }
 }
 
 // If one circuit has all the inputs and latches that another has, and no more cover, it has all
-// its effects too.
+// its effects and votes too.
 pub proof fn more_causes_more_effects(less: Circuit, more: Circuit, count: Size) {
   require less.is_settled() and more.is_settled() and identical(less.matrix, more.matrix)
   require less.now <= more.now and count <= less.signals.size
@@ -60,10 +60,10 @@ pub proof fn more_causes_more_effects(less: Circuit, more: Circuit, count: Size)
   }
 
   if count > 0 {
-    effect = count - 1
-    more_causes_more_effects(less, more, effect)
-    prove every link in less.matrix.columns[effect] {
-      if less.calls_for(effect, link, less.now) { more.calls_for(effect, link, more.now) }
+    target = count - 1
+    more_causes_more_effects(less, more, target)
+    prove every link in less.matrix.columns[target] {
+      if less.calls_for(target, link, less.now) { more.calls_for(target, link, more.now) }
     }
   }
 }
@@ -74,36 +74,36 @@ pub proof fn waits_join(start: Circuit, middle: Circuit, end: Circuit) {
   claim has_waited(start, end)
 
   expiring_twice(start.bypasses.grants, middle.now, end.now)
-  prove every effect in start.matrix.input_count..start.signals.size {
-    has_kept_watch(start, end, effect)
+  prove every target in start.matrix.input_count..start.signals.size {
+    has_kept_watch(start, end, target)
   } by {
-    same_calls(start, middle, end, effect)
-    prove has_kept_watch(start, middle, effect) and has_kept_watch(middle, end, effect)
-    prove every link in start.matrix.columns[effect] {
+    same_calls(start, middle, end, target)
+    prove has_kept_watch(start, middle, target) and has_kept_watch(middle, end, target)
+    prove every link in start.matrix.columns[target] {
       every time: Moment {
-        if middle.now <= time and called_for(start, middle, effect, link, middle.now) {
-          called_for(start, end, effect, link, time)
+        if middle.now <= time and called_for(start, middle, target, link, middle.now) {
+          called_for(start, end, target, link, time)
         }
       }
     }
   }
 }
 
-// What called for an effect at some time doesn't depend on which wait is asked.
-pub proof fn same_calls(start: Circuit, middle: Circuit, end: Circuit, effect: Size) {
-  require has_waited(start, middle) and has_waited(middle, end) and effect < start.signals.size
-  claim every link in start.matrix.columns[effect] {
+// What called for a target at some time doesn't depend on which wait is asked.
+pub proof fn same_calls(start: Circuit, middle: Circuit, end: Circuit, target: Size) {
+  require has_waited(start, middle) and has_waited(middle, end) and target < start.signals.size
+  claim every link in start.matrix.columns[target] {
     every time: Moment {
       if time <= middle.now {
-        called_for(start, end, effect, link, time) == called_for(start, middle, effect, link, time)
+        called_for(start, end, target, link, time) == called_for(start, middle, target, link, time)
       }
     }
   }
 
-  claim every link in start.matrix.columns[effect] {
+  claim every link in start.matrix.columns[target] {
     every time: Moment {
       if time >= middle.now {
-        called_for(start, end, effect, link, time) == called_for(middle, end, effect, link, time)
+        called_for(start, end, target, link, time) == called_for(middle, end, target, link, time)
       }
     }
   }
@@ -123,9 +123,9 @@ pub proof fn waits_agree(start: Circuit, one: Circuit, other: Circuit, count: Si
 
   if count > 0 { waits_agree(start, one, other, count - 1) }
   if count > start.matrix.input_count {
-    effect = count - 1
+    target = count - 1
     prove every time: Moment {
-      if start.now <= time <= one.now { was_on(one, effect, time) == was_on(other, effect, time) }
+      if start.now <= time <= one.now { was_on(one, target, time) == was_on(other, target, time) }
     }
   }
 }
@@ -141,10 +141,10 @@ pub proof fn quiet_before_deadline(start: Circuit, end: Circuit, count: Size) {
 
   if count > 0 { quiet_before_deadline(start, end, count - 1) }
   if count > start.matrix.input_count {
-    effect = count - 1
+    target = count - 1
     prove every grant in start.bypasses.grants { start.is_deadline(grant.until) }
-    prove every link in start.matrix.columns[effect] {
-      called_for(start, end, effect, link, end.now) == start.calls_for(effect, link, start.now)
+    prove every link in start.matrix.columns[target] {
+      called_for(start, end, target, link, end.now) == start.calls_for(target, link, start.now)
     } by {
       if link.mark is :delayed(delay) | :latched_after(delay) and start.signals[link.cause].is_on {
         due = start.signals[link.cause].on_since.micros() + delay.micros()
@@ -161,14 +161,14 @@ pub proof fn driven_as_in(
   start: Circuit,
   end: Circuit,
   circuit: Circuit,
-  effect: Size,
+  target: Size,
   time: Moment,
   at: Moment,
 ) {
-  require identical(circuit.matrix, start.matrix) and effect < start.signals.size
-  require every link in start.matrix.columns[effect] {
-    called_for(start, end, effect, link, time) == circuit.calls_for(effect, link, at)
+  require identical(circuit.matrix, start.matrix) and target < start.signals.size
+  require every link in start.matrix.columns[target] {
+    called_for(start, end, target, link, time) == circuit.calls_for(target, link, at)
   }
 
-  claim was_driven(start, end, effect, time) == circuit.is_driven(effect, at)
+  claim was_driven(start, end, target, time) == circuit.is_driven(target, at)
 }
