@@ -1,6 +1,6 @@
 // Runs generated matrices and histories through both the package and the model.
 
-import interlock { Bypass, Episode, Hold, Intersection, Panel, Vote }
+import interlock { Bypass, Episode, Hold, Intersection, Panel, PanelError, Vote }
 import random
 
 import ./helpers { at, cell }
@@ -57,42 +57,47 @@ fn random_bypass(edit rng: random.Rng, model: Model, name: Str) -> Bypass {
   Bypass { name, intersections: chosen, until: model.now + rng.below(8) * model.tick_length }
 }
 
-// Tries to amend a bypass, which is usually one that's in force if there are any.
-fn amend(edit rng: random.Rng, edit panel: Panel, edit model: Model, other_name: Str) {
-  now = model.now
-  names = model.bypasses.map(bypass => bypass.name)
-  name = if names.is_empty() or rng.below(5) == 0 {
-    other_name
-  } else {
-    names[rng.below(names.size)]
-  }
+type BypassCall = start | amend
 
-  bypass = random_bypass(edit rng, model, name)
+// The errors that the call may give, or none if it has to succeed. There's only a choice among the
+// votes that it would leave short.
+fn refusals(model: Model, call: BypassCall, bypass: Bypass) -> List<PanelError> {
+  name = bypass.name
+  is_in_force = model.bypasses.any(other => other.name == name)
+  if call is :amend and not is_in_force { return [:unknown_bypass(name)] }
+  if bypass.intersections.is_empty() { return [:empty_bypass(name)] }
+  if bypass.until == model.now { return [:bypass_already_over(name)] }
+  if call is :start and is_in_force { return [:bypass_name_in_use(name)] }
+  model.left_short(bypass).map(vote => PanelError.too_few_members(vote))
+}
+
+fn try_bypass(edit panel: Panel, edit model: Model, call: BypassCall, bypass: Bypass) {
+  expected = refusals(model, call, bypass)
   before = copy panel
-  if not names.has(name) {
-    expect panel.amend_bypass(now, bypass) fails :unknown_bypass(_)
-  } else if bypass.intersections.is_empty() {
-    expect panel.amend_bypass(now, bypass) fails :empty_bypass(_)
-  } else if bypass.until == now {
-    expect panel.amend_bypass(now, bypass) fails :bypass_already_over(_)
-  } else if not model.left_short(bypass).is_empty() {
-    expect panel.amend_bypass(now, bypass) fails :too_few_members(vote)
-      and model.left_short(bypass).has(vote)
-  } else {
-    panel.amend_bypass(now, bypass)
-    model.put(bypass)
+  {
+    match call {
+      :start => panel.bypass(model.now, bypass)
+      :amend => panel.amend_bypass(model.now, bypass)
+    }
+  } catch error {
+    expect expected.has(error) and panel == before
     return
   }
 
-  expect panel == before
+  expect expected == []
+  model.put(bypass)
+}
+
+// It's usually one that's in force, if there are any.
+fn name_to_amend(edit rng: random.Rng, model: Model, other_name: Str) -> Text {
+  if model.bypasses.is_empty() or rng.below(5) == 0 { return other_name }
+  model.bypasses[rng.below(model.bypasses.size)].name
 }
 
 // Makes one random call at the model's time.
 fn act(edit rng: random.Rng, edit panel: Panel, edit model: Model) {
   now = model.now
   name = "permit {rng.below(3)}"
-  is_name_in_use = model.bypasses.any(bypass => bypass.name == name)
-  before = copy panel
   match rng.below(12) {
     0..=4 => {
       input = inputs[rng.below(inputs.size)]
@@ -108,25 +113,16 @@ fn act(edit rng: random.Rng, edit panel: Panel, edit model: Model) {
       expect (answer is :not_latched) == not was_latched
       if answer is :blocked(hold) { expect panel.hold(effect) == hold }
     }
-    8 => {
-      bypass = random_bypass(edit rng, model, name)
-      if bypass.intersections.is_empty() or bypass.until == now or is_name_in_use {
-        expect panel.bypass(now, bypass) fails _
-        expect panel == before
-      } else if not model.left_short(bypass).is_empty() {
-        expect panel.bypass(now, bypass) fails :too_few_members(vote)
-          and model.left_short(bypass).has(vote)
-        expect panel == before
-      } else {
-        panel.bypass(now, bypass)
-        model.put(bypass)
-      }
+    8 => try_bypass(edit panel, edit model, :start, random_bypass(edit rng, model, name))
+    9 | 10 => {
+      amended = name_to_amend(edit rng, model, name)
+      try_bypass(edit panel, edit model, :amend, random_bypass(edit rng, model, amended))
     }
-    9 | 10 => amend(edit rng, edit panel, edit model, name)
-    else => if is_name_in_use {
+    else => if model.bypasses.any(bypass => bypass.name == name) {
       panel.end_bypass(now, name)
       model.bypasses.retain(bypass => bypass.name != name)
     } else {
+      before = copy panel
       expect panel.end_bypass(now, name) fails :unknown_bypass(_)
       expect panel == before
     }
