@@ -25,11 +25,10 @@ test "a delayed latch trips at its own time, and a plain cause doesn't latch it 
   expect panel.in_force() == ["y"] and panel.reset(at(6), "y") == :released
 }
 
-test "a latch that's delayed by zero catches a pulse, and a negative delay is refused" {
+test "a latch that's delayed by zero catches a pulse" {
   var panel = panel_of([cell("a", "y", :latched_after(0s))])
   for is_on in [true, false] { panel.set(at(1), "a", is_on) }
   expect panel.in_force() == ["y"]
-  expect panel_of([cell("a", "y", :latched_after(-1us))]) fails :negative_delay(_)
 }
 
 test "a bypass lets a delayed latch be reset, and it latches again when the bypass ends" {

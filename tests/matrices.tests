@@ -1,9 +1,91 @@
-// Checks which matrices are refused, on generated ones that have every kind of fault.
+// Which matrices are refused. There's an example of each fault first, and then a test on generated
+// matrices that have every kind.
 
-import interlock { Intersection, Mark, MatrixError, Panel, Vote }
+import interlock { Hold, Intersection, Mark, MatrixError, Panel, Vote }
 import random
 
-import ./helpers { at, cell }
+import ./helpers { at, cell, high, voted_panel }
+
+test "a name means one thing" {
+  expect Panel.new(["a", "a"], [], [], at(0)) fails :duplicate_name("a")
+  expect Panel.new([], ["x", "x"], [], at(0)) fails :duplicate_name("x")
+  expect Panel.new(["a"], ["a"], [], at(0)) fails :duplicate_name("a")
+}
+
+test "a misspelled name is refused, and so is an input in place of an effect" {
+  expect Panel.new(["a"], ["x"], [cell("b", "x", :immediate)], at(0)) fails :unknown_cause("b")
+  expect Panel.new(["a"], ["x"], [cell("a", "y", :immediate)], at(0)) fails :unknown_effect("y")
+  expect Panel.new(["a"], ["x"], [cell("x", "a", :immediate)], at(0)) fails :unknown_effect("a")
+}
+
+test "an intersection has one mark, and no negative delay" {
+  twice = [cell("a", "x", :immediate), cell("a", "x", :latched)]
+  expect Panel.new(["a"], ["x"], twice, at(0)) fails :marked_twice(_)
+  negative = each(Mark.delayed(-1us), :latched_after(-1us))
+  expect Panel.new(["a"], ["x"], [cell("a", "x", negative)], at(0)) fails :negative_delay(_)
+}
+
+test "a loop is refused, with its members" {
+  expect Panel.new([], ["x"], [cell("x", "x", :immediate)], at(0)) fails :feedback(["x"])
+
+  cells = [
+    cell("x", "w", :immediate),
+    cell("x", "y", :immediate),
+    cell("y", "z", :delayed(1s)),
+    cell("z", "x", :latched),
+  ]
+  expect Panel.new([], ["w", "x", "y", "z"], cells, at(0)) fails :feedback(["x", "z", "y"])
+}
+
+fn with_high(vote: Vote) { _ = voted_panel(votes: [vote]) }
+
+test "a faulty vote is refused by name" {
+  expect with_high(Vote { ..high(), needed: each(-1, 0, 4) }) fails :needed_out_of_range("high")
+  expect with_high(Vote { ..high(), members: [] }) fails :needed_out_of_range("high")
+  expect with_high(Vote { ..high(), members: ["A", "B", "A"] }) fails :repeated_member("A", "high")
+  expect with_high(Vote { ..high(), members: ["A", "D"] }) fails :unknown_member("D", "high")
+  expect with_high(Vote { ..high(), name: "A" }) fails :duplicate_name("A")
+  expect with_high(Vote { ..high(), name: "shut" }) fails :duplicate_name("shut")
+  expect voted_panel(votes: [high(), high()]) fails :duplicate_name("high")
+  expect with_high(Vote { ..high(), members: ["A", "shut"] }) fails :feedback(["shut", "high"])
+  expect with_high(Vote { ..high(), members: ["A", "high"] }) fails :feedback(["high"])
+  expect voted_panel([cell("M", "high", :immediate)]) fails :unknown_effect("high")
+}
+
+// Heat latches trip, trip has the given mark against stop, and door blocks a reset of stop.
+fn machine(trip_mark: Mark, others: [Intersection] = []) -> Panel {
+  cells = [
+    cell("heat", "trip", :latched),
+    cell("trip", "stop", trip_mark),
+    cell("door", "stop", :blocks_reset),
+  ]
+
+  Panel.new(["heat", "door"], ["trip", "stop"], cells + others, at(0))
+}
+
+test "a mark that blocks the reset of an effect that can't latch is refused" {
+  expect machine(each(Mark.immediate, :delayed(5s))) fails :nothing_to_reset(named)
+    and named == cell("door", "stop", :blocks_reset)
+}
+
+test "any other fault in such a matrix is the one that's named" {
+  expect machine(:immediate, [cell("smoke", "trip", :immediate)]) fails :unknown_cause("smoke")
+  expect machine(:immediate, [cell("stop", "trip", :immediate)]) fails :feedback(_)
+}
+
+test "a delayed latch is enough for the mark, which then blocks the reset" {
+  var panel = machine(:latched_after(1s))
+  panel.set(at(1), "heat", true)
+  panel.set(at(3), "heat", false)
+  panel.set(at(3), "door", true)
+  expect panel.reset(at(4), "trip") == :released
+  expect panel.reset(at(4), "stop") is :blocked(Hold { blockers: ["door"], .. })
+}
+
+expect "{MatrixError.feedback(["x", "y"])}" == "these effects cause each other in a loop: x, y"
+
+expect "{MatrixError.nothing_to_reset(cell("door", "stop", :blocks_reset))}"
+  == "door is marked to block a reset of stop, which nothing latches"
 
 data Draft { inputs: List<Text>, effects: List<Text>, cells: List<Intersection>, votes: List<Vote> }
 

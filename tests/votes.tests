@@ -84,18 +84,3 @@ test "a vote can't be set or reset, and isn't an effect" {
   expect panel.hold("high") fails :unknown_effect("high")
   expect panel.latest_episode("high") fails :unknown_effect("high")
 }
-
-fn with_high(vote: Vote) { _ = voted_panel(votes: [vote]) }
-
-test "a faulty vote is refused by name" {
-  expect with_high(Vote { ..high(), needed: each(-1, 0, 4) }) fails :needed_out_of_range("high")
-  expect with_high(Vote { ..high(), members: [] }) fails :needed_out_of_range("high")
-  expect with_high(Vote { ..high(), members: ["A", "B", "A"] }) fails :repeated_member("A", "high")
-  expect with_high(Vote { ..high(), members: ["A", "D"] }) fails :unknown_member("D", "high")
-  expect with_high(Vote { ..high(), name: "A" }) fails :duplicate_name("A")
-  expect with_high(Vote { ..high(), name: "shut" }) fails :duplicate_name("shut")
-  expect voted_panel(votes: [high(), high()]) fails :duplicate_name("high")
-  expect with_high(Vote { ..high(), members: ["A", "shut"] }) fails :feedback(["shut", "high"])
-  expect with_high(Vote { ..high(), members: ["A", "high"] }) fails :feedback(["high"])
-  expect voted_panel([cell("M", "high", :immediate)]) fails :unknown_effect("high")
-}
