@@ -2,15 +2,7 @@
 import interlock { Bypass, Intersection, Mark, Panel, Vote }
 import random
 
-fn at(seconds: Int) -> Moment { Moment.epoch() + seconds * 1s }
-
-fn numbered(prefix: Str, count: Size) -> List<Text> { List.filled_by(count, n => "{prefix}{n}") }
-
-fn timed<E>(title: Str, work: fn() -> Int fails E) {
-  start = Clock.monotonic()
-  episodes = work()
-  Console.print("{title}: {episodes} episodes in {Clock.monotonic() - start}")
-}
+import ./support/loads { at, numbered, timed, wide_vote_panel }
 
 fn plant() -> Int {
   inputs = numbered("in", 2000)
@@ -103,13 +95,11 @@ fn voted_plant() -> Int {
 
 fn wide_vote() -> Int {
   inputs = numbered("in", 10_000)
-  cells = [Intersection { cause: "half", effect: "out", mark: :latched }]
-  votes = [Vote { name: "half", members: inputs, needed: 5000 }]
-  var panel = Panel.new(inputs, ["out"], cells, at(0), votes)
+  var panel = wide_vote_panel(inputs, needed: 5000, effects: ["out"], mark: :latched)
   for input in inputs { panel.set(at(1), input, true) }
   episode = panel.latest_episode("out") else panic("the vote didn't trip")
   if episode.first_votes[0].members != inputs { panic("a first member is missing") }
-  intersections: List<(Text, Text)> = inputs[..5000].map(input => (input, "half"))
+  intersections: List<(Text, Text)> = inputs[..5000].map(input => (input, "wide"))
   panel.bypass(at(2), Bypass { name: "all that can be spared", intersections, until: at(9) })
   if panel.holds()[0].votes_to_clear[0].must_go_off != 1 { panic("a bypassed member counted") }
   panel.episodes().size
@@ -117,10 +107,8 @@ fn wide_vote() -> Int {
 
 fn moving_permit() -> Int {
   inputs = numbered("in", 10_000)
-  cells = [Intersection { cause: "half", effect: "out", mark: :latched }]
-  votes = [Vote { name: "half", members: inputs, needed: 5000 }]
-  members: List<(Text, Text)> = inputs.map(input => (input, "half"))
-  var panel = Panel.new(inputs, ["out"], cells, at(0), votes)
+  members: List<(Text, Text)> = inputs.map(input => (input, "wide"))
+  var panel = wide_vote_panel(inputs, needed: 5000, effects: ["out"], mark: :latched)
   panel.bypass(at(0), Bypass { name: "permit", intersections: members[..5000], until: at(2) })
 
   // Each list leaves the vote one short, so any break in the cover would latch.

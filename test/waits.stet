@@ -1,27 +1,17 @@
 // Runs series of calls that are easy to make slow, at full size. Each has to give the right answer
 // within 10 seconds.
-import interlock { Bypass, Episode, FirstVote, Intersection, Panel, Vote }
+import interlock { Bypass, Episode, FirstVote, Intersection, Panel }
 
-fn at(seconds: Int) -> Moment { Moment.epoch() + seconds * 1s }
+import ./support/loads { at, numbered, timed, wide_vote_panel }
 
-fn numbered(prefix: Str, count: Size) -> List<Text> { List.filled_by(count, n => "{prefix}{n}") }
+const limit = 10s
 
-fn promptly<E>(title: Str, work: fn() fails E) {
-  start = Clock.monotonic()
-  work()
-  taken = Clock.monotonic() - start
-  Console.print("{title}: {taken}")
-  if taken >= 10s { panic("that took too long") }
-}
-
-fn day_of_polls() {
+fn day_of_polls() -> Int {
   inputs = numbered("in", 1000)
   effects = numbered("out", 200)
-  votes = [Vote { name: "half", members: inputs, needed: 500 }]
-  var cells =
-    effects.map(effect => Intersection { cause: "half", effect, mark: :latched_after(3s) })
-  cells.push(Intersection { cause: "door", effect: "horn", mark: :immediate })
-  var panel = Panel.new(inputs + ["door"], effects + ["horn"], cells, at(0), votes)
+  door = Intersection { cause: "door", effect: "horn", mark: :immediate }
+  var panel =
+    wide_vote_panel(inputs, needed: 500, effects, mark: :latched_after(3s), others: [door])
   for input in inputs { panel.set(at(1), input, true) }
 
   var taken = List<Episode>()
@@ -44,27 +34,27 @@ fn day_of_polls() {
 
   if taken != horns { panic("those aren't horn's episodes") }
   if panel.in_force() != effects { panic("the trip didn't stand") }
+  taken.size
 }
 
-fn members_together() {
+fn members_together() -> Int {
   inputs = numbered("in", 5000)
   effects = numbered("out", 500)
-  votes = [Vote { name: "some", members: inputs, needed: 50 }]
-  cells = effects.map(effect => Intersection { cause: "some", effect, mark: :latched })
-  var panel = Panel.new(inputs, effects, cells, at(0), votes)
+  var panel = wide_vote_panel(inputs, needed: 50, effects, mark: :latched)
   for input in inputs { panel.set(at(1), input, true) }
 
   trips = effects.map(effect => Episode {
     effect,
     started: at(1),
     ended: none,
-    first_causes: ["some"],
-    first_votes: [FirstVote { vote: "some", members: inputs }],
+    first_causes: ["wide"],
+    first_votes: [FirstVote { vote: "wide", members: inputs }],
     latched: at(1),
-    latched_by: ["some"],
+    latched_by: ["wide"],
   })
 
   if panel.episodes() != trips { panic("those aren't the vote's episodes") }
+  trips.size
 }
 
 // One permit starts each second, and covers all of freeze's intersections for 2,000 seconds.
@@ -84,7 +74,7 @@ fn frozen_under_permits() -> Panel {
   panel
 }
 
-fn past_the_permits(edit panel: Panel) {
+fn past_the_permits(edit panel: Panel) -> Int {
   panel.advance(at(6000))
   effects = panel.in_force()
   if effects.size != 10_000 or not panel.bypasses().is_empty() { panic("a permit didn't end") }
@@ -92,14 +82,17 @@ fn past_the_permits(edit panel: Panel) {
     trip = Episode { effect, started: at(3999), ended: none, first_causes: ["freeze"] }
     if panel.latest_episode(effect) != trip { panic("the cover didn't end with the last permit") }
   }
+
+  effects.size
 }
 
 fn main() {
-  promptly("a day of taking ended episodes while a wide trip stands", day_of_polls)
-  promptly("5,000 members in one instant, against 500 effects", members_together)
+  timed("a day of taking ended episodes while a wide trip stands", day_of_polls, limit)
+  timed("5,000 members in one instant, against 500 effects", members_together, limit)
   var frozen = frozen_under_permits()
-  promptly(
+  timed(
     "one advance past 2,000 bypasses of 10,000 intersections",
     () => past_the_permits(edit frozen),
+    limit,
   )
 }
