@@ -26,8 +26,5 @@ None.
 - A delayed cause arrives when its delay runs out. So if an immediate and a delayed cause come on together, only the immediate one is first.
 - A first cause is the effect's own cause, so in a chain it's the effect or the vote before it.
 - The causes that latched an effect are listed in the same order as its first causes. One that calls in that instant counts even if another has just set the latch, but after a reset it belongs to the next episode.
-- An effect's own cause blocks its reset even while its delay is still running. A blocked reset isn't remembered, and returns the hold as it stands then.
-- A delay that's running further up a chain doesn't block a reset, and no hold lists it. The effect trips again when that delay runs out, unless a `blocks_reset` mark stopped the reset.
-- A bypass releases no latch. It does let a reset through, and if the cause is still on when it ends, that's a new episode.
+- A delay that's running further up a chain doesn't block a reset. The effect trips again when that delay runs out, unless a `blocks_reset` mark stopped the reset.
 - A bypass that starts just as another ends isn't unbroken cover. The first ends before any call of that instant, so a cause that's on trips its effect, and may latch it.
-- A bypass is refused whole if it's empty, has already ended, names an unmarked intersection or a member that its vote doesn't have, or has the name of one in force. Ending one that isn't in force fails.

@@ -1,8 +1,11 @@
 # interlock
 
-A Stet package that evaluates a cause and effect matrix, with votes, delays, latches, timed bypasses and resets. You give it timestamped changes. It tells you which effects are in force, which causes came first, which latched an effect, and what has to clear before a reset can succeed. It has no clock and does no input or output, so it can run live or replay a log.
+Test rigs, building controls and deployment systems often list their interlocks as a grid of causes against protective effects, such as "overheat stops the pump". This Stet package evaluates such a grid, with delays, latches, votes, timed bypasses and resets.
 
-Add it with `stet add PATH/TO/THIS/FOLDER plant/interlock`, and then:
+You declare the grid as a `Panel`, and give it timestamped changes. It tells you which effects are in force, which causes came first, and what has to clear before a reset can succeed. It has no clock and does no input or output, so it can run live or replay a log.
+
+## Getting started
+Add the package to your project with `stet add PATH/TO/THIS/FOLDER plant/interlock`. This program trips a pump, is refused a reset, and then resets it under a bypass. The comments at the ends of its lines show what it prints.
 
 ```stet
 import plant/interlock { Bypass, Intersection, Panel }
@@ -39,22 +42,73 @@ fn main() {
   }
 }
 ```
-demo/main.stet is a longer example.
+demo/main.stet is a longer example, which you can run here with `stet run demo/main.stet`.
 
-## Marks
-A cause is an input, a vote or another effect. Inputs start clear. Effects and votes can't cause each other in a loop.
+## How a panel works
+### Marks
+A cause is an input, a vote or another effect. Inputs start clear. Each intersection of a cause and an effect has one of these marks.
 
 | Mark | What the cause does |
 |-|-|
-| `:immediate` | Holds the effect on while it's on. |
-| `:delayed(d)` | The same, once it has been on for `d` without a break. |
-| `:latched` | Turns the effect on until it's reset with all its unbypassed causes clear, whatever their marks. |
-| `:latched_after(d)` | The same, once it has been on for `d` without a break. It blocks a reset even while that delay is running. |
-| `:blocks_reset` | Never trips the effect, but has to be clear for a reset. The effect needs a mark of its own that latches, with or without a delay, or the matrix is refused with `:nothing_to_reset(intersection)`. |
+| `:immediate` | It holds the effect on while it's on. |
+| `:delayed(d)` | It does the same, once it has been on for `d` without a break. |
+| `:latched` | It turns the effect on until the effect is reset. |
+| `:latched_after(d)` | It does the same, once it has been on for `d` without a break. |
+| `:blocks_reset` | It never trips the effect, but has to be clear for a reset. The effect needs a mark of its own that latches, with or without a delay, or the matrix is refused with `:nothing_to_reset`. |
 
-An episode's `latched` is when its effect latched, which may be later than `started`. Its `latched_by` lists the causes marked `:latched` or `:latched_after` that called for the effect in that instant and that episode, and a vote by its name alone. Read them before a reset, since a hold doesn't list a cause that has cleared. They're none and empty in an episode that hasn't latched.
+A cause *calls for* an effect while it's on, its intersection isn't bypassed, and any delay has run out. One marked `:blocks_reset` never does. An effect is on exactly when it's latched or a cause calls for it.
 
-## Votes
+`Panel.new` refuses a faulty matrix with a `MatrixError`, as when effects and votes cause each other in a loop. NOTES.md lists the faults.
+
+### Time
+- **The panel only knows the time that you give it.** Its answers describe the time of the latest call that succeeded, so `advance` it before you read it. `next_deadline()` says when a delay or a bypass next runs out.
+- **How often you call makes no difference.** A delay or a bypass that runs out between two calls takes effect at its own time.
+- **Time can't go back.** An earlier timestamp fails with `:out_of_order`, whatever else is wrong with the call, so sort a log first. If your clock can jump, pass the start plus the monotonic time since then.
+- **Within one instant,** delays and bypasses run out first, and then your calls apply in order, each seeing only those before it. So a cause that clears just as its delay or its bypass ends still trips.
+- **Nothing is saved.** To keep latches across a restart, log your calls and replay them.
+
+### Resets and holds
+- **Only a reset releases a latch,** and only that of the effect that it names. It succeeds when all of the effect's own unbypassed causes are clear, whatever their marks. A cause blocks it even while its delay is still running.
+- **A blocked reset isn't remembered,** so ask again once the causes have cleared.
+- **A hold says what must clear.** A blocked reset returns one, and so does `hold(effect)`. Turn off enough members of each of its `votes_to_clear`, clear its `inputs_to_clear`, reset its `resets_first` in order, and then reset the effect.
+- **A hold is about its own instant,** and doesn't list a cause that will only get in the way later. If a delay or a bypass runs out while you're clearing it, the list may grow, and the blocked reset returns the new one.
+
+### Bypasses
+- **A bypass covers just the intersections that it names,** until its end or until you end it early. Bypasses may overlap.
+- **A delay runs during a bypass.** It counts from when its cause came on, so an effect may trip the moment that the bypass ends.
+- **A bypass releases no latch,** but it does let a reset through. If the cause is still on when the bypass ends, the effect trips again, in a new episode.
+- **A faulty bypass is refused whole.** That's one that's empty, has already ended, has the name of one in force, or names an unmarked intersection or a member that its vote doesn't have. Ending one that isn't in force fails too.
+
+When work overruns or moves on, amend its bypass. Give its name, its whole new list and its new end, which may be earlier or later than the old one.
+
+```stet
+import plant/interlock { Bypass, Intersection, Panel }
+
+fn main() {
+  start = Clock.now()
+  var panel = Panel.new(
+    inputs: ["door"],
+    effects: ["shut"],
+    intersections: [Intersection { cause: "door", effect: "shut", mark: :latched }],
+    start,
+  )
+
+  permit = Bypass { name: "permit 17", intersections: [("door", "shut")], until: start + 1h }
+  panel.bypass(start, permit)
+  panel.set(start + 1m, "door", true)
+
+  panel.amend_bypass(start + 50m, Bypass { ..permit, until: start + 2h })
+  panel.advance(start + 90m)
+  Console.print("{panel.is_in_force("shut")}")  // false
+  panel.advance(start + 2h)
+  Console.print("{panel.is_in_force("shut")}")  // true
+}
+```
+- **It's one change.** What's in both lists stays covered without a break. What you add is covered at once, and what you leave out stops being covered at once, unless another bypass covers it. No latch is released, and the bypass keeps its place in `bypasses()`.
+- **Amend it before it ends.** From its end on, even in that very instant, the call fails with `:unknown_bypass`.
+- **The list and the end are checked** as a new bypass's are, `:too_few_members` included. The old list isn't counted, so a permit can move from one member of a vote to the next.
+
+### Votes
 This trip is "two of three transmitters, for three seconds, latched":
 
 ```stet
@@ -95,35 +149,20 @@ fn main() {
 - **An episode** has a vote among its `first_causes` under the vote's own name. Its `first_votes` add the members that counted while the vote called for the effect in the first instant.
 - **A hold** lists each vote that holds its effect, directly or through a chain of effects, in `votes_to_clear`. A vote is clear once it's off, even with some members on, so turn off enough of them before you make the resets. The hold doesn't trace through a vote. If you choose a member that's an effect or a vote, ask for its own hold or standing.
 
-## Extending a bypass
-When work overruns or moves on, amend its bypass. Give its name, its whole new list and its new end, which may be earlier or later than the old one.
+### Episodes
+An episode is one unbroken time for which an effect was on.
+- **Its `first_causes`** are all the causes that called for the effect in the instant when it came on.
+- **Its `latched`** is when the effect latched, which may be later than `started`. Its `latched_by` lists the causes marked `:latched` or `:latched_after` that called for the effect in that instant and that episode, and names a vote without its members. Read them before a reset, since a hold doesn't list a cause that has cleared. They're none and empty in an episode that hasn't latched.
+- **The panel keeps every episode** until you take it. A program that runs for long should call `take_ended_episodes()` now and then, which hands over those that ended before the present instant.
 
-```stet
-import plant/interlock { Bypass, Intersection, Panel }
-
-fn main() {
-  start = Clock.now()
-  var panel = Panel.new(
-    inputs: ["door"],
-    effects: ["shut"],
-    intersections: [Intersection { cause: "door", effect: "shut", mark: :latched }],
-    start,
-  )
-
-  permit = Bypass { name: "permit 17", intersections: [("door", "shut")], until: start + 1h }
-  panel.bypass(start, permit)
-  panel.set(start + 1m, "door", true)
-
-  panel.amend_bypass(start + 50m, Bypass { ..permit, until: start + 2h })
-  panel.advance(start + 90m)
-  Console.print("{panel.is_in_force("shut")}")  // false
-  panel.advance(start + 2h)
-  Console.print("{panel.is_in_force("shut")}")  // true
-}
-```
-- **It's one change.** What's in both lists stays covered without a break. What you add is covered at once, and what you leave out stops being covered at once, unless another bypass covers it. No latch is released, and the bypass keeps its place in `bypasses()`.
-- **Amend it before it ends.** From its end on, even in that very instant, the call fails with `:unknown_bypass`.
-- **The list and the end are checked** as a new bypass's are, `:too_few_members` included. The old list isn't counted, so a permit can move from one member of a vote to the next.
+## What may surprise you
+These all follow the rules above.
+- **If you read your inputs in scans, give the clears first.** Otherwise a vote may trip on members that were never on together. Say that it needs two, A is on, and one scan finds A clear and B on. If you set B before you clear A, the vote trips, though both calls have the same timestamp.
+- **A refused call doesn't move time.** Call `advance` after one, or a trip that's due stays off until another call succeeds.
+- **A member's bypass can restart its vote's delay,** because it can turn the vote off. The trip may then come a whole delay after the bypass ends. A bypass of the vote's intersection doesn't do that, since the vote stays on.
+- **Bypassing the causes of members that are effects can keep a vote off.** Such a bypass is accepted however few members it leaves working, and the vote's standing doesn't list them as bypassed. Look at `bypasses()` too.
+- **One timestamp far in the future ends every bypass,** and from then on calls at the true time fail as late, even those that should trip an effect. So check a timestamp before you pass it on.
+- **An input or an effect with no intersection is accepted.** Nothing tells you that you forgot a mark, and setting such an input does nothing.
 
 ## Calls
 | Call | What it does |
@@ -139,10 +178,6 @@ fn main() {
 | `episodes()`, `latest_episode(effect)` | When effects came on and went off, with their first causes, and when and by what they latched. |
 | `take_ended_episodes()` | Hands over the finished episodes, so that a long run doesn't keep them all. |
 
-- **Time can't go back.** An earlier timestamp fails with `:out_of_order`, whatever else is wrong with the call, so sort a log first. If your clock can jump, pass the start plus the monotonic time since then.
-- **Within one instant,** delays and bypasses run out first, and then your calls apply in order. So a cause that clears just as its delay or its bypass ends still trips.
-- **Nothing is saved.** To keep latches across a restart, log your calls and replay them.
-
 ## What calls cost
 test/large.stet and test/waits.stet time most of these.
 - **A change scans the matrix.** With 10,000 intersections against 500 effects that takes about 30 µs, or about 120 µs against 10,000 effects that are all on. So does each deadline that it passes. A vote's member costs about as much as an intersection.
@@ -153,11 +188,11 @@ test/large.stet and test/waits.stet time most of these.
 - **`holds()` traces each effect separately,** so a chain of 10,000 effects that are all on takes it about a second.
 
 ## What's proved
-These hold for every matrix and every series of calls, both after each call and at every instant between two calls. A cause *calls for* an effect while it's on, its intersection isn't bypassed, and any delay has run out. One marked `:blocks_reset` never does.
+These hold for every matrix and every series of calls, both after each call and at every instant between two calls.
 - **The matrix.** A new panel has just the names, marks, delays and votes that you gave. Every mark in it that blocks a reset is against an effect that has a mark that latches.
 - **Effects.** An effect is on exactly when it's latched or a cause calls for it. It latches exactly when that cause is marked `:latched` or `:latched_after`.
 - **Delays.** A delay counts from when its cause comes on, even while its intersection is bypassed. It starts afresh if the cause goes off, unless it's back on in the same instant.
-- **Votes.** A vote is on exactly when at least the number needed count, and is then a cause like any other. It can't be set or reset, is never listed as in force and has no episodes. Bypasses never take so many members out of a vote that it has fewer than it needs. They can still keep a vote off, by bypassing the causes of a member that's an effect.
+- **Votes.** A vote is on exactly when at least the number needed count, and is then a cause like any other. It can't be set or reset, is never listed as in force and has no episodes. Bypasses never take so many members out of a vote that it has fewer than it needs.
 - **Resets.** Only a reset releases a latch, and only that of the effect that it names. It answers `:released` exactly when, at its time, the effect is latched and all its unbypassed causes are clear.
 - **Bypasses.** A bypass covers just the intersections and the members that it names, until its end, or until it's amended or ended early.
 - **Amendments.** An amended bypass covers just its new list, until its new end. It keeps its name and its place, and no other bypass changes.
@@ -191,3 +226,19 @@ Stet's sort of the effects and votes isn't proved to be right, or never to panic
 - Speed. tests/costs.tests counts the steps of calls on generated wide matrices, and test/waits.stet gives its long series of calls 10 seconds each. test/large.stet prints its times, but doesn't judge them.
 
 Tests also compare every answer with a plain model that visits every tick, on generated matrices and histories whose ticks last from a microsecond to a year.
+
+## Where things are
+| Path | What's there |
+|-|-|
+| interlock.stet | It has the public types and calls, with their claims. Start here. |
+| panel/ | These parts of that module check a bypass, put answers into names, and define the claims' terms. |
+| matrix.stet | It checks the grid, and numbers its inputs, effects and votes. |
+| circuit.stet, bypasses.stet | They work out what's on at one instant, and what's bypassed. |
+| journal.stet, seats.stet | They record the episodes, and the members of their votes. |
+| holding.stet, timeline.stet | They define, for the claims alone, what holds an effect and what happens during a wait. |
+| proofs/ | rules.stet has the rules about a series of calls. The rest are lemmas, helpers and saved proofs. |
+| tests/, matrix.tests | These are the tests, by topic. tests/scenarios.tests compares the package with the model in tests/model.tests. |
+| test/ | These scripts run and time large loads. |
+| NOTES.md | It has the rules that must always hold, and the finer ones that this page leaves out. |
+
+To check a change, run `stet prove --thorough`, and then `stet test --thorough --scripts`.
