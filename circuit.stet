@@ -383,7 +383,6 @@ fn Circuit.settle(edit self, from: Size) {
     }
 
     prove every done in from..target { @is_right(done, @now) } by {
-      prove before.is_right(done, @now) and @signals[done] == before.signals[done]
       same_calls_drive_alike(before, self, done, @now, @now)
     }
 

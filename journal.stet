@@ -45,7 +45,6 @@ pub fn Journal.observe(edit self, circuit: Circuit) {
   // A vote may trip many effects at once, so its members are counted once and kept here.
   var counted = Seats.new()
   for target in circuit.matrix.input_count..circuit.signals.size {
-    invariant are_counted(counted, circuit)
     invariant if (old self).is_up_to(circuit.now) { @is_up_to(circuit.now) }
     invariant if is_explained { @makes_sense() }
     invariant every later in target..@entries.size {

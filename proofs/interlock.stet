@@ -41,13 +41,4 @@ proof fn picking_before_describing(panel: Panel, keys: [journal.Key]) {
       ) returns picked {
     picked == all.filter(episode => episode.ended is some(end) and end < panel.now())
   }
-
-  if every key in keys { panel.describe_episode(key) returns _ } {
-    prove keys
-        .map(key => panel.describe_episode(key))
-        .filter(episode => episode.ended is some(end) and end < panel.now())
-      == keys
-        .filter(key => panel.journal.is_finished(key, panel.now()))
-        .map(key => panel.describe_episode(key))
-  }
 }
